@@ -1,0 +1,42 @@
+// Names that the office types, and how they're looked up.
+import unicode
+
+// Something that the office has to correct. The message says what.
+pub data Mistake { message: Text }
+
+pub type Name = Text where is_name(it), "can't be blank, or have a tab or a line break in it"
+
+fn is_name(text: Str) -> Bool {
+  not unicode.trim(text).is_empty() and text.bytes.all(byte => byte >= ' ' and byte != 0x7f)
+}
+
+// Finds the position of a name, ignoring case and the spaces around it.
+pub type Directory { kind: Text, positions: Map<Text, Size> }
+
+// `kind` says what's being named, for messages.
+pub fn Directory.new(kind: Str, names: [Text] = []) -> Directory {
+  var directory = Directory { kind, positions: Map() }
+  for name in names { directory.add(name) }
+  directory
+}
+
+pub fn Directory.add(edit self, name: Str) {
+  key = unicode.name_key(name)
+  if @positions.has(key) {
+    fail Mistake { message: "the {@kind} '{name}' is listed twice" }
+  }
+
+  @positions[key] = @positions.size
+}
+
+pub fn Directory.find(self, name: Str) -> Size {
+  @positions.get(unicode.name_key(name))
+    else fail Mistake { message: "there's no {@kind} called '{name}'" }
+}
+
+test "a name is found whatever its case, and can't be listed twice" {
+  var directory = Directory("roj", ["Hormazd", "Bahman"])
+  expect directory.find(" BAHMAN ") == 1
+  expect directory.find("Bahmen") fails Mistake { message: "there's no roj called 'Bahmen'" }
+  expect directory.add("hormazd") fails Mistake { message: "the roj 'hormazd' is listed twice" }
+}
