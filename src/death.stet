@@ -1,0 +1,115 @@
+// Works out the day of a death. A Zoroastrian day begins in the morning, so a death in the small
+// hours belongs to the day before. A prayer day is known by the civil day on which it begins.
+import time { DayNumber }
+import ./names { Mistake }
+
+const minutes_per_day = 24 * 60
+
+type MinuteOfDay = Int where 0 <= it < minutes_per_day
+
+// Minutes since 1970 on the local clock. The first civil day is left out, since it has no day
+// before.
+type Minute = Int where -719_527 * minutes_per_day <= it < 2_932_897 * minutes_per_day
+
+// "5:30" is refused, since whoever wrote it may have meant the evening.
+fn parse_clock(text: Str) -> MinuteOfDay? {
+  if text.size != 5 { return none }
+  clock = try time.TimeOfDay.parse(text)
+  clock.hour * 60 + clock.minute
+}
+
+// When the prayer day begins on each date of a leap year, from 1 January.
+pub type DayBoundary { starts: List<MinuteOfDay> } where starts.size == 366
+
+const any_leap_year = 2000
+
+// `times` gives a time such as "07:12" for dates such as "01-31". Each holds until the next date.
+pub fn DayBoundary.new(times: Map<Text, Text>) -> DayBoundary {
+  if not times.has("01-01") {
+    fail Mistake { message: "a day boundary needs a time for 01-01" }
+  }
+
+  var changes = List<(Int, MinuteOfDay)>()
+  for month_day, clock in times {
+    date = time.Date.parse("{any_leap_year}-{month_day}")
+      else fail Mistake { message: "'{month_day}' isn't a month and a day, such as 01-31" }
+    start = parse_clock(clock)
+      else fail Mistake { message: "'{clock}' isn't a time, such as 07:12" }
+    changes.push((date.day_of_year() - 1, start))
+  }
+
+  changes.sort()
+  var starts = List<MinuteOfDay>()
+  for day in 0..366 {
+    latest = changes.last_where(change => change.0 <= day) else panic("1 January has a time")
+    starts.push(latest.1)
+  }
+
+  DayBoundary { starts }
+}
+
+fn DayBoundary.start_on(self, day: DayNumber) -> MinuteOfDay {
+  date = time.Date.from_day_number(day)
+  in_leap_year =
+    time.Date.of(any_leap_year, date.month, date.day) else panic("a leap year has every date")
+  @starts[in_leap_year.day_of_year() - 1]
+}
+
+fn DayBoundary.prayer_day(self, minute: Minute) -> DayNumber {
+  day = minute.floor_div(minutes_per_day)
+  if minute.floor_mod(minutes_per_day) < @start_on(day) { day - 1 } else { day }
+}
+
+// The first and the last minute in which someone may have died.
+pub type TimeOfDeath { earliest: Minute, latest: Minute } where earliest <= latest
+
+// `clock` is a time, two times with a hyphen between them, "unknown" or blank. If the second time
+// is before the first, it's on the morning after `date`.
+pub fn TimeOfDeath.parse(date: time.Date, clock: Str) -> TimeOfDeath {
+  (earliest, latest) = parse_clock_range(clock) else fail Mistake {
+    message: "the time '{clock}' isn't like 05:30, 17:30, 23:00-05:00 or unknown",
+  }
+
+  midnight = date.day_number() * minutes_per_day
+  TimeOfDeath.of(midnight + earliest, midnight + latest)
+    else fail Mistake { message: "{date} is at the very edge of the years 0 to 9999" }
+}
+
+fn TimeOfDeath.of(earliest: Int, latest: Int) -> TimeOfDeath? {
+  TimeOfDeath { earliest: try Minute.of(earliest), latest: try Minute.of(latest) }
+}
+
+// Both results are in minutes after the same midnight.
+fn parse_clock_range(text: Str) -> (Int, Int)? {
+  if text.is_empty() or text.equals_no_case_ascii("unknown") { return (0, minutes_per_day - 1) }
+  (first, second) = text.cut('-')
+  earliest = try parse_clock(first.trim())
+  latest = try parse_clock((second else first).trim())
+  (earliest, if latest < earliest { latest + minutes_per_day } else { latest })
+}
+
+// An undecided death may have been on any day from `first` to `last`.
+pub type DayOfDeath = known(DayNumber) | undecided(first: DayNumber, last: DayNumber)
+
+pub fn day_of_death(time_of_death: TimeOfDeath, boundary: DayBoundary) -> DayOfDeath {
+  // The day is only taken as known if no possible time of death would change it.
+  claim if result is :known(day) {
+    every minute in time_of_death.earliest..=time_of_death.latest {
+      boundary.prayer_day(minute) == day
+    }
+  }
+
+  // The office is only asked if the time really could change it, and the true day is on offer.
+  claim if result is :undecided(first, last) {
+    first < last
+      and boundary.prayer_day(time_of_death.earliest) == first
+      and boundary.prayer_day(time_of_death.latest) == last
+      and every minute in time_of_death.earliest..=time_of_death.latest {
+        first <= boundary.prayer_day(minute) <= last
+      }
+  }
+
+  first = boundary.prayer_day(time_of_death.earliest)
+  last = boundary.prayer_day(time_of_death.latest)
+  if first == last { :known(first) } else { :undecided(first, last) }
+}
