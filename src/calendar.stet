@@ -11,6 +11,9 @@ pub type Year = Int where -years_each_way <= it <= 9999 + years_each_way
 // The days of a year are numbered from 0. The additional days begin at 360.
 pub type DayOfYear = Int where 0 <= it <= 365
 
+// A civil day, or the day after the last one, which is needed to tell whether that one is an eve.
+pub type DayOrMorrow = Int where -719_528 <= it <= 2_932_896 + 1
+
 pub const days_in_months = 360
 pub const leap_day = 365
 
@@ -97,7 +100,7 @@ pub fn Calendar.days_in(self, year: Int) -> Int {
   @new_years[year - @first_year + 1] - @new_years[year - @first_year]
 }
 
-pub fn Calendar.date_of(self, day: DayNumber) -> Date {
+pub fn Calendar.date_of(self, day: DayOrMorrow) -> Date {
   claim @has_year(result.year - 2) and @has_year(result.year + 2)
   claim result.day < @days_in(result.year)
   claim @new_year(result.year) + result.day == day

@@ -1,0 +1,112 @@
+// Counts days, months and years from a death, in the family's calendar.
+import time { DayNumber }
+import ./calendar { Calendar, DayOrMorrow, days_in_months, leap_day }
+
+pub type Unit = day | month | year
+
+// What a family's custom does when a month or a year doesn't have the day of the death.
+pub data Substitutes { monthly_roj_for_additional_days: RojNumber, missing_leap_day: LeapDayChoice }
+
+pub type RojNumber = Int where 1 <= it <= 30
+pub type LeapDayChoice = day_before | day_after
+
+// All that decides when one person's anniversaries fall.
+pub data Reckoning { calendar: read Calendar, substitutes: Substitutes, died: DayNumber }
+
+// Says whether `day` is, for instance, the sixth month's anniversary. The day of the death is
+// day 1. This is the rule as a priest would check it, by reading the calendar on that day.
+pub spec fn Reckoning.is_anniversary(self, unit: Unit, count: Int, day: DayOrMorrow) -> Bool {
+  death = @calendar.date_of(@died)
+  date = @calendar.date_of(day)
+  years = date.year - death.year
+  match unit {
+    :day => day - @died + 1 == count
+    :month => date.day < 360
+      and if death.day < 360 {
+        date.day % 30 == death.day % 30 and 12 * years + date.day / 30 - death.day / 30 == count
+      } else {
+        date.day % 30 + 1 == @substitutes.monthly_roj_for_additional_days
+          and 12 * (years - 1) + date.day / 30 + 1 == count
+      }
+    :year => (date.day == death.day and years == count)
+      or (death.day == 365 and match @substitutes.missing_leap_day {
+        :day_before => date.day == 364 and years == count and @calendar.days_in(date.year) == 365
+        :day_after =>
+          date.day == 0 and years == count + 1 and @calendar.days_in(date.year - 1) == 365
+      })
+  }
+}
+
+// Returns the civil day of an anniversary, or none if that's beyond the calendar's years.
+pub fn Reckoning.anniversary(self, unit: Unit, count: Int) -> Int? {
+  claim every day: DayOrMorrow { @is_anniversary(unit, count, day) == (result == day) }
+
+  death = @calendar.date_of(@died)
+  match unit {
+    :day => @died + count - 1
+    :month => {
+      // The additional days count as part of the last month.
+      is_additional = death.day >= days_in_months
+      mah = count + if is_additional { 11 } else { death.day / 30 }
+      roj = if is_additional {
+        @substitutes.monthly_roj_for_additional_days - 1
+      } else {
+        death.day % 30
+      }
+
+      year = death.year + mah.floor_div(12)
+      if not @calendar.has_year(year) { return none }
+      @calendar.new_year(year) + 30 * mah.floor_mod(12) + roj
+    }
+    :year => {
+      year = death.year + count
+      if not @calendar.has_year(year) { return none }
+
+      // Without a leap day, counting on to it reaches the next New Year, which is the day after.
+      day = @calendar.new_year(year) + death.day
+      is_missing = death.day == leap_day and @calendar.days_in(year) == 365
+      if is_missing and @substitutes.missing_leap_day is :day_before { day - 1 } else { day }
+    }
+  }
+}
+
+// Returns the lowest and the highest count that are worth trying, from `first` to `last`.
+pub fn Reckoning.counts_around(
+  self,
+  unit: Unit,
+  first: DayOrMorrow,
+  last: DayOrMorrow,
+) -> (Int, Int) {
+  claim every day in first..=last {
+    every count: Int {
+      if @is_anniversary(unit, count, day) { result.0 <= count <= result.1 }
+    }
+  }
+
+  death_year = @calendar.date_of(@died).year
+  fewest_years = @calendar.date_of(first).year - death_year - 1
+  most_years = @calendar.date_of(last).year - death_year
+  match unit {
+    :day => (first - @died + 1, last - @died + 1)
+    :month => (12 * fewest_years, 12 * (most_years + 1))
+    :year => (fewest_years, most_years)
+  }
+}
+
+// No anniversary comes before the death, and no month or year goes by without one or has two.
+pub proof fn anniversaries_are_evenly_spaced(reckoning: Reckoning, unit: Unit, count: Size) {
+  require count >= 1
+
+  claim if reckoning.anniversary(unit, count) is some(day) {
+    if unit is :day { day >= reckoning.died } else { day > reckoning.died }
+  }
+
+  claim if reckoning.anniversary(unit, count) is some(day)
+      and reckoning.anniversary(unit, count + 1) is some(next) {
+    match unit {
+      :day => next - day == 1
+      :month => 30 <= next - day <= 36
+      :year => 365 <= next - day <= 366
+    }
+  }
+}
