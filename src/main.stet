@@ -31,9 +31,8 @@ NamedDate is cli.Cli {
 }
 
 fn read_temple(office: Path) -> Temple {
-  Temple.parse(io.read_text("{office}/temple.json")) catch Mistake(mistake) {
-    fail Mistake { message: "temple.json: {mistake.message}" }
-  }
+  text = io.read_text("{office}/temple.json")
+  names.checking("temple.json", () => Temple.parse(text))
 }
 
 fn in_each_calendar(temple: Temple, date: time.Date) -> Text {

@@ -4,6 +4,11 @@ import unicode
 // Something that the office has to correct. The message says what.
 pub data Mistake { message: Text }
 
+// Runs `work`, and says where any mistake that it finds is.
+pub fn checking<T: Owned>(place: Str, work: fn() -> T fails Mistake) -> T {
+  work() catch mistake { fail Mistake { message: "{place}: {mistake.message}" } }
+}
+
 pub type Name = Text where is_name(it), "can't be blank, or have a tab or a line break in it"
 
 fn is_name(text: Str) -> Bool {

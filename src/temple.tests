@@ -21,3 +21,29 @@ test "a leap rule can be a cycle" {
   fasli = Temple.parse(temple_json.replace(`"gregorian"`, cycle)).almanac("Fasli")
   expect fasli.date_name(civil_day("2025-03-21")) == "Avardad-sal-Gah, 1394"
 }
+
+test "a custom has its own substitutes and observances" {
+  temple = Temple.parse(temple_json)
+  custom = temple.custom("short")
+  expect custom.substitutes
+    == Substitutes { monthly_roj_for_additional_days: 1, missing_leap_day: :day_after }
+  expect custom.observances.map(at => temple.observances[at].name)
+    == ["Chaharum", "Masiso", "Chhamsi", "Varsi", "Baj"]
+}
+
+test "a mistake in the priests' rules is refused" {
+  expect mistake_after("day 10", "tenth day").starts_with("observance Dahum: 'tenth day' isn't")
+  expect mistake_after("Dahum", "Dahum; Dasmu").contains("use ; to separate")
+  expect mistake_after("Dahum", "Baj") == "the observance 'Baj' is listed twice"
+  expect mistake_after(`["Chaharum"`, `["Charum"`)
+    == "custom Short: there's no observance called 'Charum'"
+  expect mistake_after(`"name": "midnight"`, `"name": "dawn"`)
+    == "custom Short: there's no day boundary called 'midnight'"
+  expect mistake_after("00:00", "24:00")
+    == "day boundary midnight: '24:00' isn't a time, such as 07:12"
+  expect mistake_after(`days": 19`, `days": 31`).contains("1 to 30")
+}
+
+test "no rule of a custom is assumed" {
+  expect mistake_after(`"missing_leap_day": "day_after",`, "").contains("missing_leap_day")
+}
