@@ -113,3 +113,11 @@ pub fn day_of_death(time_of_death: TimeOfDeath, boundary: DayBoundary) -> DayOfD
   last = boundary.prayer_day(time_of_death.latest)
   if first == last { :known(first) } else { :undecided(first, last) }
 }
+
+// Returns the first and the last day on which the death may have been.
+pub fn DayOfDeath.possible_days(self) -> (DayNumber, DayNumber) {
+  match self {
+    :known(day) => (day, day)
+    :undecided(first, last) => (first, last)
+  }
+}

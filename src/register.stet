@@ -1,0 +1,153 @@
+// Reads families.csv and departed.csv, which are the office's records.
+import csv
+import time { DayNumber }
+import unicode
+import ./almanac { Almanac }
+import ./calendar { Date, Year }
+import ./death { DayOfDeath, TimeOfDeath }
+import ./names { Directory, Mistake, Name }
+import ./temple { Custom, Temple }
+
+pub data Family {
+  id: Text,
+  name: Text,
+  almanac: Frozen<Almanac>,
+  custom: Frozen<Custom>,
+  departed: List<Departed> = [],
+}
+
+pub data Departed {
+  name: Text,
+  row: Size,  // The row of departed.csv, as a spreadsheet numbers it.
+  died: DayOfDeath,
+  observances: Set<Size>,  // Positions in the temple's list.
+}
+
+data FamilyRow { family: Name, name: Name, calendar: Text, custom: Text }
+FamilyRow is csv.Csv
+
+data DepartedRow {
+  family: Text,
+  name: Name,
+  date: time.Date?,
+  time: Text,
+  roj: Text,
+  mah: Text,
+  year: Year?,
+  observances: Text,
+}
+
+DepartedRow is csv.Csv
+
+// Returns the families in the order of their file. No death may be after `today`.
+pub fn read_families(
+  temple: Temple,
+  families_csv: Str,
+  departed_csv: Str,
+  today: DayNumber,
+) -> List<Family> {
+  var families = List<Family>(), ids = Directory("family")
+  each_row<FamilyRow>("families.csv", families_csv, (row, _) => {
+    almanac = temple.almanac(row.calendar)
+    custom = temple.custom(row.custom)
+    ids.add(row.family)
+    families.push(Family { id: row.family, name: row.name, almanac, custom })
+  })
+
+  // Names recur within a family, so only the same name on the same day is a repeat.
+  var rows_seen = Map<(Size, Text, DayNumber), Size>()
+  each_row<DepartedRow>("departed.csv", departed_csv, (row, row_number) => {
+    position = ids.find(row.family)
+    edit family = families[position]
+    died = read_death(row, family)
+    (first, last) = died.possible_days()
+    if first > today {
+      fail Mistake { message: "the death is in the future, on {time.Date.from_day_number(first)}" }
+    }
+
+    for day in first..=last {
+      seen = rows_seen.get_or_insert((position, unicode.name_key(row.name), day), row_number)
+      if seen != row_number {
+        fail Mistake { message: "{row.name} is already in row {seen}" }
+      }
+    }
+
+    observances = read_observances(row.observances, temple, family.custom)
+    family.departed.push(Departed { name: row.name, row: row_number, died, observances })
+  })
+
+  families
+}
+
+// Goes on after a row that has a mistake, and then fails with a line for each.
+fn each_row<T: csv.Csv + Owned>(file: Str, text: Str, handle: fn(T, Size) fails Mistake) {
+  var mistakes = List<Text>()
+  {
+    var reader = csv.named_reader(text, ',')
+    reader.rename_columns(name => name.trim().lower_ascii())
+    for column in csv.column_names<T>() {
+      if not reader.names.has(column) {
+        fail Mistake { message: "{file}: there's no column called '{column}'" }
+      }
+    }
+
+    while reader.next() {
+      if reader.row.all(cell => cell.is_blank()) { continue }
+      handle(reader.decode<T>(csv.RecordOptions { trim_cells: true }), reader.row_number) catch e {
+        message = match e {
+          Mistake(mistake) => mistake.message
+          csv.RecordError(error) => "{error.column}: {error.message}"
+        }
+
+        mistakes.push("{file}, row {reader.row_number}: {message}")
+      }
+    }
+  } catch csv.ParseError(error) {
+    mistakes.push("{file}: {error}")
+  }
+
+  if not mistakes.is_empty() { fail Mistake { message: mistakes.join("\n") } }
+}
+
+fn read_observances(cell: Str, temple: Temple, custom: Custom) -> Set<Size> {
+  if cell.is_empty() { return custom.observances }
+  Set.of(cell.split(';').map(name => temple.find_observance(name.trim())))
+}
+
+// A record has a civil date, or the date in the family's calendar, or both. With both, the roj is
+// the office's decision among the days that the civil date and the time allow.
+fn read_death(row: DepartedRow, family: Family) -> DayOfDeath {
+  if row.roj.is_empty() and (not row.mah.is_empty() or row.year is not none) {
+    fail Mistake { message: "a mah or a year needs a roj" }
+  }
+
+  almanac = family.almanac
+  date = row.date else {
+    year = row.year else fail Mistake { message: "give a date, or else a roj, a mah and a year" }
+    return :known(almanac.civil_day(Date { year, day: almanac.find_day(row.roj, row.mah) }))
+  }
+
+  died = death.day_of_death(TimeOfDeath.parse(date, row.time), family.custom.day_boundary)
+  if row.roj.is_empty() { return died }
+
+  chosen = almanac.find_day(row.roj, row.mah)
+  (first, last) = died.possible_days()
+  for day in first..=last {
+    possible = almanac.calendar.date_of(day)
+    if possible.day == chosen and possible.year == (row.year else possible.year) {
+      return :known(day)
+    }
+  }
+
+  fail Mistake {
+    message: "the roj, mah or year disagrees with the date and time, which give "
+      + possible_dates(died, almanac).join(" or "),
+  }
+}
+
+fn possible_dates(died: DayOfDeath, almanac: Almanac) -> List<Text> {
+  (first, last) = died.possible_days()
+  var dates = List<Text>()
+  for day in first..=last { dates.push(almanac.date_name(day)) }
+  dates
+}

@@ -1,0 +1,94 @@
+import ./samples { civil_day, departed_csv, families_csv, families_with, sample_temple }
+
+// Returns what's made of a row's date, time, roj, mah and year. The family's day begins at sunrise.
+fn death_in(cells: Str) -> Text {
+  families = families_with("F1,Jal,{cells},") catch e {
+    return e.message.trim_prefix("departed.csv, row 2: ")
+  }
+
+  possible_dates(families[0].departed[0].died, families[0].almanac).join(" or ")
+}
+
+test death_in {
+  "2025-08-15,12:00,,,"                    => "Roj Hormazd, Mah Fravardin, 1395"
+  "2025-08-15,03:00,,,"                    => "Vahishtoisht Gatha, 1394"
+  "2025-08-15,,,,"                         => "Vahishtoisht Gatha, 1394 or Roj Hormazd, Mah Fravardin, 1395"
+  "2025-08-15,,Vahishtoisht Gatha,,"       => "Vahishtoisht Gatha, 1394"
+  "2025-08-15,, hormazd , fravardin ,1395" => "Roj Hormazd, Mah Fravardin, 1395"
+  ",,Behram,Tir,1341"                      => "Roj Behram, Mah Tir, 1341"
+  ",,Behram,Tir,"                          => "give a date, or else a roj, a mah and a year"
+  ",12:00,,,"                              => "give a date, or else a roj, a mah and a year"
+  "2025-08-15,,,Fravardin,"                => "a mah or a year needs a roj"
+  ",,Avardad-sal-Gah,,1341"                => "there's no Shahenshahi roj called 'Avardad-sal-Gah'"
+  "2052-08-15,12:00,,,"                    => "the death is in the future, on 2052-08-15"
+  ",,Behram,Tir,1972"                      => "the death is in the future, on 2602-07-16"
+}
+
+test "a roj can't overrule the date and time" {
+  cells = each("03:00,Hormazd,Fravardin,", "03:00,Vahishtoisht Gatha,,1395", ",Bahman,Fravardin,")
+  expect death_in("2025-08-15,{cells}").starts_with(
+    "the roj, mah or year disagrees with the date and time, which give Vahishtoisht Gatha, 1394"
+  )
+}
+
+test "a record has its custom's observances unless it names its own, each once" {
+  temple = sample_temple()
+  departed =
+    families_with("F4,Jal,2025-01-01,,,,,\nF4,Dina,2025-01-01,,,,,Baj; dahum;BAJ")[3].departed
+  expect departed[0].observances == temple.custom("Short").observances
+  expect departed[1].observances.map(at => temple.observances[at].name) == ["Baj", "Dahum"]
+}
+
+test "someone can't be entered twice, but can share a name or be remembered by two families" {
+  first = "F1,Jal,2025-01-02,,,,,\n"
+  expect families_with(first + "F1,JAL,2025-01-01,12:00,,,,") fails Mistake {
+    message: "departed.csv, row 3: JAL is already in row 2",
+  }
+
+  expect families_with(first + "F1,Jal,1960-01-02,,,,,\nF2,Jal,2025-01-02,,,,,") succeeds
+}
+
+test "every row that has a mistake is reported" {
+  rows = """
+    F9,Jal,2025-01-01,,,,,
+    ,,,,,,,
+    F1,Dina,01/02/2025,,,,,
+    F1,,2025-01-01,,,,,
+    F1,Roda,2025-01-01,,,,,Bhaj
+    F1,Sam
+    """
+  expect families_with(rows) fails Mistake {
+    message: """
+      departed.csv, row 2: there's no family called 'F9'
+      departed.csv, row 4: date: must be a date, such as 2026-01-02
+      departed.csv, row 5: name: can't be blank, or have a tab or a line break in it
+      departed.csv, row 6: there's no observance called 'Bhaj'
+      departed.csv: a row has a different number of cells than the header, on line 7
+      """,
+  }
+}
+
+fn mistakes_in(families: Str, departed: Str) -> Text {
+  _ = read_families(sample_temple(), families, departed, civil_day("2027-01-09")) catch e {
+    return e.message
+  }
+
+  ""
+}
+
+test "a family needs its own id, and a calendar and a custom that exist" {
+  more = "f1,Tata,Kadmi,Full\nF5,Tata,Qadimi,Full\nF6,Tata,Kadmi,\n"
+  expect mistakes_in(families_csv + more, departed_csv) == """
+    families.csv, row 6: the family 'f1' is listed twice
+    families.csv, row 7: there's no calendar called 'Qadimi'
+    families.csv, row 8: there's no custom called ''
+    """
+}
+
+test "a spreadsheet's file is read, but not without one of its columns" {
+  saved = "\u{feff}Notes,Custom,Calendar,Name,Family \r\npaid,Full,Kadmi,\"Irani, B.\",F2\r\n"
+  expect mistakes_in(saved, samples.departed_header) == ""
+  expect mistakes_in(families_csv, departed_csv.replace("time", "hour"))
+    == "departed.csv: there's no column called 'time'"
+  expect mistakes_in("", departed_csv) == "families.csv: there's no column called 'family'"
+}
