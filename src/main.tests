@@ -1,10 +1,21 @@
 // These tests run the real main on a simulated machine, which has the sample office in office/.
 import server/scenarios { CommandResult, run_command, write_file }
-import ./samples { temple_json }
+import ./samples { departed_csv, families_csv, temple_json }
 
 fn with_office(scene: fn()) {
-  scenarios.run(main, autostart: false, files: [("office/temple.json", temple_json)], scene)
+  scenarios.run(
+    main,
+    autostart: false,
+    files: [
+      ("office/temple.json", temple_json),
+      ("office/families.csv", families_csv),
+      ("office/departed.csv", departed_csv),
+    ],
+    scene,
+  )
 }
+
+fn add_departed(row: Str) { write_file("office/departed.csv", departed_csv + row) }
 
 test "a civil date is converted to each calendar" with scenarios {
   with_office(() => {
@@ -42,5 +53,36 @@ test "a file that's missing or wrong is named" with scenarios {
     write_file("office/temple.json", "[")
     result = run_command("office to-roj 2026-08-14")
     expect result.exit_code == 1 and result.stderr.starts_with("temple.json: line 1: ")
+  })
+}
+
+test "the office is asked about an unknown time, until it gives one or decides" with scenarios {
+  with_office(() => {
+    add_departed("F1,Jal,2026-01-05,,,,,")
+    expect run_command("office check") == CommandResult {
+      exit_code: 3,
+      stdout: """
+        departed.csv, row 9: on which day did Jal (Mistry, F1) die?
+          - Roj Dae-pa-Din, Mah Amardad, 1395
+          - Roj Din, Mah Amardad, 1395
+          Fill in the row's time, or else the roj and mah that the office decides on.
+        4 families, 8 departed, 1 awaiting a decision
+
+        """,
+    }
+
+    add_departed(each("F1,Jal,2026-01-05,09:00,,,,", "F1,Jal,2026-01-05,,Din,Amardad,,"))
+    expect run_command("office check")
+      == CommandResult { stdout: "4 families, 8 departed, 0 awaiting a decision\n" }
+  })
+}
+
+test "a death today is accepted, and one next week isn't" with scenarios {
+  with_office(() => {
+    add_departed("F1,Jal,2027-03-01,08:00,,,,\nF1,Dina,2027-03-08,08:00,,,,")
+    expect run_command("office check") == CommandResult {
+      exit_code: 1,
+      stderr: "departed.csv, row 10: the death is in the future, on 2027-03-08\n",
+    }
   })
 }

@@ -151,3 +151,27 @@ fn possible_dates(died: DayOfDeath, almanac: Almanac) -> List<Text> {
   for day in first..=last { dates.push(almanac.date_name(day)) }
   dates
 }
+
+// Returns a question for the office about each death whose day is undecided.
+pub fn questions(families: [Family]) -> List<Text> {
+  claim result.size
+    == families.sum(family => family.departed.count(person => person.died is :undecided(..)))
+
+  var asked = List<Text>()
+  for family in families {
+    for person in family.departed {
+      if person.died is :undecided(..) { asked.push(question(family, person)) }
+    }
+  }
+
+  asked
+}
+
+fn question(family: Family, person: Departed) -> Text {
+  choices = possible_dates(person.died, family.almanac).map(date => "  - {date}\n").join("")
+  """
+    departed.csv, row {person.row}: on which day did {person.name} ({family.name}, {family.id}) die?
+    {choices}  Fill in the row's time, or else the roj and mah that the office decides on.
+
+    """
+}
