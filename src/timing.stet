@@ -5,6 +5,8 @@ import ./names { Mistake }
 
 pub data Period { first: DayNumber, last: DayNumber } where first <= last
 
+pub fn Period.has(self, day: Int) -> Bool { @first <= day <= @last }
+
 // A run of counts, which has no end if `last` is none.
 data Run { first: Int, last: Int? }
 
@@ -54,9 +56,8 @@ pub spec fn Timing.is_due(self, reckoning: Reckoning, day: DayNumber, count: Int
 pub fn Timing.occurrences(self, reckoning: Reckoning, period: Period) -> List<Occurrence> {
   // Whatever is due in the period is listed once, and nothing else is listed.
   claim every wanted: Occurrence {
-    result.count(each => each == wanted) == Int(
-      period.first <= wanted.day <= period.last and @is_due(reckoning, wanted.day, wanted.count)
-    )
+    result.count(each => each == wanted)
+      == Int(period.has(wanted.day) and @is_due(reckoning, wanted.day, wanted.count))
   }
 
   // Nobody is prayed for as departed before the day on which they died.
@@ -70,7 +71,7 @@ pub fn Timing.occurrences(self, reckoning: Reckoning, period: Period) -> List<Oc
     invariant every wanted: Occurrence {
       found.count(each => each == wanted) == Int(
         wanted.count < count
-          and period.first <= wanted.day <= period.last
+          and period.has(wanted.day)
           and @is_due(reckoning, wanted.day, wanted.count)
       )
     }
@@ -78,7 +79,7 @@ pub fn Timing.occurrences(self, reckoning: Reckoning, period: Period) -> List<Oc
     if not @includes(count) { continue }
     anniversary = reckoning.anniversary(@unit, count) else continue
     day = anniversary - days_early
-    if period.first <= day <= period.last { found.push(Occurrence { day, count }) }
+    if period.has(day) { found.push(Occurrence { day, count }) }
   }
 
   found

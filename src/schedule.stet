@@ -1,0 +1,157 @@
+// Expands the families' records into every prayer that's due in a period. The cards and the lists
+// are two groupings of the same prayers.
+import time { DayNumber }
+import ./anniversaries { Reckoning }
+import ./register { Family }
+import ./temple { Observance }
+import ./timing { Occurrence, Period }
+
+// One observance, for one person, on one day. The first three fields are positions: in the temple's
+// observances, in the families, and in that family's departed.
+pub data Prayer { observance: Size, family: Size, person: Size, day: DayNumber, count: Int }
+
+// A family asked for the prayer, the day of the death is known, and the prayer falls on its day.
+pub spec fn is_due(prayer: Prayer, observances: [Observance], families: [Family]) -> Bool {
+  observance = observances.get(prayer.observance) else return false
+  family = families.get(prayer.family) else return false
+  person = family.departed.get(prayer.person) else return false
+  :known(died) = person.died else return false
+  reckoning = Reckoning {
+    calendar: family.almanac.calendar,
+    substitutes: family.custom.substitutes,
+    died,
+  }
+
+  person.observances.has(prayer.observance)
+    and observance.timing.is_due(reckoning, prayer.day, prayer.count)
+}
+
+pub type Schedule { by_family: Map<Size, List<Prayer>>, by_day: Map<DayNumber, List<Prayer>> }
+
+pub fn Schedule.new(observances: [Observance], families: [Family], period: Period) -> Schedule {
+  // Each prayer that's due is once on its family's card and once on its day's list. No card or list
+  // has anything else.
+  claim every prayer: Prayer {
+    every family: Size {
+      result.card(family).count(each => each == prayer) == Int(
+        prayer.family == family and period.has(prayer.day) and is_due(prayer, observances, families)
+      )
+    }
+  }
+
+  claim every prayer: Prayer {
+    every day: DayNumber {
+      result.list(day).count(each => each == prayer)
+        == Int(prayer.day == day and period.has(day) and is_due(prayer, observances, families))
+    }
+  }
+
+  var prayers = due_prayers(observances, families, period)
+  prayers.sort_by(prayer => prayer.day)
+  Schedule {
+    by_family: prayers.group_by(prayer => prayer.family),
+    by_day: prayers.group_by(prayer => prayer.day),
+  }
+}
+
+// Returns a family's prayers, in order of their days.
+pub fn Schedule.card(self, family: Size) -> [Prayer] { @by_family.get(family) else [] }
+
+// Returns a day's prayers, in the order of the temple's observances and then of the records.
+pub fn Schedule.list(self, day: DayNumber) -> [Prayer] { @by_day.get(day) else [] }
+
+fn due_prayers(observances: [Observance], families: [Family], period: Period) -> List<Prayer> {
+  claim every prayer: Prayer {
+    result.count(each => each == prayer)
+      == Int(period.has(prayer.day) and is_due(prayer, observances, families))
+  }
+
+  var prayers = List<Prayer>()
+  for observance in 0..observances.size {
+    invariant every prayer: Prayer {
+      prayers.count(each => each == prayer) == Int(
+        prayer.observance < observance
+          and period.has(prayer.day)
+          and is_due(prayer, observances, families)
+      )
+    }
+
+    for family in 0..families.size {
+      invariant every prayer: Prayer {
+        prayers.count(each => each == prayer) == Int(
+          (prayer.observance, prayer.family) < (observance, family)
+            and period.has(prayer.day)
+            and is_due(prayer, observances, families)
+        )
+      }
+
+      prayers.append(family_prayers(observances, families, period, observance, family))
+    }
+  }
+
+  prayers
+}
+
+// Returns one family's prayers of one observance.
+fn family_prayers(
+  observances: [Observance],
+  families: [Family],
+  period: Period,
+  observance: Size,
+  family: Size,
+) -> List<Prayer> {
+  require observance < observances.size, family < families.size
+  claim every prayer: Prayer {
+    result.count(each => each == prayer) == Int(
+      prayer.observance == observance
+        and prayer.family == family
+        and period.has(prayer.day)
+        and is_due(prayer, observances, families)
+    )
+  }
+
+  record = families[family]
+  var prayers = List<Prayer>()
+  for person, departed in record.departed {
+    invariant every prayer: Prayer {
+      prayers.count(each => each == prayer) == Int(
+        prayer.observance == observance
+          and prayer.family == family
+          and prayer.person < person
+          and period.has(prayer.day)
+          and is_due(prayer, observances, families)
+      )
+    }
+
+    if not departed.observances.has(observance) { continue }
+    :known(died) = departed.died else continue
+    reckoning = Reckoning {
+      calendar: record.almanac.calendar,
+      substitutes: record.custom.substitutes,
+      died,
+    }
+
+    occurrences = observances[observance].timing.occurrences(reckoning, period)
+    prayers.append(as_prayers(occurrences, observance, family, person))
+  }
+
+  prayers
+}
+
+fn as_prayers(
+  occurrences: [Occurrence],
+  observance: Size,
+  family: Size,
+  person: Size,
+) -> List<Prayer> {
+  claim every prayer: Prayer {
+    result.count(each => each == prayer)
+      == if (prayer.observance, prayer.family, prayer.person) == (observance, family, person) {
+        occurrences.count(each => each == Occurrence { day: prayer.day, count: prayer.count })
+      } else {
+        0
+      }
+  }
+
+  occurrences.map(each => Prayer { observance, family, person, day: each.day, count: each.count })
+}
