@@ -3,10 +3,12 @@ import cli
 import io
 import time
 import unicode
+import ./book { Book }
 import ./calendar { Date }
-import ./names { Mistake }
+import ./names { Directory, Mistake }
 import ./register { Family }
 import ./temple { Temple }
+import ./timing { Period }
 
 // Works out the days on which a fire temple prays for the departed.
 data Options {
@@ -16,8 +18,15 @@ data Options {
 
 type Command =
   | check  // look for mistakes in the files, and for questions that the office has to decide
+  | card(family: Text, YearChoice)  // print one family's card for a year
+  | list(date: time.Date)  // print the priests' list for one day
   | to_roj(date: time.Date)  // convert a civil date, such as 2027-01-09, to each calendar
   | to_civil(NamedDate)  // convert a calendar's date to a civil date
+
+data YearChoice {
+  year: calendar.Year,  // a civil year, unless there's a --calendar
+  calendar: Text?,      // use this calendar's year, from one New Year to the next
+}
 
 data NamedDate {
   calendar: Text,
@@ -27,6 +36,8 @@ data NamedDate {
 }
 
 Options is cli.Cli { office as "OFFICE", command as "COMMAND" }
+
+YearChoice is cli.Cli { calendar as "--calendar NAME" }
 
 NamedDate is cli.Cli {
   calendar as "--calendar NAME", mah as "--mah NAME", roj as "--roj NAME"
@@ -61,31 +72,67 @@ fn check_records(families: [Family]) -> Outcome {
   if questions.is_empty() { :done } else { :awaiting_decision }
 }
 
-fn in_each_calendar(temple: Temple, date: time.Date) -> Text {
+fn YearChoice.period(self, temple: Temple) -> Period {
+  name = @calendar else {
+    january = time.Date.of(@year, 1, 1)
+      else fail Mistake { message: "a civil year is from 0 to 9999" }
+    december = time.Date { year: january.year, month: 12, day: 31 }
+    return Period { first: january.day_number(), last: december.day_number() }
+  }
+
+  almanac = temple.almanac(name)
+  first = almanac.civil_day(Date { year: @year, day: 0 })
+  last = almanac.civil_day(Date { year: @year, day: almanac.calendar.days_in(@year) - 1 })
+  Period { first, last }
+}
+
+// Asks the office's questions on standard error, after a command's own output.
+fn ask_office(families: [Family]) -> Outcome {
+  questions = register.questions(families)
+  if questions.is_empty() { return :done }
+  io.print_error(questions.join("").trim_end())
+  :awaiting_decision
+}
+
+fn print_card(temple: Temple, families: [Family], id: Str, period: Period) -> Outcome {
+  position = Directory("family", families.map(family => family.id)).find(id)
+  only_family = families[position..position + 1]
+  io.write_stdout(Book(temple, only_family, period).card(0).plain_text())
+  ask_office(only_family)
+}
+
+fn print_list(temple: Temple, families: [Family], day: time.DayNumber) -> Outcome {
+  io.write_stdout(Book(temple, families, Period { first: day, last: day }).list(day).plain_text())
+  ask_office(families)
+}
+
+fn print_dates(temple: Temple, date: time.Date) -> Outcome {
   var rows = List<List<Text>>()
   for almanac in temple.almanacs {
     rows.push([almanac.name, almanac.date_name(date.day_number())])
   }
 
-  unicode.format_table(rows, [])
+  io.write_stdout(unicode.format_table(rows, []))
+  :done
 }
 
-fn civil_date(temple: Temple, named: NamedDate) -> time.Date {
+fn print_civil_date(temple: Temple, named: NamedDate) -> Outcome {
   almanac = temple.almanac(named.calendar)
   date = Date { year: named.year, day: almanac.find_day(named.roj, named.mah) }
-  time.Date.from_day_number(almanac.civil_day(date))
+  io.write_stdout("{time.Date.from_day_number(almanac.civil_day(date))}\n")
+  :done
 }
 
 fn run(options: Options) -> Outcome {
   office = options.office.path()
   temple = read_temple(office)
   match options.command {
-    :check => return check_records(read_families(office, temple))
-    :to_roj(date) => io.write_stdout(in_each_calendar(temple, date))
-    :to_civil(named) => io.write_stdout("{civil_date(temple, named)}\n")
+    :check => check_records(read_families(office, temple))
+    :card(id, year) => print_card(temple, read_families(office, temple), id, year.period(temple))
+    :list(date) => print_list(temple, read_families(office, temple), date.day_number())
+    :to_roj(date) => print_dates(temple, date)
+    :to_civil(named) => print_civil_date(temple, named)
   }
-
-  :done
 }
 
 fn main() -> u8 {

@@ -62,7 +62,7 @@ test "the office is asked about an unknown time, until it gives one or decides" 
     expect run_command("office check") == CommandResult {
       exit_code: 3,
       stdout: """
-        departed.csv, row 9: on which day did Jal (Mistry, F1) die?
+        departed.csv, row 9: on which day did Jal, of Mistry (F1), die?
           - Roj Dae-pa-Din, Mah Amardad, 1395
           - Roj Din, Mah Amardad, 1395
           Fill in the row's time, or else the roj and mah that the office decides on.
@@ -84,5 +84,66 @@ test "a death today is accepted, and one next week isn't" with scenarios {
       exit_code: 1,
       stderr: "departed.csv, row 10: the death is in the future, on 2027-03-08\n",
     }
+  })
+}
+
+test "a card covers a civil year, or one of a calendar's years" with scenarios {
+  with_office(() => {
+    expect run_command("office card f4 --year 2026") == CommandResult {
+      stdout: """
+        Patel (F4)
+        Sample Agiary, Mumbai
+        Shahenshahi calendar, 1 January 2026 to 31 December 2026
+
+        Date             Day                      Observance         In memory of
+        Thu 07 May 2026  Roj Ashtad, Mah Adar     Chhamsi (month 6)  Behdin Homai Sorab
+        Sun 08 Nov 2026  Roj Ashtad, Mah Khordad  Varsi (year 1)     Behdin Homai Sorab
+
+        """,
+    }
+
+    leap_year = run_command("office card F3 --year 1397 --calendar Fasli").stdout
+    expect leap_year.contains("21 March 2027 to 20 March 2028")
+    expect leap_year.contains("Sun 21 Mar 2027  Roj Hormazd, Mah Fravardin  Baj (year 3)")
+    expect leap_year.contains("Mon 20 Mar 2028  Avardad-sal-Gah             Baj (year 4)")
+
+    expect run_command("office card F9 --year 2026")
+      == CommandResult { exit_code: 1, stderr: "there's no family called 'F9'\n" }
+    expect run_command("office card F1 --year 10000").exit_code == 1
+    expect run_command("office card F1 --year 20019 --calendar Kadmi").exit_code == 1
+  })
+}
+
+test "a day's list names the day in each calendar, and everyone who's due" with scenarios {
+  with_office(() => {
+    expect run_command("office list 2026-01-01") == CommandResult {
+      stdout: """
+        Thursday 1 January 2026
+        Shahenshahi: Roj Behram, Mah Amardad, 1395
+        Kadmi: Roj Behram, Mah Shehrevar, 1395
+        Fasli: Roj Srosh, Mah Dae, 1395
+
+        Observance        Name                   Family       Calendar
+        Chaharum (day 4)  Behdin Rustom Dinshaw  Mistry (F1)  Shahenshahi
+
+        """,
+    }
+  })
+}
+
+test "an undecided death has no dates, and a warning wherever it might" with scenarios {
+  with_office(() => {
+    add_departed("F1,Jal,2026-01-05,,,,,Chaharum")
+    day = each(6..=9)
+    list = run_command("office list 2026-01-0{day}")
+    expect list.exit_code == 3 and list.stderr.contains("on which day did Jal")
+    is_possible = day == 7 or day == 8
+    expect list.stdout.contains("so ask the office: Jal, of Mistry (F1)") == is_possible
+    expect list.stdout.count("Jal") == Int(is_possible)
+
+    card = run_command("office card F1 --year 2026")
+    expect card.exit_code == 3 and card.stdout.count("Jal") == 1
+    expect card.stdout.contains("The dates for Jal will follow")
+    expect run_command("office card F2 --year 2026").exit_code == 0
   })
 }

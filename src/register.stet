@@ -16,6 +16,8 @@ pub data Family {
   departed: List<Departed> = [],
 }
 
+pub fn Family.label(self) -> Text { "{@name} ({@id})" }
+
 pub data Departed {
   name: Text,
   row: Size,  // The row of departed.csv, as a spreadsheet numbers it.
@@ -170,7 +172,7 @@ pub fn questions(families: [Family]) -> List<Text> {
 fn question(family: Family, person: Departed) -> Text {
   choices = possible_dates(person.died, family.almanac).map(date => "  - {date}\n").join("")
   """
-    departed.csv, row {person.row}: on which day did {person.name} ({family.name}, {family.id}) die?
+    departed.csv, row {person.row}: on which day did {person.name}, of {family.label()}, die?
     {choices}  Fill in the row's time, or else the roj and mah that the office decides on.
 
     """

@@ -1,0 +1,110 @@
+// Puts a period's schedule into words, as cards for the families and lists for the priests.
+import time { DayNumber }
+import zone
+import ./register { Departed, Family }
+import ./schedule { Prayer, Schedule }
+import ./sheet { Sheet }
+import ./temple { Temple }
+import ./timing { Period }
+
+pub type Book {
+  pub readonly temple: read Temple,
+  pub readonly families: [Family],
+  pub readonly period: Period,
+  pub readonly schedule: Schedule,
+  in_doubt: Map<DayNumber, List<Text>>,
+}
+
+pub fn Book.new(temple: Temple, families: [Family], period: Period) -> Book {
+  Book {
+    temple,
+    families,
+    period,
+    schedule: Schedule(temple.observances, families, period),
+    in_doubt: people_in_doubt(temple, families, period),
+  }
+}
+
+// Names, for each day, the people with an undecided death who may turn out to be due on it.
+fn people_in_doubt(
+  temple: Temple,
+  families: [Family],
+  period: Period,
+) -> Map<DayNumber, List<Text>> {
+  var in_doubt = Map<DayNumber, List<Text>>()
+  for family in families {
+    for person in family.departed {
+      :undecided(first, last) = person.died else continue
+      var supposed = Family { ..family, departed: [] }
+      for day in first..=last {
+        supposed.departed.push(Departed { ..person, died: :known(day) })
+      }
+
+      possible = Schedule(temple.observances, [supposed], period)
+      for day in Set.of(possible.card(0).map(prayer => prayer.day)) {
+        in_doubt.get_or_insert(day, []).push("{person.name}, of {family.label()}")
+      }
+    }
+  }
+
+  in_doubt
+}
+
+pub fn Book.card(self, position: Size) -> Sheet {
+  claim result.rows.size == @schedule.card(position).size
+
+  family = @families[position]
+  almanac = family.almanac
+  undecided = family.departed.filter(person => person.died is :undecided(..))
+  Sheet {
+    title: family.label(),
+    details: [@temple.name, "{almanac.name} calendar, {@span()}"],
+    warnings: undecided.map(person => {
+      "The dates for {person.name} will follow once the office has decided the day of the death."
+    }),
+    columns: ["Date", "Day", "Observance", "In memory of"],
+    rows: @schedule.card(position).map(prayer => [
+      formatted("%a %d %b %Y", prayer.day),
+      almanac.day_name(almanac.calendar.date_of(prayer.day).day),
+      @observance_name(prayer),
+      family.departed[prayer.person].name,
+    ]),
+  }
+}
+
+pub fn Book.list(self, day: DayNumber) -> Sheet {
+  claim result.rows.size == @schedule.list(day).size
+
+  Sheet {
+    title: formatted("%A %-d %B %Y", day),
+    details: @temple.almanacs.map(almanac => "{almanac.name}: {almanac.date_name(day)}"),
+    warnings: @in_doubt_on(day).map(person => "May be due today, so ask the office: {person}"),
+    columns: ["Observance", "Name", "Family", "Calendar"],
+    rows: @schedule.list(day).map(prayer => {
+      family = @families[prayer.family]
+      [
+        @observance_name(prayer),
+        family.departed[prayer.person].name,
+        family.label(),
+        family.almanac.name,
+      ]
+    }),
+  }
+}
+
+pub fn Book.in_doubt_on(self, day: DayNumber) -> [Text] { @in_doubt.get(day) else [] }
+
+pub fn Book.span(self) -> Text {
+  "{formatted("%-d %B %Y", @period.first)} to {formatted("%-d %B %Y", @period.last)}"
+}
+
+// Returns a name such as "Baj (year 7)".
+fn Book.observance_name(self, prayer: Prayer) -> Text {
+  observance = @temple.observances[prayer.observance]
+  eve = if observance.timing.is_eve { "eve of " } else { "" }
+  "{observance.name} ({eve}{observance.timing.unit.name} {prayer.count})"
+}
+
+fn formatted(pattern: Str, day: DayNumber) -> Text {
+  zone.format(pattern, time.Date.from_day_number(day).start_of_day())
+}
