@@ -1,4 +1,5 @@
 // Puts a period's schedule into words, as cards for the families and lists for the priests.
+import markup
 import time { DayNumber }
 import zone
 import ./register { Departed, Family }
@@ -90,6 +91,17 @@ pub fn Book.list(self, day: DayNumber) -> Sheet {
       ]
     }),
   }
+}
+
+pub fn Book.cards_document(self) -> Html {
+  cards = List.filled_by(@families.size, position => @card(position).html())
+  sheet.document("Family cards, {@span()}", cards)
+}
+
+pub fn Book.lists_document(self) -> Html {
+  var lists = List<Html>()
+  for day in @period.first..=@period.last { lists.push(@list(day).html()) }
+  sheet.document("Daily lists, {@span()}", lists)
 }
 
 pub fn Book.in_doubt_on(self, day: DayNumber) -> [Text] { @in_doubt.get(day) else [] }

@@ -1,4 +1,4 @@
-// The command line. This is the only module that reads or writes files.
+// The command line. This reads the office's files, and prints or saves what's made of them.
 import cli
 import io
 import time
@@ -6,6 +6,7 @@ import unicode
 import ./book { Book }
 import ./calendar { Date }
 import ./names { Directory, Mistake }
+import ./output
 import ./register { Family }
 import ./temple { Temple }
 import ./timing { Period }
@@ -18,6 +19,7 @@ data Options {
 
 type Command =
   | check  // look for mistakes in the files, and for questions that the office has to decide
+  | write(folder: cli.File, YearChoice)  // write a year's cards and lists to a folder
   | card(family: Text, YearChoice)  // print one family's card for a year
   | list(date: time.Date)  // print the priests' list for one day
   | to_roj(date: time.Date)  // convert a civil date, such as 2027-01-09, to each calendar
@@ -94,6 +96,15 @@ fn ask_office(families: [Family]) -> Outcome {
   :awaiting_decision
 }
 
+fn write_year(temple: Temple, families: [Family], folder: Path, period: Period) -> Outcome {
+  year = Book(temple, families, period)
+  output.save(folder, year)
+  io.write_stdout(
+    "Wrote {families.size.with_noun("card", "cards")} and the lists for {year.span()}.\n"
+  )
+  ask_office(families)
+}
+
 fn print_card(temple: Temple, families: [Family], id: Str, period: Period) -> Outcome {
   position = Directory("family", families.map(family => family.id)).find(id)
   only_family = families[position..position + 1]
@@ -128,6 +139,8 @@ fn run(options: Options) -> Outcome {
   temple = read_temple(office)
   match options.command {
     :check => check_records(read_families(office, temple))
+    :write(folder, year) =>
+      write_year(temple, read_families(office, temple), folder.path(), year.period(temple))
     :card(id, year) => print_card(temple, read_families(office, temple), id, year.period(temple))
     :list(date) => print_list(temple, read_families(office, temple), date.day_number())
     :to_roj(date) => print_dates(temple, date)
@@ -143,8 +156,8 @@ fn main() -> u8 {
         io.print_error(mistake.message)
         Outcome.mistake
       }
-      io.Error(error) => {
-        Log.line("remembrance: {error}")
+      else => {
+        Log.line("remembrance: {e}")
         Outcome.file_error
       }
     }

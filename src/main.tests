@@ -1,5 +1,7 @@
 // These tests run the real main on a simulated machine, which has the sample office in office/.
-import server/scenarios { CommandResult, run_command, write_file }
+import server/scenarios {
+  CommandResult, check_all_or_nothing, check_concurrent, read_file, run_command, write_file,
+}
 import ./samples { departed_csv, families_csv, temple_json }
 
 fn with_office(scene: fn()) {
@@ -145,5 +147,65 @@ test "an undecided death has no dates, and a warning wherever it might" with sce
     expect card.exit_code == 3 and card.stdout.count("Jal") == 1
     expect card.stdout.contains("The dates for Jal will follow")
     expect run_command("office card F2 --year 2026").exit_code == 0
+  })
+}
+
+fn written(name: Str) -> Text { read_file("out/{name}") else panic("{name} wasn't written") }
+
+test "write saves a sheet for each family and each day, and the open questions" with scenarios {
+  with_office(() => {
+    add_departed("F1,<b>જાલ</b> & Co,2026-01-05,,,,,")
+    result = run_command("office write out --year 2026")
+    expect result.exit_code == 3
+    expect result.stdout == "Wrote 4 cards and the lists for 1 January 2026 to 31 December 2026.\n"
+    expect written("questions.txt") == result.stderr
+    expect written("cards.html").count("<section>") == 4
+    expect written("lists.html").count("<section>") == 365
+    expect written("cards.html").contains("The dates for &lt;b&gt;જાલ&lt;/b&gt; &amp; Co will")
+
+    add_departed("F1,Jal,2026-01-05,,Din,Amardad,,")
+    expect run_command("office write out --year 2026").exit_code == 0
+    expect read_file("out/questions.txt") is none
+    expect written("cards.html").contains("<td>Chaharum (day 4)</td><td>Jal</td>")
+  })
+}
+
+test "a mistake in the records leaves the last year's files as they were" with scenarios {
+  with_office(() => {
+    expect run_command("office write out --year 2025").exit_code == 0
+    add_departed("F9,Jal,2026-01-05,,,,,")
+    expect run_command("office write out --year 2026").exit_code == 1
+    expect written("cards.html").contains("1 January 2025 to")
+  })
+}
+
+test "write never replaces a folder that has other files" with scenarios {
+  with_office(() => {
+    expect run_command("office write office --year 2026") == CommandResult {
+      exit_code: 1,
+      stderr: "the output folder isn't replaced, since it has 'departed.csv' in it\n",
+    }
+
+    expect read_file("office/departed.csv") == departed_csv
+
+    write_file("out/cards.html/letter.txt", "keep")
+    expect run_command("office write out --year 2026").exit_code == 1
+    expect written("cards.html/letter.txt") == "keep"
+  })
+}
+
+test "whatever fails, the cards and the lists are both old or both new" with scenarios {
+  set_time_limit(120s)
+  with_office(() => {
+    write_file("out/cards.html", "old")
+    write_file("out/lists.html", "old")
+    check_all_or_nothing("office write out --year 2026")
+  })
+}
+
+test "two writes at once act as if one ran after the other" with scenarios {
+  set_time_limit(120s)
+  with_office(() => {
+    check_concurrent("office write out --year 2025", "office write out --year 2026", busy: ["busy"])
   })
 }
