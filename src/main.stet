@@ -19,7 +19,7 @@ data Options {
 
 type Command =
   | check  // look for mistakes in the files, and for questions that the office has to decide
-  | write(folder: cli.File, YearChoice)  // write a year's cards and lists to a folder
+  | write(folder: cli.File, YearChoice)  // write a year's cards, lists and work to a folder
   | card(family: Text, YearChoice)  // print one family's card for a year
   | list(date: time.Date)  // print the priests' list for one day
   | to_roj(date: time.Date)  // convert a civil date, such as 2027-01-09, to each calendar
@@ -100,7 +100,7 @@ fn write_year(temple: Temple, families: [Family], folder: Path, period: Period) 
   year = Book(temple, families, period)
   output.save(folder, year)
   io.write_stdout(
-    "Wrote {families.size.with_noun("card", "cards")} and the lists for {year.span()}.\n"
+    "Wrote {families.size.with_noun("card", "cards")}, the lists and the work for {year.span()}.\n"
   )
   ask_office(families)
 }

@@ -157,10 +157,12 @@ test "write saves a sheet for each family and each day, and the open questions" 
     add_departed("F1,<b>જાલ</b> & Co,2026-01-05,,,,,")
     result = run_command("office write out --year 2026")
     expect result.exit_code == 3
-    expect result.stdout == "Wrote 4 cards and the lists for 1 January 2026 to 31 December 2026.\n"
+    expect result.stdout
+      == "Wrote 4 cards, the lists and the work for 1 January 2026 to 31 December 2026.\n"
     expect written("questions.txt") == result.stderr
     expect written("cards.html").count("<section>") == 4
     expect written("lists.html").count("<section>") == 365
+    expect written("work.html").count("<section>") == 12
     expect written("cards.html").contains("The dates for &lt;b&gt;જાલ&lt;/b&gt; &amp; Co will")
 
     add_departed("F1,Jal,2026-01-05,,Din,Amardad,,")

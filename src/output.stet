@@ -5,10 +5,12 @@ import system
 import ./book { Book }
 import ./names { Mistake }
 import ./register
+import ./work
 
 table OutputFile | file_name: Str {
   cards          | "cards.html"
   lists          | "lists.html"
+  work           | "work.html"
   questions      | "questions.txt"
 }
 
@@ -16,6 +18,7 @@ fn OutputFile.contents(self, year: Book) -> Text {
   match self {
     :cards => year.cards_document().text()
     :lists => year.lists_document().text()
+    :work => work.document(year).text()
     :questions => register.questions(year.families).join("")
   }
 }

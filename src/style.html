@@ -11,6 +11,11 @@
   h1 { margin: 0 0 0.2em; font-size: 18pt; color: #8a3b12; }
   p { margin: 0; }
   .warning { font-weight: bold; color: #a00; }
+  .month { table-layout: fixed; }
+  .month td { height: 8em; border: 1px solid #ccc; font-size: 8pt; overflow-wrap: anywhere; }
+  .month .outside { color: #aaa; }
+  .month .total { font-weight: bold; }
+  h2 { margin: 0; font-size: 12pt; color: #8a3b12; }
   @media screen {
     body { background: #f3efe7; }
     section { max-width: 55em; margin: 1.5em auto; padding: 2em; background: white; }

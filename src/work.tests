@@ -1,0 +1,36 @@
+import ./samples { civil_day, families_with, sample_temple }
+import ./timing { Period }
+
+fn work_html(rows: Str, first: Str, last: Str) -> Text {
+  temple = sample_temple()
+  families = families_with(rows)
+  period = Period { first: civil_day(first), last: civil_day(last) }
+  document(Book(temple, families, period)).text()
+}
+
+test "each day and each month has its prayers and their time" {
+  rows = """
+    F1,Jal,2026-01-05,12:00,,,,Sarosh; Uthamna
+    F2,Dina,2026-01-06,12:00,,,,Sarosh
+    F2,Boman,2026-01-05,,,,,Chaharum
+    """
+  html = work_html(rows, "2026-01-01", "2026-02-28")
+  expect html.contains(
+    "<td id='2026-01-07'><h2>7</h2><p class='total'>3 prayers, 3h 00m</p>"
+      + "<p>2 × Sarosh</p><p>1 × Uthamna</p><p class='warning'>1 undecided</p></td>"
+  )
+  expect html.contains("<td id='2026-01-09'><h2>9</h2></td>")
+  expect html.contains(
+    "January 2026</h1>\n<p>Expected work at Sample Agiary, Mumbai: 7 prayers, 6h 00m"
+  )
+  expect html.contains("February 2026</h1>\n<p>Expected work at Sample Agiary, Mumbai: 0 prayers")
+}
+
+test "days sit under their weekdays, and those outside the period are marked" {
+  html = work_html("", "2026-01-02", "2026-01-31")
+  expect html.contains(
+    "<tr><td></td><td></td><td></td><td class='outside'>1</td><td id='2026-01-02'>"
+  )
+  expect html.contains("<tr><td id='2026-01-05'>")
+  expect html.contains("<h2>31</h2></td><td></td></tr>")
+}
