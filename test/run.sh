@@ -23,6 +23,14 @@ sample=$(dirname "$0")/../sample
 expect_exit 0 "$PROGRAM" "$sample" to-roj 2026-08-15
 expect_text out 'Shahenshahi  Roj Hormazd, Mah Fravardin, 1396'
 
+expect_exit 0 "$PROGRAM" "$sample" check
+expect_text out '4 families, 7 departed, 0 awaiting a decision'
+
+# The second run replaces the first one's folder.
+expect_exit 0 "$PROGRAM" "$sample" write printed --year 2026
+expect_exit 0 "$PROGRAM" "$sample" write printed --year 1396 --calendar Shahenshahi
+expect_text printed/cards.html '15 August 2026 to 14 August 2027'
+
 expect_exit 2 "$PROGRAM" missing to-roj 2026-08-15
 expect_text err 'no such file or folder'
 
