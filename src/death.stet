@@ -56,6 +56,12 @@ fn DayBoundary.start_on(self, day: DayNumber) -> MinuteOfDay {
 }
 
 fn DayBoundary.prayer_day(self, minute: Minute) -> DayNumber {
+  // A prayer day runs from its own start until the next day's.
+  claim result * minutes_per_day + @start_on(result) <= minute
+  claim if DayNumber.of(result + 1) is some(next) {
+    minute < next * minutes_per_day + @start_on(next)
+  }
+
   day = minute.floor_div(minutes_per_day)
   if minute.floor_mod(minutes_per_day) < @start_on(day) { day - 1 } else { day }
 }
