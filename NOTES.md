@@ -9,6 +9,8 @@
   the lists and the work calendar, so that they can be checked against each other.
 - **Are Muktad and Farvardegan remembrances in the spec's sense?** They fall on the same days for
   everyone, and not on anniversaries, so they're left out.
+- **What about an old record with a roj and mah but no year?** It's refused, since the year decides
+  which observances are still due. An estimated year changes only that and the printed count.
 
 ## Rules that must always hold
 
@@ -23,3 +25,30 @@
    guesses.
 6. A record with a mistake in it is never passed over in silence.
 7. The calendar of work counts exactly what's on the priests' lists.
+
+## Other rules
+
+- A prayer day is listed under the civil date on which it begins, even for a prayer in its last
+  hours, before the next dawn.
+- A death at the very minute of the day boundary belongs to the new day.
+- Times are compared with the boundary as they're written, with no time zones. For a death abroad,
+  leave out the time and give the roj and mah, or leave out the date too and give the year.
+- A roj, mah or year that disagrees with the row's date and time is a mistake. In a row with no
+  date, the time isn't read.
+- A time such as 5:30 is refused, since it may mean the evening.
+- The office is asked about every undecided death, even one with nothing due in the year. `card`
+  asks only about its own family.
+- After a death on an additional day, month 1 is the first mah of the new year.
+- A death after today, in every time zone, is a mistake.
+- The same name in the same family, with the same possible day of death, is a mistake. Two families
+  may remember the same person, who is then listed for each.
+- An observance that's named twice in one record is kept once.
+- One mistake in the records stops `check`, `write`, `card` and `list`. All the rows that have one
+  are reported, but departed.csv isn't checked until families.csv is right.
+- Blank rows and extra columns in the records are ignored. An unknown field in temple.json is a
+  mistake.
+- Every family gets a card and every day a list, even an empty one. Lists follow the order of the
+  observances in temple.json, then of the families, then of the records.
+- `write` replaces its folder only if that holds nothing but files with the names that it writes.
+  The folder above it has to exist.
+- Civil dates are Gregorian, from the year 0 to 9999.
