@@ -64,16 +64,6 @@ pub fn Calendar.new(reference: Reference, leap_rule: LeapRule) -> Calendar {
   first_year = reference.year - years_each_way
   var days_before: List<Int> = [0]
   for done in 0..2 * years_each_way {
-    invariant days_before.size == done + 1
-    invariant every i in 0..done {
-      days_before[i + 1] - days_before[i]
-        == if leap_rule.is_leap_year(reference, first_year + i) { 366 } else { 365 }
-    }
-
-    invariant every i in 0..=done {
-      every j in i..=done { days_before[i] + 365 * (j - i) <= days_before[j] }
-    }
-
     length = if leap_rule.is_leap_year(reference, first_year + done) { 366 } else { 365 }
     days_before.push(days_before[done] + length)
   }

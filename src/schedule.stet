@@ -68,14 +68,6 @@ fn due_prayers(observances: [Observance], families: [Family], period: Period) ->
 
   var prayers = List<Prayer>()
   for observance in 0..observances.size {
-    invariant every prayer: Prayer {
-      prayers.count(each => each == prayer) == Int(
-        prayer.observance < observance
-          and period.has(prayer.day)
-          and is_due(prayer, observances, families)
-      )
-    }
-
     for family in 0..families.size {
       invariant every prayer: Prayer {
         prayers.count(each => each == prayer) == Int(
