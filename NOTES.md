@@ -17,8 +17,8 @@
 1. Converting a date to a family's calendar and back gives the same day.
 2. Each observance that a family asked for is on its card once, and on the priests' list for that
    day once. Nothing else is on either.
-3. An anniversary keeps the roj (day name) and mah (month) of the death, in the family's own
-   calendar. Only the family's custom moves one, and only where that day doesn't exist.
+3. An anniversary keeps the roj (day name) of the death, and a yearly one its mah (month) too, in
+   the family's own calendar. Only the family's custom moves one, where that day doesn't exist.
 4. No month's or year's remembrance is skipped or kept twice, even for a death on a Gatha day or a
    leap day, and none is kept before the death.
 5. When an unknown time of death could change the date, the office is asked. The program never

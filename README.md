@@ -72,9 +72,9 @@ Proved, for every input on which the program doesn't stop with an error:
 - Each requested observance that falls in the year, for a death whose day is known, is scheduled once
   for its family's card and once for its day's list, and nothing else is. Each card and list has as
   many rows as that.
-- An anniversary has the roj and mah of the death, or the custom's substitute where there's no such
-  day. None is before the death, and successive ones are 30 to 36 days apart for months, and 365 or
-  366 for years.
+- A monthly anniversary has the roj of the death, and a yearly one has its roj and mah, or else the
+  custom's substitute where there's no such day. None is before the death, and successive ones are
+  30 to 36 days apart for months, and 365 or 366 for years.
 - The work that's counted for a list has that list's number of each observance, and their minutes.
 
 Only tested: reading the files, including the leap rules, the table of day boundaries, each `when`
