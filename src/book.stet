@@ -17,6 +17,11 @@ pub type Book {
 }
 
 pub fn Book.new(temple: Temple, families: [Family], period: Period) -> Book {
+  // What's claimed of a schedule holds of the book's, for these families and this period.
+  claim identical(result.temple, temple) and identical(result.families, families)
+  claim result.period == period
+  claim identical(result.schedule, Schedule(temple.observances, families, period))
+
   Book {
     temple,
     families,
@@ -52,7 +57,19 @@ fn people_in_doubt(
 }
 
 pub fn Book.card(self, position: Size) -> Sheet {
+  claim result.title == @families[position].label()
+
+  // The rows are the family's prayers, each with its own day, observance and person.
   claim result.rows.size == @schedule.card(position).size
+  spec kept_in = @families[position].almanac
+  claim every at, prayer in @schedule.card(position) {
+    result.rows[at] == [
+      formatted("%a %d %b %Y", prayer.day),
+      kept_in.day_name(kept_in.calendar.date_of(prayer.day).day),
+      @observance_name(prayer),
+      @families[position].departed[prayer.person].name,
+    ]
+  }
 
   family = @families[position]
   almanac = family.almanac
@@ -74,7 +91,18 @@ pub fn Book.card(self, position: Size) -> Sheet {
 }
 
 pub fn Book.list(self, day: DayNumber) -> Sheet {
+  claim result.title == formatted("%A %-d %B %Y", day)
+
+  // The rows are the day's prayers, each with its own observance, person and family.
   claim result.rows.size == @schedule.list(day).size
+  claim every at, prayer in @schedule.list(day) {
+    result.rows[at] == [
+      @observance_name(prayer),
+      @families[prayer.family].departed[prayer.person].name,
+      @families[prayer.family].label(),
+      @families[prayer.family].almanac.name,
+    ]
+  }
 
   Sheet {
     title: formatted("%A %-d %B %Y", day),
@@ -112,6 +140,9 @@ pub fn Book.span(self) -> Text {
 
 // Returns a name such as "Baj (year 7)".
 fn Book.observance_name(self, prayer: Prayer) -> Text {
+  claim result.starts_with(@temple.observances[prayer.observance].name)
+  claim result.ends_with(" {prayer.count})")
+
   observance = @temple.observances[prayer.observance]
   eve = if observance.timing.is_eve { "eve of " } else { "" }
   "{observance.name} ({eve}{observance.timing.unit.name} {prayer.count})"
