@@ -148,6 +148,10 @@ fn read_death(row: DepartedRow, family: Family) -> DayOfDeath {
 }
 
 fn possible_dates(died: DayOfDeath, almanac: Almanac) -> List<Text> {
+  spec days = died.possible_days()
+  claim if days.0 <= days.1 { result.size == days.1 - days.0 + 1 }
+  claim every day in days.0..=days.1 { result[day - days.0] == almanac.date_name(day) }
+
   (first, last) = died.possible_days()
   var dates = List<Text>()
   for day in first..=last { dates.push(almanac.date_name(day)) }
@@ -158,6 +162,12 @@ fn possible_dates(died: DayOfDeath, almanac: Almanac) -> List<Text> {
 pub fn questions(families: [Family]) -> List<Text> {
   claim result.size
     == families.sum(family => family.departed.count(person => person.died is :undecided(..)))
+
+  // Each one is about its own person, in the order of the families and then of their records.
+  claim result == families.flat_map(family => {
+    undecided = family.departed.filter(person => person.died is :undecided(..))
+    undecided.map(person => question(family, person))
+  })
 
   var asked = List<Text>()
   for family in families {
@@ -170,6 +180,14 @@ pub fn questions(families: [Family]) -> List<Text> {
 }
 
 fn question(family: Family, person: Departed) -> Text {
+  // It gives the row, the person and the family, and offers each day that the death may have been.
+  claim result.starts_with(
+    "departed.csv, row {person.row}: on which day did {person.name}, of {family.label()}, die?"
+  )
+  claim if person.died is :undecided(first, last) {
+    every day in first..=last { result.contains(family.almanac.date_name(day)) }
+  }
+
   choices = possible_dates(person.died, family.almanac).map(date => "  - {date}\n").join("")
   """
     departed.csv, row {person.row}: on which day did {person.name}, of {family.label()}, die?
