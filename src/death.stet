@@ -72,6 +72,11 @@ pub type TimeOfDeath { earliest: Minute, latest: Minute } where earliest <= late
 // `clock` is a time, two times with a hyphen between them, "unknown" or blank. If the second time
 // is before the first, it's on the morning after `date`.
 pub fn TimeOfDeath.parse(date: time.Date, clock: Str) -> TimeOfDeath {
+  // With no time, every minute of the date is possible.
+  claim if succeeds and (clock.is_empty() or clock.equals_no_case_ascii("unknown")) {
+    result.earliest == date.day_number() * 1440 and result.latest == result.earliest + 1439
+  }
+
   (earliest, latest) = parse_clock_range(clock) else fail Mistake {
     message: "the time '{clock}' isn't like 05:30, 17:30, 23:00-05:00 or unknown",
   }
@@ -92,6 +97,11 @@ fn parse_clock_range(text: Str) -> (Int, Int)? {
   earliest = try parse_clock(first.trim())
   latest = try parse_clock((second else first).trim())
   (earliest, if latest < earliest { latest + minutes_per_day } else { latest })
+}
+
+// Says whether one of the possible times of the death is in this prayer day.
+pub spec fn TimeOfDeath.may_be_on(self, day: Int, boundary: DayBoundary) -> Bool {
+  any minute in @earliest..=@latest { boundary.prayer_day(minute) == day }
 }
 
 // An undecided death may have been on any day from `first` to `last`.
@@ -115,8 +125,24 @@ pub fn day_of_death(time_of_death: TimeOfDeath, boundary: DayBoundary) -> DayOfD
       }
   }
 
+  // Every day that's on offer is a possible one, even the middle one of three.
+  claim every day: DayNumber {
+    time_of_death.may_be_on(day, boundary)
+      == (result.possible_days().0 <= day <= result.possible_days().1)
+  }
+
   first = boundary.prayer_day(time_of_death.earliest)
   last = boundary.prayer_day(time_of_death.latest)
+
+  // A day between these two begins during the time of death.
+  prove every day in first + 1..last { time_of_death.may_be_on(day, boundary) } by {
+    spec start = day * minutes_per_day + boundary.start_on(day)
+    prove time_of_death.earliest <= start <= time_of_death.latest
+    prove boundary.prayer_day(start) == day
+  }
+
+  prove time_of_death.may_be_on(first, boundary) and time_of_death.may_be_on(last, boundary)
+
   if first == last { :known(first) } else { :undecided(first, last) }
 }
 

@@ -116,9 +116,55 @@ fn read_observances(cell: Str, temple: Temple, custom: Custom) -> Set<Size> {
   Set.of(cell.split(';').map(name => temple.find_observance(name.trim())))
 }
 
+// Says whether the row's roj and mah, and its year if it has one, are those of this day.
+spec fn DepartedRow.names(self, day: DayNumber, almanac: Almanac) -> Bool {
+  date = almanac.calendar.date_of(day)
+  almanac.find_day(@roj, @mah) returns named
+    and date.day == named
+    and (@year is none or @year == date.year)
+}
+
+// Says whether nothing that the row has rules out a death on this day.
+spec fn DepartedRow.allows(self, day: DayNumber, family: Family) -> Bool {
+  fits_time = if @date is some(date) {
+    TimeOfDeath.parse(date, @time) returns time_of_death
+      and time_of_death.may_be_on(day, family.custom.day_boundary)
+  } else {
+    true
+  }
+
+  fits_time and (@roj.is_empty() or @names(day, family.almanac))
+}
+
+// Says whether the row gives a date, or else a whole date in the family's calendar.
+spec fn DepartedRow.is_complete(self) -> Bool {
+  if @roj.is_empty() {
+    @date is not none and @mah.is_empty() and @year is none
+  } else {
+    @date is not none or @year is not none
+  }
+}
+
 // A record has a civil date, or the date in the family's calendar, or both. With both, the roj is
 // the office's decision among the days that the civil date and the time allow.
 fn read_death(row: DepartedRow, family: Family) -> DayOfDeath {
+  // Nothing is guessed. A day is known only if it's the one day that the row allows, and an
+  // undecided death keeps every day that it allows.
+  claim if succeeds {
+    every day: DayNumber {
+      row.allows(day, family) == (result.possible_days().0 <= day <= result.possible_days().1)
+    }
+  }
+
+  // The office's roj settles the day, and nobody is asked to choose among fewer than two.
+  claim if succeeds and result is :undecided(first, last) { row.roj.is_empty() and first < last }
+
+  // A row is refused only if it's incomplete, or no day fits it.
+  claim if succeeds { row.is_complete() }
+  claim every day: DayNumber {
+    if row.is_complete() and row.allows(day, family) { succeeds }
+  }
+
   if row.roj.is_empty() and (not row.mah.is_empty() or row.year is not none) {
     fail Mistake { message: "a mah or a year needs a roj" }
   }

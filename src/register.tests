@@ -24,6 +24,21 @@ test death_in {
   ",,Behram,Tir,1972"                      => "the death is in the future, on 2602-07-16"
 }
 
+// The sun rises at 06:43 on 31 March and at 06:34 on 1 April, so this time has both sunrises in it.
+fn three_day_death(decision: Str) -> Text { death_in("2025-03-31,06:40-06:35,{decision}") }
+
+test three_day_death {
+  ",,"               => "Roj Rashne, Mah Avan, 1394 or Roj Fravardin, Mah Avan, 1394 or Roj Behram, Mah Avan, 1394"
+  "Rashne,Avan,"     => "Roj Rashne, Mah Avan, 1394"
+  "Fravardin,Avan,"  => "Roj Fravardin, Mah Avan, 1394"
+  "Behram,Avan,1394" => "Roj Behram, Mah Avan, 1394"
+}
+
+test "the office can't choose a day just outside the three" {
+  decision = each("Srosh,Avan,", "Ram,Avan,", "Fravardin,Adar,", "Fravardin,Avan,1393")
+  expect three_day_death(decision).starts_with("the roj, mah or year disagrees")
+}
+
 test "a roj can't overrule the date and time" {
   cells = each("03:00,Hormazd,Fravardin,", "03:00,Vahishtoisht Gatha,,1395", ",Bahman,Fravardin,")
   expect death_in("2025-08-15,{cells}").starts_with(
