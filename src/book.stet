@@ -2,7 +2,8 @@
 import markup
 import time { DayNumber }
 import zone
-import ./register { Departed, Family }
+import ./doubt { InDoubt }
+import ./register { Family }
 import ./schedule { Prayer, Schedule }
 import ./sheet { Sheet }
 import ./temple { Temple }
@@ -13,7 +14,7 @@ pub type Book {
   pub readonly families: [Family],
   pub readonly period: Period,
   pub readonly schedule: Schedule,
-  in_doubt: Map<DayNumber, List<Text>>,
+  in_doubt: Map<DayNumber, List<InDoubt>>,
 }
 
 pub fn Book.new(temple: Temple, families: [Family], period: Period) -> Book {
@@ -22,38 +23,21 @@ pub fn Book.new(temple: Temple, families: [Family], period: Period) -> Book {
   claim result.period == period
   claim identical(result.schedule, Schedule(temple.observances, families, period))
 
+  // The priests are warned of someone once on each day that they may be due, and on no other.
+  claim every day: DayNumber {
+    every who: InDoubt {
+      result.in_doubt_on(day).count(each => each == who)
+        == Int(period.has(day) and doubt.may_be_due(who, day, temple.observances, families))
+    }
+  }
+
   Book {
     temple,
     families,
     period,
     schedule: Schedule(temple.observances, families, period),
-    in_doubt: people_in_doubt(temple, families, period),
+    in_doubt: doubt.people_in_doubt(temple.observances, families, period),
   }
-}
-
-// Names, for each day, the people with an undecided death who may turn out to be due on it.
-fn people_in_doubt(
-  temple: Temple,
-  families: [Family],
-  period: Period,
-) -> Map<DayNumber, List<Text>> {
-  var in_doubt = Map<DayNumber, List<Text>>()
-  for family in families {
-    for person in family.departed {
-      :undecided(first, last) = person.died else continue
-      var supposed = Family { ..family, departed: [] }
-      for day in first..=last {
-        supposed.departed.push(Departed { ..person, died: :known(day) })
-      }
-
-      possible = Schedule(temple.observances, [supposed], period)
-      for day in Set.of(possible.card(0).map(prayer => prayer.day)) {
-        in_doubt.get_or_insert(day, []).push("{person.name}, of {family.label()}")
-      }
-    }
-  }
-
-  in_doubt
 }
 
 pub fn Book.card(self, position: Size) -> Sheet {
@@ -69,6 +53,13 @@ pub fn Book.card(self, position: Size) -> Sheet {
       @observance_name(prayer),
       @families[position].departed[prayer.person].name,
     ]
+  }
+
+  // There's a warning for each of its undecided deaths, which names the person.
+  spec waiting = @families[position].departed.filter(person => person.died is :undecided(..))
+  claim result.warnings.size == waiting.size
+  claim every at, person in waiting {
+    result.warnings[at].starts_with("The dates for {person.name} ")
   }
 
   family = @families[position]
@@ -104,10 +95,22 @@ pub fn Book.list(self, day: DayNumber) -> Sheet {
     ]
   }
 
+  // There's a warning for each person in doubt, which names them and their family.
+  claim result.warnings.size == @in_doubt_on(day).size
+  claim every at, who in @in_doubt_on(day) {
+    result.warnings[at].ends_with(
+      "{@families[who.family].departed[who.person].name}, of {@families[who.family].label()}"
+    )
+  }
+
   Sheet {
     title: formatted("%A %-d %B %Y", day),
     details: @temple.almanacs.map(almanac => "{almanac.name}: {almanac.date_name(day)}"),
-    warnings: @in_doubt_on(day).map(person => "May be due today, so ask the office: {person}"),
+    warnings: @in_doubt_on(day).map(who => {
+      family = @families[who.family]
+      name = family.departed[who.person].name
+      "May be due today, so ask the office: {name}, of {family.label()}"
+    }),
     columns: ["Observance", "Name", "Family", "Calendar"],
     rows: @schedule.list(day).map(prayer => {
       family = @families[prayer.family]
@@ -132,7 +135,7 @@ pub fn Book.lists_document(self) -> Html {
   sheet.document("Daily lists, {@span()}", lists)
 }
 
-pub fn Book.in_doubt_on(self, day: DayNumber) -> [Text] { @in_doubt.get(day) else [] }
+pub fn Book.in_doubt_on(self, day: DayNumber) -> [InDoubt] { @in_doubt.get(day) else [] }
 
 pub fn Book.span(self) -> Text {
   "{formatted("%-d %B %Y", @period.first)} to {formatted("%-d %B %Y", @period.last)}"

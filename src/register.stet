@@ -3,6 +3,7 @@ import csv
 import time { DayNumber }
 import unicode
 import ./almanac { Almanac }
+import ./anniversaries { Reckoning }
 import ./calendar { Date, Year }
 import ./death { DayOfDeath, TimeOfDeath }
 import ./names { Directory, Mistake, Name }
@@ -17,6 +18,10 @@ pub data Family {
 }
 
 pub fn Family.label(self) -> Text { "{@name} ({@id})" }
+
+pub fn Family.reckoning(self, died: DayNumber) -> Reckoning {
+  Reckoning { calendar: @almanac.calendar, substitutes: @custom.substitutes, died }
+}
 
 pub data Departed {
   name: Text,

@@ -117,13 +117,7 @@ fn family_prayers(
 
     if not departed.observances.has(observance) { continue }
     :known(died) = departed.died else continue
-    reckoning = Reckoning {
-      calendar: record.almanac.calendar,
-      substitutes: record.custom.substitutes,
-      died,
-    }
-
-    occurrences = observances[observance].timing.occurrences(reckoning, period)
+    occurrences = observances[observance].timing.occurrences(record.reckoning(died), period)
     prayers.append(as_prayers(occurrences, observance, family, person))
   }
 

@@ -84,3 +84,16 @@ pub fn Timing.occurrences(self, reckoning: Reckoning, period: Period) -> List<Oc
 
   found
 }
+
+pub spec fn Timing.falls_on(self, reckoning: Reckoning, day: DayNumber) -> Bool {
+  any count: Int { @is_due(reckoning, day, count) }
+}
+
+// Returns the days of the occurrences.
+pub fn Timing.days(self, reckoning: Reckoning, period: Period) -> Set<DayNumber> {
+  claim every day: DayNumber {
+    result.has(day) == (period.has(day) and @falls_on(reckoning, day))
+  }
+
+  Set.of(@occurrences(reckoning, period).map(occurrence => occurrence.day))
+}
