@@ -68,8 +68,13 @@ pub fn read_families(
     edit family = families[position]
     died = read_death(row, family)
     (first, last) = died.possible_days()
-    if first > today {
-      fail Mistake { message: "the death is in the future, on {time.Date.from_day_number(first)}" }
+
+    // A death before dawn tomorrow would be in today's prayer day, so the civil date counts too.
+    earliest = max(first, row.date?.day_number() else first)
+    if earliest > today {
+      fail Mistake {
+        message: "the death is in the future, on {time.Date.from_day_number(earliest)}",
+      }
     }
 
     for day in first..=last {

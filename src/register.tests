@@ -46,6 +46,18 @@ test "a roj can't overrule the date and time" {
   )
 }
 
+test "a death tomorrow is refused even before dawn, but one at any time today isn't" {
+  clock = each("03:00", "12:00", "", "23:00-08:00")
+  expect death_in("2027-01-10,{clock},,,") == "the death is in the future, on 2027-01-10"
+  expect death_in("2027-01-09,{clock},,,").starts_with("Roj ")
+}
+
+test "the office can't choose tomorrow" {
+  expect death_in(",,Zamyad,Amardad,1396") == "Roj Zamyad, Mah Amardad, 1396"
+  expect death_in(each(",,Mareshpand,Amardad,1396", "2027-01-09,23:00-08:00,Mareshpand,Amardad,"))
+    == "the death is in the future, on 2027-01-10"
+}
+
 test "each undecided death gets its own question, which offers every possible day" {
   families = families_with("""
     F2,Boman,1960-03-31,06:40-06:35,,,,
