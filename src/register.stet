@@ -7,6 +7,7 @@ import ./anniversaries { Reckoning }
 import ./calendar { Date, Year }
 import ./death { DayOfDeath, TimeOfDeath }
 import ./names { Directory, Mistake, Name }
+import ./rows
 import ./temple { Custom, Temple }
 
 pub data Family {
@@ -94,28 +95,15 @@ pub fn read_families(
 // Goes on after a row that has a mistake, and then fails with a line for each.
 fn each_row<T: csv.Csv + Owned>(file: Str, text: Str, handle: fn(T, Size) fails Mistake) {
   var mistakes = List<Text>()
-  {
-    var reader = csv.named_reader(text, ',')
-    reader.rename_columns(name => name.trim().lower_ascii())
-    for column in csv.column_names<T>() {
-      if not reader.names.has(column) {
-        fail Mistake { message: "{file}: there's no column called '{column}'" }
+  for row in rows.read<T>(file, text) {
+    {
+      match row.content {
+        :record(record) => handle(record, row.number)
+        :unreadable(why) => fail Mistake { message: why }
       }
+    } catch mistake {
+      mistakes.push("{file}, row {row.number}: {mistake.message}")
     }
-
-    while reader.next() {
-      if reader.row.all(cell => cell.is_blank()) { continue }
-      handle(reader.decode<T>(csv.RecordOptions { trim_cells: true }), reader.row_number) catch e {
-        message = match e {
-          Mistake(mistake) => mistake.message
-          csv.RecordError(error) => "{error.column}: {error.message}"
-        }
-
-        mistakes.push("{file}, row {reader.row_number}: {message}")
-      }
-    }
-  } catch csv.ParseError(error) {
-    mistakes.push("{file}: {error}")
   }
 
   if not mistakes.is_empty() { fail Mistake { message: mistakes.join("\n") } }

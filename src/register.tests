@@ -96,21 +96,24 @@ test "someone can't be entered twice, but can share a name or be remembered by t
 }
 
 test "every row that has a mistake is reported" {
-  rows = """
+  lines = """
     F9,Jal,2025-01-01,,,,,
     ,,,,,,,
     F1,Dina,01/02/2025,,,,,
     F1,,2025-01-01,,,,,
     F1,Roda,2025-01-01,,,,,Bhaj
     F1,Sam
+    ,,,
+    F1,Noshir,2025-01-01,5:30,,,,
     """
-  expect families_with(rows) fails Mistake {
+  expect families_with(lines) fails Mistake {
     message: """
       departed.csv, row 2: there's no family called 'F9'
       departed.csv, row 4: date: must be a date, such as 2026-01-02
       departed.csv, row 5: name: can't be blank, or have a tab or a line break in it
       departed.csv, row 6: there's no observance called 'Bhaj'
-      departed.csv: a row has a different number of cells than the header, on line 7
+      departed.csv, row 7: a row has a different number of cells than the header, on line 7
+      departed.csv, row 9: the time '5:30' isn't like 05:30, 17:30, 23:00-05:00 or unknown
       """,
   }
 }

@@ -1,0 +1,72 @@
+// Splits one of the office's CSV files into its rows.
+import csv
+import ./names { Mistake }
+
+// A row that isn't blank. `number` is the one that a spreadsheet shows beside it.
+pub data Row<T> { number: Size, content: Content<T> }
+pub type Content<T> = record(T) | unreadable(why: Text)
+
+// Goes on past a row that can't be read, and only fails for a mistake in the header.
+pub fn read<T: csv.Csv + Owned>(file: Str, text: Str) -> List<Row<T>> {
+  var reader = csv.named_line_reader(',')
+  reader.reread_after_error = true  // A stray quote then costs only its own line.
+  reader.max_row_bytes = Size.largest()
+
+  // This reader can't rename columns, so it's given our header, and takes the file's for a row.
+  _ = reader.add_line(plain_header(file, text, csv.column_names<T>()))
+
+  var rows = List<Row<T>>(), is_header = true, lines_read = 0, breaks_in_cells = 0
+  lines = text.lines()
+  loop {
+    step = if reader.reread_next() is some(again) {
+      again
+    } else if lines.get(lines_read) is some(line) {
+      lines_read += 1
+      reader.add_line(line)
+    } else if reader.is_mid_row() {
+      reader.end()
+    } else {
+      return rows
+    }
+
+    if step is :need_input { continue }
+    if not is_header and content_of<T>(reader, step) is some(content) {
+      rows.push(Row { number: reader.line - 1 - breaks_in_cells, content })
+    }
+
+    is_header = false
+    breaks_in_cells += reader.raw_lines().trim_end().count(byte => byte == '\n')
+  }
+}
+
+// Returns the file's header in lower case, with no names for the columns that aren't wanted.
+fn plain_header(file: Str, text: Str, wanted: [Text]) -> Text {
+  {
+    var reader = csv.named_reader(text, ',')
+    reader.rename_columns(name => name.trim().lower_ascii())
+    for column in wanted {
+      if not reader.names.has(column) {
+        fail Mistake { message: "{file}: there's no column called '{column}'" }
+      }
+    }
+
+    reader.names.map(name => if wanted.has(name) { name } else { "" }).join(",")
+  } catch csv.ParseError(error) {
+    fail Mistake { message: "{file}: {error}" }
+  }
+}
+
+// Returns none for a blank row, however many cells it has.
+fn content_of<T: csv.Csv + Owned>(reader: csv.LineReader, step: csv.LineResult) -> Content<T>? {
+  if step is :invalid(kind) {
+    if reader.raw_lines().all(byte => byte == ',' or byte is ' ' | '\t' | '\n') { return none }
+    return :unreadable("{csv.ParseError { line: reader.error_line() - 1, kind }}")
+  }
+
+  if reader.row.all(cell => cell.is_blank()) { return none }
+  record = reader.decode<T>(csv.RecordOptions { trim_cells: true }) catch error {
+    return :unreadable("{error.column}: {error.message}")
+  }
+
+  :record(record)
+}
