@@ -78,11 +78,14 @@ pub fn read_families(
       }
     }
 
+    var first_row = row_number
     for day in first..=last {
       seen = rows_seen.get_or_insert((position, unicode.name_key(row.name), day), row_number)
-      if seen != row_number {
-        fail Mistake { message: "{row.name} is already in row {seen}" }
-      }
+      first_row = min(first_row, seen)
+    }
+
+    if first_row != row_number {
+      fail Mistake { message: "{row.name} is already in row {first_row}" }
     }
 
     observances = read_observances(row.observances, temple, family.custom)

@@ -95,6 +95,23 @@ test "someone can't be entered twice, but can share a name or be remembered by t
   expect families_with(first + "F1,Jal,1960-01-02,,,,,\nF2,Jal,2025-01-02,,,,,") succeeds
 }
 
+test "a repeat is found on any possible day, even of a row that's itself a repeat" {
+  lines = """
+    F1,Jal,2025-03-30,12:00,,,,
+    F1,Jal,2025-03-31,06:40-06:35,,,,
+    F1,Jal,2025-03-31,12:00,,,,
+    F1,Jal,2025-04-01,12:00,,,,
+    F1,Jal,2025-04-02,12:00,,,,
+    """
+  expect families_with(lines) fails Mistake {
+    message: """
+      departed.csv, row 3: Jal is already in row 2
+      departed.csv, row 4: Jal is already in row 3
+      departed.csv, row 5: Jal is already in row 3
+      """,
+  }
+}
+
 test "every row that has a mistake is reported" {
   lines = """
     F9,Jal,2025-01-01,,,,,
