@@ -5,9 +5,9 @@ import unicode
 import ./almanac { Almanac }
 import ./anniversaries { Reckoning }
 import ./calendar { Date, Year }
-import ./death { DayOfDeath, TimeOfDeath }
+import ./death { DayBoundary, DayOfDeath, TimeOfDeath }
 import ./names { Directory, Mistake, Name }
-import ./rows
+import ./rows { Row }
 import ./temple { Custom, Temple }
 
 pub data Family {
@@ -47,6 +47,12 @@ data DepartedRow {
 
 DepartedRow is csv.Csv
 
+// Why a row can't be entered.
+data Refusal { row: Size, why: Text }
+
+// The first row that has each family's position, name and possible day of death.
+type RowsSeen = Map<(Size, Text, DayNumber), Size>
+
 // Returns the families in the order of their file. No death may be after `today`.
 pub fn read_families(
   temple: Temple,
@@ -54,62 +60,204 @@ pub fn read_families(
   departed_csv: Str,
   today: DayNumber,
 ) -> List<Family> {
-  var families = List<Family>(), ids = Directory("family")
-  each_row<FamilyRow>("families.csv", families_csv, (row, _) => {
-    almanac = temple.almanac(row.calendar)
-    custom = temple.custom(row.custom)
-    ids.add(row.family)
-    families.push(Family { id: row.family, name: row.name, almanac, custom })
-  })
+  // If no mistake is reported, each row that isn't blank gives one family or one departed, as that
+  // row describes them, and there are no others.
+  claim if succeeds {
+    are_as_listed(result, rows.read<FamilyRow>("families.csv", families_csv), temple)
+  }
 
-  // Names recur within a family, so only the same name on the same day is a repeat.
-  var rows_seen = Map<(Size, Text, DayNumber), Size>()
-  each_row<DepartedRow>("departed.csv", departed_csv, (row, row_number) => {
-    position = ids.find(row.family)
-    edit family = families[position]
-    died = read_death(row, family)
-    (first, last) = died.possible_days()
-
-    // A death before dawn tomorrow would be in today's prayer day, so the civil date counts too.
-    earliest = max(first, row.date?.day_number() else first)
-    if earliest > today {
-      fail Mistake {
-        message: "the death is in the future, on {time.Date.from_day_number(earliest)}",
-      }
-    }
-
-    var first_row = row_number
-    for day in first..=last {
-      seen = rows_seen.get_or_insert((position, unicode.name_key(row.name), day), row_number)
-      first_row = min(first_row, seen)
-    }
-
-    if first_row != row_number {
-      fail Mistake { message: "{row.name} is already in row {first_row}" }
-    }
-
-    observances = read_observances(row.observances, temple, family.custom)
-    family.departed.push(Departed { name: row.name, row: row_number, died, observances })
-  })
-
-  families
-}
-
-// Goes on after a row that has a mistake, and then fails with a line for each.
-fn each_row<T: csv.Csv + Owned>(file: Str, text: Str, handle: fn(T, Size) fails Mistake) {
-  var mistakes = List<Text>()
-  for row in rows.read<T>(file, text) {
-    {
-      match row.content {
-        :record(record) => handle(record, row.number)
-        :unreadable(why) => fail Mistake { message: why }
-      }
-    } catch mistake {
-      mistakes.push("{file}, row {row.number}: {mistake.message}")
+  claim if succeeds {
+    every number: Size {
+      departed_from(result, number)
+        == rows.read<DepartedRow>("departed.csv", departed_csv).count(row => row.number == number)
     }
   }
 
-  if not mistakes.is_empty() { fail Mistake { message: mistakes.join("\n") } }
+  claim if succeeds {
+    are_as_written(result, rows.read<DepartedRow>("departed.csv", departed_csv), temple)
+  }
+
+  var families = List<Family>(), ids = Directory("family")
+  family_rows = rows.read<FamilyRow>("families.csv", families_csv)
+  report("families.csv", enter_families(edit families, edit ids, family_rows, temple))
+
+  departed_rows = rows.read<DepartedRow>("departed.csv", departed_csv)
+  report("departed.csv", enter_departed(edit families, ids, departed_rows, temple, today))
+  families
+}
+
+// Fails with a line for each refusal, if there are any.
+fn report(file: Str, refusals: [Refusal]) {
+  claim succeeds == refusals.is_empty()
+  claim if fails Mistake(mistake) {
+    every refusal in refusals {
+      mistake.message.contains("{file}, row {refusal.row}: {refusal.why}")
+    }
+  }
+
+  lines = refusals.map(refusal => "{file}, row {refusal.row}: {refusal.why}")
+  if not lines.is_empty() { fail Mistake { message: lines.join("\n") } }
+}
+
+spec fn is_directory_of(ids: Directory, families: [Family]) -> Bool {
+  every name: Text {
+    if ids.find(name) returns at {
+      families.get(at) is some(family) and unicode.name_key(family.id) == unicode.name_key(name)
+    }
+  }
+}
+
+// Each family has its own row's id, name, calendar and custom.
+spec fn are_as_listed(families: [Family], file: [Row<FamilyRow>], temple: Temple) -> Bool {
+  families.size == file.size and every at, family in families {
+    file[at].content is :record(record)
+      and (record.family, record.name) == (family.id, family.name)
+      and (temple.almanac(record.calendar) returns almanac and identical(almanac, family.almanac))
+      and (temple.custom(record.custom) returns custom and identical(custom, family.custom))
+  }
+}
+
+fn enter_families(
+  edit families: List<Family>,
+  edit ids: Directory,
+  file: [Row<FamilyRow>],
+  temple: Temple,
+) -> List<Refusal> {
+  proved require families.is_empty() and ids.size() == 0
+
+  // Each row becomes exactly one family or one refusal.
+  claim families.size + result.size == file.size
+  claim if result.is_empty() { are_as_listed(families, file, temple) }
+  claim every family in families { family.departed.is_empty() }
+  claim is_directory_of(ids, families)
+
+  var refusals = List<Refusal>()
+  for done, row in file {
+    invariant ids.size() == families.size and is_directory_of(ids, families)
+    invariant if refusals.is_empty() { are_as_listed(families, file[..done], temple) }
+
+    {
+      record = row.record()
+      almanac = temple.almanac(record.calendar)
+      custom = temple.custom(record.custom)
+      ids.add(record.family)
+      families.push(Family { id: record.family, name: record.name, almanac, custom })
+    } catch mistake {
+      refusals.push(Refusal { row: row.number, why: mistake.message })
+    }
+  }
+
+  refusals
+}
+
+// The number of departed, in all the families, who were entered from this row.
+spec fn departed_from(families: [Family], number: Int) -> Int {
+  families.sum(family => family.departed.count(person => person.row == number))
+}
+
+// Each of the departed is in the family that their row names, with its name, day and observances.
+spec fn are_as_written(families: [Family], file: [Row<DepartedRow>], temple: Temple) -> Bool {
+  every family in families {
+    every person in family.departed {
+      any row in file {
+        describes(row, person, family.id, family.almanac, family.custom, temple)
+      }
+    }
+  }
+}
+
+spec fn describes(
+  row: Row<DepartedRow>,
+  person: Departed,
+  family_id: Str,
+  almanac: Almanac,
+  custom: Custom,
+  temple: Temple,
+) -> Bool {
+  :record(record) = row.content else return false
+  row.number == person.row
+    and unicode.name_key(record.family) == unicode.name_key(family_id)
+    and record.name == person.name
+    and (read_death(record, almanac, custom.day_boundary) returns died and died == person.died)
+    and (read_observances(record.observances, temple, custom) returns asked
+      and identical(asked, person.observances))
+}
+
+fn enter_departed(
+  edit families: List<Family>,
+  ids: Directory,
+  file: [Row<DepartedRow>],
+  temple: Temple,
+  today: DayNumber,
+) -> List<Refusal> {
+  proved require is_directory_of(ids, families)
+  proved require every family in families { family.departed.is_empty() }
+
+  // Each row becomes exactly one departed or one refusal.
+  claim every number: Size {
+    departed_from(families, number) + result.count(refusal => refusal.row == number)
+      == file.count(row => row.number == number)
+  }
+
+  claim are_as_written(families, file, temple)
+
+  // Nothing else about a family changes.
+  claim families.size == old families.size and every at, family in families {
+    identical(family, Family { ..(old families)[at], departed: family.departed })
+  }
+
+  var refusals = List<Refusal>(), rows_seen: RowsSeen = Map()
+  for done, row in file {
+    invariant is_directory_of(ids, families)
+    invariant are_as_written(families, file, temple)
+    invariant every number: Size {
+      departed_from(families, number) + refusals.count(refusal => refusal.row == number)
+        == file[..done].count(each => each.number == number)
+    }
+
+    {
+      position = ids.find(row.record().family)
+      person = read_departed(row, position, families[position], edit rows_seen, temple, today)
+      families[position].departed.push(person)
+    } catch mistake {
+      refusals.push(Refusal { row: row.number, why: mistake.message })
+    }
+  }
+
+  refusals
+}
+
+fn read_departed(
+  row: Row<DepartedRow>,
+  position: Size,
+  family: Family,
+  edit rows_seen: RowsSeen,
+  temple: Temple,
+  today: DayNumber,
+) -> Departed {
+  record = row.record()
+  died = read_death(record, family.almanac, family.custom.day_boundary)
+  (first, last) = died.possible_days()
+
+  // A death before dawn tomorrow would be in today's prayer day, so the civil date counts too.
+  earliest = max(first, record.date?.day_number() else first)
+  if earliest > today {
+    fail Mistake { message: "the death is in the future, on {time.Date.from_day_number(earliest)}" }
+  }
+
+  // Names recur within a family, so only the same name on the same day is a repeat.
+  var first_row = row.number
+  for day in first..=last {
+    seen = rows_seen.get_or_insert((position, unicode.name_key(record.name), day), row.number)
+    first_row = min(first_row, seen)
+  }
+
+  if first_row != row.number {
+    fail Mistake { message: "{record.name} is already in row {first_row}" }
+  }
+
+  observances = read_observances(record.observances, temple, family.custom)
+  Departed { name: record.name, row: row.number, died, observances }
 }
 
 fn read_observances(cell: Str, temple: Temple, custom: Custom) -> Set<Size> {
@@ -126,15 +274,14 @@ spec fn DepartedRow.names(self, day: DayNumber, almanac: Almanac) -> Bool {
 }
 
 // Says whether nothing that the row has rules out a death on this day.
-spec fn DepartedRow.allows(self, day: DayNumber, family: Family) -> Bool {
+spec fn DepartedRow.allows(self, day: DayNumber, almanac: Almanac, boundary: DayBoundary) -> Bool {
   fits_time = if @date is some(date) {
-    TimeOfDeath.parse(date, @time) returns time_of_death
-      and time_of_death.may_be_on(day, family.custom.day_boundary)
+    TimeOfDeath.parse(date, @time) returns time_of_death and time_of_death.may_be_on(day, boundary)
   } else {
     true
   }
 
-  fits_time and (@roj.is_empty() or @names(day, family.almanac))
+  fits_time and (@roj.is_empty() or @names(day, almanac))
 }
 
 // Says whether the row gives a date, or else a whole date in the family's calendar.
@@ -148,12 +295,13 @@ spec fn DepartedRow.is_complete(self) -> Bool {
 
 // A record has a civil date, or the date in the family's calendar, or both. With both, the roj is
 // the office's decision among the days that the civil date and the time allow.
-fn read_death(row: DepartedRow, family: Family) -> DayOfDeath {
+fn read_death(row: DepartedRow, almanac: Almanac, boundary: DayBoundary) -> DayOfDeath {
   // Nothing is guessed. A day is known only if it's the one day that the row allows, and an
   // undecided death keeps every day that it allows.
   claim if succeeds {
     every day: DayNumber {
-      row.allows(day, family) == (result.possible_days().0 <= day <= result.possible_days().1)
+      row.allows(day, almanac, boundary)
+        == (result.possible_days().0 <= day <= result.possible_days().1)
     }
   }
 
@@ -163,20 +311,19 @@ fn read_death(row: DepartedRow, family: Family) -> DayOfDeath {
   // A row is refused only if it's incomplete, or no day fits it.
   claim if succeeds { row.is_complete() }
   claim every day: DayNumber {
-    if row.is_complete() and row.allows(day, family) { succeeds }
+    if row.is_complete() and row.allows(day, almanac, boundary) { succeeds }
   }
 
   if row.roj.is_empty() and (not row.mah.is_empty() or row.year is not none) {
     fail Mistake { message: "a mah or a year needs a roj" }
   }
 
-  almanac = family.almanac
   date = row.date else {
     year = row.year else fail Mistake { message: "give a date, or else a roj, a mah and a year" }
     return :known(almanac.civil_day(Date { year, day: almanac.find_day(row.roj, row.mah) }))
   }
 
-  died = death.day_of_death(TimeOfDeath.parse(date, row.time), family.custom.day_boundary)
+  died = death.day_of_death(TimeOfDeath.parse(date, row.time), boundary)
   if row.roj.is_empty() { return died }
 
   chosen = almanac.find_day(row.roj, row.mah)

@@ -6,6 +6,13 @@ import ./names { Mistake }
 pub data Row<T> { number: Size, content: Content<T> }
 pub type Content<T> = record(T) | unreadable(why: Text)
 
+pub fn Row.record(self) -> read T {
+  match @content {
+    :record(record) => record
+    :unreadable(why) => fail Mistake { message: why }
+  }
+}
+
 // Goes on past a row that can't be read, and only fails for a mistake in the header.
 pub fn read<T: csv.Csv + Owned>(file: Str, text: Str) -> List<Row<T>> {
   var reader = csv.named_line_reader(',')
