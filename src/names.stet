@@ -19,11 +19,6 @@ fn is_name(text: Str) -> Bool {
 pub type Directory { kind: Text, positions: Map<Text, Size> }
   claim every at, entry in @positions.entry_list() { entry.value == at }
 
-// Says whether `name` is the one that was added in this position.
-pub spec fn Directory.has_at(self, at: Int, name: Str) -> Bool {
-  @positions.get(unicode.name_key(name)) is some(position) and position == at
-}
-
 pub spec fn Directory.size(self) -> Int { @positions.size }
 
 // `kind` says what's being named, for messages.
