@@ -64,7 +64,15 @@ fn read_families(office: Path, temple: Temple) -> List<Family> {
   register.read_families(temple, families_csv, io.read_text("{office}/departed.csv"), today)
 }
 
+// A command isn't done while one of these families has an undecided death.
+spec fn outcome_for(families: [Family]) -> Outcome {
+  undecided = families.sum(family => family.departed.count(person => person.died is :undecided(..)))
+  if undecided > 0 { :awaiting_decision } else { :done }
+}
+
 fn check_records(families: [Family]) -> Outcome {
+  claim if succeeds { result == outcome_for(families) }
+
   questions = register.questions(families)
   departed = families.sum(family => family.departed.size)
   io.write_stdout("""
@@ -90,6 +98,11 @@ fn YearChoice.period(self, temple: Temple) -> Period {
 
 // Asks the office's questions on standard error, after a command's own output.
 fn ask_office(families: [Family]) -> Outcome {
+  claim result == outcome_for(families)
+  claim if result is :awaiting_decision {
+    any io.print_error(text) returned _ { text == register.questions(families).join("").trim_end() }
+  }
+
   questions = register.questions(families)
   if questions.is_empty() { return :done }
   io.print_error(questions.join("").trim_end())
@@ -97,6 +110,8 @@ fn ask_office(families: [Family]) -> Outcome {
 }
 
 fn write_year(temple: Temple, families: [Family], folder: Path, period: Period) -> Outcome {
+  claim if succeeds { result == outcome_for(families) }
+
   year = Book(temple, families, period)
   output.save(folder, year)
   io.write_stdout(
@@ -113,6 +128,8 @@ fn print_card(temple: Temple, families: [Family], id: Str, period: Period) -> Ou
 }
 
 fn print_list(temple: Temple, families: [Family], day: time.DayNumber) -> Outcome {
+  claim if succeeds { result == outcome_for(families) }
+
   io.write_stdout(Book(temple, families, Period { first: day, last: day }).list(day).plain_text())
   ask_office(families)
 }
