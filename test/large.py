@@ -1,110 +1,152 @@
 #!/usr/bin/env python3
-"""Writes a year for a large office, and compares every card, list and day's work with a model.
+"""Writes years for large offices, and compares all that's on each page, in order, with model.py.
 
-The model is written from README.md. It names each day by walking through the calendars, and finds
-anniversaries by looking those names up. To try another size, pass the number of departed.
+To try another size, pass the number of departed.
 """
 import collections, csv, datetime, html, json, os, pathlib, random, re, subprocess, sys, time
 
+sys.dont_write_bytecode = True
+from model import DAY, Calendar, Custom, prayers
+
 DEPARTED = int(sys.argv[1]) if len(sys.argv) > 1 else 30_000
-DAY = datetime.timedelta(1)
-YEAR = 2024  # Its February and its Fasli year both have a leap day.
-sample = pathlib.Path(__file__).parent.parent / "sample"
-temple = json.loads((sample / "temple.json").read_text())
-observances = {each["name"]: each for each in temple["observances"]}
-boundaries = {each["name"]: each["day_begins"] for each in temple["day_boundaries"]}
-
-
-def walk(calendar):
-    """Maps civil dates to (year, mah, roj), where mah 12 has the additional days."""
-    reference = datetime.date.fromisoformat(calendar["reference"]["begins"])
-    has_leap = "leap" in calendar
-    date = reference.replace(year=reference.year - 100) if has_leap else reference - 36500 * DAY
-    year, number, dates = calendar["reference"]["year"] - 100, 0, {}
-    while date.year <= YEAR + 1:
-        dates[date] = (year, *divmod(number, 30))
-        date, number = date + DAY, number + 1
-        if (date.month, date.day) == (reference.month, reference.day) if has_leap else number == 365:
-            year, number = year + 1, 0
-    return dates
-
-
-def day_name(calendar, mah, roj):
-    if mah < 12:
-        return f"Roj {calendar['roj_names'][roj]}, Mah {calendar['mah_names'][mah]}"
-    return calendar["additional_day_names"][roj] if roj < 5 else calendar["leap"]["day_name"]
-
-
-for calendar in temple["calendars"]:
-    calendar["dates"] = walk(calendar)
-    calendar["civil"] = {named: date for date, named in calendar["dates"].items()}
-
-
-def anniversaries(calendar, custom, died, unit):
-    """Yields (count, date) for the anniversaries that are near the year."""
-    year, mah, roj = calendar["dates"][died]
-    civil = calendar["civil"]
-    if unit == "day":
-        yield from ((count, died + (count - 1) * DAY) for count in range(1, 31))
-        return
-    middle = calendar["dates"][datetime.date(YEAR, 7, 1)][0]
-    for later in range(middle - 2, middle + 2):
-        if unit == "month":
-            kept_on = roj if mah < 12 else custom["monthly_roj_for_additional_days"] - 1
-            for month in range(12):
-                yield (later - year) * 12 + month - min(mah, 11), civil.get((later, month, kept_on))
-        elif (later, mah, roj) in civil or (mah, roj) != (12, 5):
-            yield later - year, civil.get((later, mah, roj))
-        elif custom["missing_leap_day"] == "day_before":
-            yield later - year, civil.get((later, 12, 4))
-        else:
-            yield later - year, civil.get((later + 1, 0, 0))
-
-
-def prayers(calendar, custom, died, name):
-    """Yields (date, label) for one observance in the year."""
-    eve, unit, counts = re.fullmatch(r"(eve of |)(\w+?)s? (.*)", observances[name]["when"]).groups()
-    runs = [(int(run.split("-")[0]), int(run.split("-")[-1] or 9999)) for run in counts.split(", ")]
-    for count, date in anniversaries(calendar, custom, died, unit):
-        if date and any(first <= count <= last for first, last in runs):
-            date -= DAY * bool(eve)
-            if date.year == YEAR:
-                yield date, f"{name} ({eve}{unit} {count})"
-
-
-def prayer_day(custom, date, clock):
-    times = boundaries[custom["day_boundary"]]
-    begins = times[max(key for key in times if key <= date.strftime("%m-%d"))]
-    return date - DAY if clock < begins else date
-
-
+Family = collections.namedtuple("Family", "id surname label calendar custom departed")
+Person = collections.namedtuple("Person", "row name days observances")
+Sheet = collections.namedtuple("Sheet", "title details warnings rows")
 rng = random.Random(1)
-families = [
-    (f"F{number}", f"Surname {number}", rng.choice(temple["calendars"]), rng.choice(temple["customs"]))
-    for number in range(DEPARTED // 3)
-]
-records, undecided, on_cards, on_lists = [], [], [], []
-minutes = collections.Counter()
-for number in range(DEPARTED):
-    family, surname, calendar, custom = rng.choice(families)
-    label, name = f"{surname} ({family})", f"D'Souza & <{number}>, બહેદીન"
-    date = datetime.date(YEAR, 12, 31) - rng.randrange(rng.choice([800, 35_000])) * DAY
-    if number % 5 == 0:  # These are near the additional days.
-        date = calendar["civil"][calendar["dates"][date][0], 0, 0] - rng.randrange(-2, 8) * DAY
-    clock = "" if number % 40 == 0 else f"{rng.randrange(24):02}:{rng.randrange(60):02}"
-    asked = rng.sample(sorted(observances), rng.choice([0, 0, 0, 2, len(observances)]))
-    records.append([family, name, date, clock, "", "", "", ";".join(asked)])
 
-    died = prayer_day(custom, date, clock or "00:00")
-    if died != prayer_day(custom, date, clock or "23:59"):
-        undecided.append(number + 2)
-        continue
-    for observance in asked or custom["observances"]:
-        for day, kept in prayers(calendar, custom, died, observance):
-            named = day_name(calendar, *calendar["dates"][day][1:])
-            on_cards.append((label, f"{day:%a %d %b %Y}", named, kept, name))
-            on_lists.append((f"{day:%A} {day.day} {day:%B %Y}", kept, name, label, calendar["name"]))
-            minutes[str(day)] += observances[observance]["minutes"]
+
+def sample_temple():
+    return json.loads((pathlib.Path(__file__).parent.parent / "sample/temple.json").read_text())
+
+
+def unusual_temple():
+    """Adds the kinds of rule that the sample lacks."""
+    temple = sample_temple()
+    fasli = temple["calendars"][2]
+    cycle = {"cycle": {"years": 9, "leap_years": [1392, 1406]}}
+    temple["calendars"] += [
+        dict(fasli, name="Cyclic", reference={"year": 1390, "begins": "2020-12-30"},
+             leap={"rule": cycle, "day_name": "Leap Gatha"}, roj_names=fasli["roj_names"][::-1]),
+        dict(fasli, name="Winter", reference={"year": 3760, "begins": "2022-01-20"}),
+    ]
+    temple["day_boundaries"].append({"name": "uneven", "day_begins": {
+        "07-01": "23:59", "01-01": "18:00", "02-29": "04:00", "03-01": "00:01", "12-31": "21:30"}})
+    temple["observances"][3:3] = [
+        {"name": "Fortieth", "when": "days 40, 364-367", "minutes": 0},
+        {"name": "Monthly Eve", "when": "eve of months 1-14, 12, 600-", "minutes": 7},
+        {"name": "Yearly Eve", "when": "eve of years 1-3, 25-", "minutes": 601},
+    ]
+    temple["customs"].append({
+        "name": "Unusual", "day_boundary": "uneven", "monthly_roj_for_additional_days": 30,
+        "missing_leap_day": "day_after", "observances": ["Yearly Eve", "Baj", "Fortieth", "Sarosh"]})
+    return temple
+
+
+class Office:
+    """Draws families and records for a temple, and writes its files in office/."""
+
+    def __init__(self, temple, departed):
+        self.temple, self.kinds = temple, collections.Counter()
+        self.calendars = [Calendar(entry) for entry in temple["calendars"]]
+        customs = [Custom(entry, temple) for entry in temple["customs"]]
+        self.families = [
+            Family(f"F{n}", f"Surname {n}", f"Surname {n} (F{n})",
+                   rng.choice(self.calendars), rng.choice(customs), [])
+            for n in rng.sample(range(departed), departed // 3)]
+        self.records = [self.draw_record(row) for row in range(2, departed + 2)]
+
+        os.makedirs("office", exist_ok=True)
+        pathlib.Path("office/temple.json").write_text(json.dumps(temple))
+        write_csv("families.csv", "family name calendar custom",
+                  [[f.id, f.surname, f.calendar.name, f.custom.name] for f in self.families])
+        write_departed(self.records)
+
+    def draw_record(self, row):
+        family = rng.choice(self.families)
+        calendar, custom = family.calendar, family.custom
+        date = datetime.date(2024, 12, 31) - rng.randrange(rng.choice([800, 35_000])) * DAY
+        if row % 5 == 0:  # These are near the additional days.
+            date = calendar.civil[calendar.named[date][0], 0, 0] - rng.randrange(-2, 8) * DAY
+        elif row % 5 == 1:  # On these, the next day may begin at another time.
+            month, day = map(int, rng.choice(list(custom.times)).split("-"))
+            date = datetime.date(date.year // 4 * 4, month, day) - rng.randrange(2) * DAY
+
+        def clock(moment, minutes):
+            return f"{moment + datetime.timedelta(minutes=minutes):%H:%M}"
+
+        start, next_start = custom.day_begins(date), custom.day_begins(date + DAY)
+        exact, other = clock(start, rng.randrange(1440)), clock(start, rng.randrange(1440))
+        near, near_next = clock(start, rng.randrange(-2, 2)), clock(next_start, rng.randrange(-2, 2))
+        written = rng.choice([exact] * 4 + [near, "", "unknown", f"{exact}-{other}", f"{near}-{near_next}"])
+        days = custom.possible_days(date, written)
+        cells, kind = [date, written, "", "", ""], f"{len(days)} possible"
+        if rng.randrange(3) == 0:
+            chosen = rng.randrange(len(days))
+            roj, mah, year = calendar.cells(days[chosen])
+            if rng.randrange(3) == 0:
+                cells, kind = ["", "", roj, mah, year], "by roj" if mah else "by additional day"
+            else:
+                cells, kind = [date, written, roj, mah, rng.choice([year, ""])], f"chose {chosen + 1} of {len(days)}"
+            days = [days[chosen]]
+
+        self.kinds[kind] += 1
+        self.kinds["leap day"] += any(calendar.named[day][1:] == (12, 5) for day in days)
+        names = [each["name"] for each in self.temple["observances"]]
+        asked = rng.sample(names, rng.choice([0, 0, 0, 2, len(names)]))
+        person = Person(row, f"D'Souza & <{row}>, બહેદીન", days, asked or custom.observances)
+        family.departed.append(person)
+        return [family.id, person.name, *cells, ";".join(asked)]
+
+    def questions(self):
+        return "".join(
+            f"departed.csv, row {person.row}: on which day did {person.name}, of {family.label}, die?\n"
+            + "".join(f"  - {family.calendar.date_name(day)}\n" for day in person.days)
+            + "  Fill in the row's time, or else the roj and mah that the office decides on.\n"
+            for family in self.families for person in family.departed if len(person.days) > 1)
+
+    def sheets(self, first, last):
+        """Returns the cards, and the list for each day."""
+        cards, lists = [], {}
+        for day in (first + n * DAY for n in range((last - first).days + 1)):
+            details = [f"{each.name}: {each.date_name(day)}" for each in self.calendars]
+            lists[day] = Sheet(f"{day:%A} {long_date(day)}", details, [], [])
+
+        for family in self.families:
+            calendar, due, warnings = family.calendar, [], []
+            for person in family.departed:
+                own = [(day, position, kept, person.name)
+                       for position, observance in enumerate(self.temple["observances"])
+                       if observance["name"] in person.observances
+                       for died in person.days
+                       for day, kept in prayers(calendar, family.custom, died, observance, first, last)]
+                if len(person.days) == 1:
+                    due += own
+                    continue
+                warnings.append(f"The dates for {person.name} will follow once the office has "
+                                "decided the day of the death.")
+                for day in {prayer[0] for prayer in own}:
+                    lists[day].warnings.append(
+                        f"May be due today, so ask the office: {person.name}, of {family.label}")
+
+            due.sort(key=lambda prayer: prayer[:2])
+            details = [self.temple["name"], f"{calendar.name} calendar, {long_date(first)} to {long_date(last)}"]
+            rows = [(f"{day:%a %d %b %Y}", calendar.day_name(day), kept, name) for day, _, kept, name in due]
+            cards.append(Sheet(family.label, details, warnings, rows))
+            for day, _, kept, name in due:
+                lists[day].rows.append((kept, name, family.label, calendar.name))
+
+        order = {each["name"]: position for position, each in enumerate(self.temple["observances"])}
+        for sheet in lists.values():
+            sheet.rows.sort(key=lambda row: order[observance_in(row)])
+        return cards, lists
+
+
+def long_date(day):
+    return f"{day.day} {day:%B %Y}"
+
+
+def observance_in(list_row):
+    return list_row[0].split(" (")[0]
 
 
 def write_csv(name, header, rows):
@@ -112,45 +154,122 @@ def write_csv(name, header, rows):
         csv.writer(file).writerows([header.split()] + rows)
 
 
-os.makedirs("office", exist_ok=True)
-pathlib.Path("office/temple.json").write_bytes((sample / "temple.json").read_bytes())
-write_csv("families.csv", "family name calendar custom",
-          [[family, name, calendar["name"], custom["name"]] for family, name, calendar, custom in families])
-write_csv("departed.csv", "family name date time roj mah year observances", records)
+def write_departed(records):
+    write_csv("departed.csv", "family name date time roj mah year observances", records)
 
-started = time.monotonic()
-run = subprocess.run([os.environ["PROGRAM"], "office", "write", "out", "--year", str(YEAR)],
-                     capture_output=True, encoding="utf-8")
-print(f"{DEPARTED} departed and {len(on_cards)} prayers took {time.monotonic() - started:.1f} s")
-assert run.returncode == 3, run.stderr[:1000]
-assert sorted(map(int, re.findall(r"row (\d+): on which day", run.stderr))) == undecided
+
+def run(*arguments):
+    return subprocess.run([os.environ["PROGRAM"], "office", *map(str, arguments)],
+                          capture_output=True, encoding="utf-8")
 
 
 def written(name):
     return pathlib.Path("out", name).read_text(encoding="utf-8")
 
 
-def printed_rows(name):
-    for section in written(name).split("<section>")[1:]:
-        title = re.search("<h1>(.*?)</h1>", section)[1]
-        for row in re.findall("<tr><td>(.*?)</td></tr>", section):
-            yield tuple(map(html.unescape, [title, *row.split("</td><td>")]))
+def expect_same(what, found, wanted):
+    for at, (one, other) in enumerate(zip(found, wanted)):
+        assert one == other, f"{what}, item {at}: found {one}, but wanted {other}"
+    assert len(found) == len(wanted), f"{what}: found {len(found)} items, but wanted {len(wanted)}"
 
 
-for name, expected in [("cards.html", on_cards), ("lists.html", on_lists)]:
-    found, wanted = collections.Counter(printed_rows(name)), collections.Counter(expected)
-    assert found == wanted, (name, list(found - wanted)[:3], list(wanted - found)[:3])
-    assert max(found.values()) == 1
+def check_sheets(name, sheets):
+    sections = written(name).split("<section>")[1:]
+    assert len(sections) == len(sheets), name
+    for section, sheet in zip(sections, sheets):
+        def each(pattern):
+            return [html.unescape(text) for text in re.findall(pattern, section)]
 
-listed = collections.defaultdict(collections.Counter)
-for title, kept, *_ in on_lists:
-    listed[title][kept.split(" (")[0]] += 1
+        where = f"{name}, {sheet.title}"
+        expect_same(where, each("<h1>(.*?)</h1>") + each("<p>(.*?)</p>"), [sheet.title] + sheet.details)
+        expect_same(where, each("<td class='warning'[^>]*>(.*?)</td>"), sheet.warnings)
+        rows = [tuple(row.split("</td><td>")) for row in each("<tr><td>(.*?)</td></tr>")]
+        expect_same(where, rows, sheet.rows)
+        assert len(set(rows)) == len(rows), where
 
-cells = re.findall("<td id='(.*?)'>(.*?)</td>", written("work.html"))
-assert len(cells) == 366
-for date, cell in cells:
-    day = datetime.date.fromisoformat(date)
-    counts = listed[f"{day:%A} {day.day} {day:%B %Y}"]
-    assert {name: int(count) for count, name in re.findall(r"(\d+) × (.*?)</p>", cell)} == counts, date
-    total = sum(counts.values())
-    assert f">{total:,} prayers, {minutes[date] // 60}h {minutes[date] % 60:02}m<" in cell, date
+
+def check_work(temple, lists):
+    minutes_for = {each["name"]: each["minutes"] for each in temple["observances"]}
+
+    def summary(rows):
+        hours, minutes = divmod(sum(minutes_for[observance_in(row)] for row in rows), 60)
+        return f"{len(rows):,} prayer{'s' * (len(rows) != 1)}, {hours}h {minutes:02}m"
+
+    wanted, months = [], collections.defaultdict(list)
+    for day, sheet in lists.items():
+        counts = collections.Counter(map(observance_in, sheet.rows))
+        lines = [summary(sheet.rows)] * bool(sheet.rows)
+        lines += [f"{count} × {name}" for name, count in counts.items()]
+        lines += [f"{len(sheet.warnings)} undecided"] * bool(sheet.warnings)
+        wanted.append((str(day), lines))
+        months[f"{day:%B %Y}"] += sheet.rows
+
+    page = written("work.html")
+    cells = re.findall("<td id='(.*?)'>(.*?)</td>", page)
+    expect_same("work", [(day, re.findall("<p[^>]*>(.*?)</p>", cell)) for day, cell in cells], wanted)
+    expect_same("months", re.findall("<h1>(.*?)</h1>\n<p>.*: (.*?)</p>", page),
+                [(month, summary(rows)) for month, rows in months.items()])
+
+
+def check_printed(result, sheet):
+    """Compares what `card` or `list` printed."""
+    heading, table = result.stdout.split("\n\n")
+    expect_same(sheet.title, heading.splitlines(), [sheet.title] + sheet.details + sheet.warnings)
+    expect_same(sheet.title, [tuple(re.split("  +", line)) for line in table.splitlines()[1:]], sheet.rows)
+
+
+def check_year(office, year, calendar=None):
+    options = ["--year", year]
+    first, last = datetime.date(year, 1, 1), datetime.date(year, 12, 31)
+    if calendar:
+        options += ["--calendar", calendar.name]
+        first, last = calendar.civil[year, 0, 0], calendar.civil[year + 1, 0, 0] - DAY
+
+    started = time.monotonic()
+    result = run("write", "out", *options)
+    print(f"{first} to {last}, for {len(office.records)} departed, took {time.monotonic() - started:.1f} s")
+    assert result.returncode == 3, result.stderr[:1000]
+    expect_same("questions", result.stderr.splitlines(), office.questions().splitlines())
+    assert written("questions.txt") == result.stderr
+
+    cards, lists = office.sheets(first, last)
+    check_sheets("cards.html", cards)
+    check_sheets("lists.html", list(lists.values()))
+    check_work(office.temple, lists)
+
+    for day in first, last:
+        check_printed(run("list", day), lists[day])
+    for family, card in rng.sample(list(zip(office.families, cards)), 5):
+        result = run("card", family.id, *options)
+        assert result.returncode == 3 * bool(card.warnings), family.id
+        check_printed(result, card)
+
+
+def check_mistakes(office):
+    """Spoils a third of the rows, and expects each of those to be reported once."""
+    records, spoiled = [list(record) for record in office.records], []
+    for row, record in enumerate(records, 2):
+        if rng.randrange(3) == 0:
+            column = rng.choice([0, 2, 4, 5, 6, 7, 8])  # Column 8 is one too many.
+            record[column:column + 1] = ["?"]
+            spoiled.append(row)
+
+    write_departed(records)
+    result = run("check")
+    assert (result.returncode, result.stdout) == (1, "")
+    expect_same("mistakes", [line.split(":")[0] for line in result.stderr.splitlines()],
+                [f"departed.csv, row {row}" for row in spoiled])
+
+
+office = Office(sample_temple(), DEPARTED)
+check_year(office, 2024)  # Its February and its Fasli year both have a leap day.
+check_mistakes(office)
+
+office = Office(unusual_temple(), 6000)
+rare = ["3 possible", "chose 1 of 3", "chose 2 of 3", "chose 3 of 3", "by additional day", "leap day"]
+assert all(office.kinds[kind] > 0 for kind in rare), office.kinds
+shahenshahi, _, _, cyclic, _ = office.calendars
+check_year(office, 2023)
+check_year(office, 1392, cyclic)  # This one has a leap day, and the next one doesn't.
+check_year(office, 1393, cyclic)
+check_year(office, 1393, shahenshahi)

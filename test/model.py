@@ -1,0 +1,116 @@
+"""A plain model of the program, written from README.md and NOTES.md, for large.py to compare with.
+
+It names each day by walking through the calendars, and finds anniversaries by looking those names
+up. A day's name is (year, mah, roj), counted from 0, where mah 12 has the additional days.
+"""
+import calendar as civil, datetime, functools, re
+
+DAY = datetime.timedelta(1)
+
+
+class Calendar:
+    """Covers 110 years before the reference year, and 10 after it."""
+
+    def __init__(self, entry):
+        self.entry, self.name, self.named = entry, entry["name"], {}
+        year = entry["reference"]["year"]
+        date = datetime.date.fromisoformat(entry["reference"]["begins"])
+        first = year - 110
+        while year > first:
+            year -= 1
+            date -= DAY * (365 + self.is_leap(year, date - 366 * DAY))
+        for year in range(first, first + 120):
+            for number in range(365 + self.is_leap(year, date)):
+                self.named[date] = (year, *divmod(number, 30))
+                date += DAY
+        self.civil = {name: date for date, name in self.named.items()}
+
+    def is_leap(self, year, begins):
+        """`begins` may be a day early, so no Gregorian year may begin beside a 29 February."""
+        rule = self.entry.get("leap", {}).get("rule")
+        if rule == "gregorian":
+            return any(civil.isleap(each) and 0 <= (datetime.date(each, 2, 29) - begins).days < 366
+                       for each in (begins.year, begins.year + 1))
+        cycle = rule["cycle"] if rule else {"years": 1, "leap_years": []}
+        return year % cycle["years"] in [each % cycle["years"] for each in cycle["leap_years"]]
+
+    def cells(self, date):
+        """Returns the roj, mah and year, as departed.csv has them."""
+        year, mah, roj = self.named[date]
+        if mah < 12:
+            return self.entry["roj_names"][roj], self.entry["mah_names"][mah], year
+        leap_day = self.entry.get("leap", {}).get("day_name")
+        return (self.entry["additional_day_names"] + [leap_day])[roj], "", year
+
+    def day_name(self, date):
+        roj, mah, _ = self.cells(date)
+        return f"Roj {roj}, Mah {mah}" if mah else roj
+
+    def date_name(self, date):
+        return f"{self.day_name(date)}, {self.named[date][0]}"
+
+
+class Custom:
+    def __init__(self, entry, temple):
+        self.name, self.observances = entry["name"], entry["observances"]
+        self.monthly_roj = entry["monthly_roj_for_additional_days"] - 1
+        self.missing_leap_day = entry["missing_leap_day"]
+        [self.times] = [each["day_begins"] for each in temple["day_boundaries"]
+                        if each["name"] == entry["day_boundary"]]
+
+    @functools.cache
+    def day_begins(self, date):
+        clock = self.times[max(key for key in self.times if key <= f"{date:%m-%d}")]
+        return moment(date, clock)
+
+    def possible_days(self, date, time):
+        """Returns the prayer days that have a minute in common with a row's date and time."""
+        clocks = ("00:00-23:59" if time in ("", "unknown") else time).split("-")
+        earliest, latest = moment(date, clocks[0]), moment(date, clocks[-1])
+        if latest < earliest:
+            latest += DAY
+        return [day for day in (date - DAY, date, date + DAY)
+                if self.day_begins(day) <= latest and earliest < self.day_begins(day + DAY)]
+
+
+def moment(date, clock):
+    return datetime.datetime.combine(date, datetime.time.fromisoformat(clock))
+
+
+def anniversaries(calendar, custom, died, unit, first, last):
+    """Yields (count, date) for the anniversaries from `first` to `last`, and some near them."""
+    year, mah, roj = calendar.named[died]
+    dates = calendar.civil
+    if unit == "day":
+        counts = range(max(1, (first - died).days), (last - died).days + 2)
+        yield from ((count, died + (count - 1) * DAY) for count in counts)
+        return
+    for later in range(calendar.named[first][0] - 1, calendar.named[last][0] + 2):
+        if unit == "month":
+            kept_on = roj if mah < 12 else custom.monthly_roj
+            for month in range(12):
+                yield (later - year) * 12 + month - min(mah, 11), dates[later, month, kept_on]
+        elif (later, mah, roj) in dates:
+            yield later - year, dates[later, mah, roj]
+        elif custom.missing_leap_day == "day_before":
+            yield later - year, dates[later, 12, 4]
+        else:
+            yield later - year, dates[later + 1, 0, 0]
+
+
+@functools.cache
+def parse_when(when):
+    """Returns the words "eve of " or none, the unit, and the counts up to 40,000."""
+    eve, unit, runs = re.fullmatch(r"(eve of |)(\w+?)s? (.*)", when).groups()
+    ends = [run.split("-") for run in runs.split(", ")]
+    return eve, unit, {n for run in ends for n in range(int(run[0]), int(run[-1] or 40_000) + 1)}
+
+
+def prayers(calendar, custom, died, observance, first, last):
+    """Yields (date, label) for one observance, from `first` to `last`."""
+    eve, unit, counts = parse_when(observance["when"])
+    if unit == "day" and (first - died).days >= max(counts):
+        return
+    for count, date in anniversaries(calendar, custom, died, unit, first, last):
+        if count in counts and first <= (day := date - DAY * bool(eve)) <= last:
+            yield day, f"{observance['name']} ({eve}{unit} {count})"
