@@ -77,6 +77,11 @@ pub fn read_families(
     are_as_written(result, rows.read<DepartedRow>("departed.csv", departed_csv), temple)
   }
 
+  // No refusal is left out of the report.
+  claim after enter_families(_, _, _, _) returned refusals { report(_, refusals) called }
+  claim after enter_departed(_, _, _, _, _) returned refusals { report(_, refusals) called }
+  claim if succeeds { report never failed }
+
   var families = List<Family>(), ids = Directory("family")
   family_rows = rows.read<FamilyRow>("families.csv", families_csv)
   report("families.csv", enter_families(edit families, edit ids, family_rows, temple))
