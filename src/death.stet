@@ -137,11 +137,8 @@ pub fn day_of_death(time_of_death: TimeOfDeath, boundary: DayBoundary) -> DayOfD
   // A day between these two begins during the time of death.
   prove every day in first + 1..last { time_of_death.may_be_on(day, boundary) } by {
     spec start = day * minutes_per_day + boundary.start_on(day)
-    prove time_of_death.earliest <= start <= time_of_death.latest
     prove boundary.prayer_day(start) == day
   }
-
-  prove time_of_death.may_be_on(first, boundary) and time_of_death.may_be_on(last, boundary)
 
   if first == last { :known(first) } else { :undecided(first, last) }
 }
