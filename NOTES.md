@@ -39,16 +39,20 @@
 - The office is asked about every undecided death, even one with nothing due in the year. `card`
   asks only about its own family.
 - After a death on an additional day, month 1 is the first mah of the new year.
-- A death after today, in every time zone, is a mistake.
+- A death after today, in every time zone, is a mistake. That includes one dated tomorrow whose time
+  would put it in today's prayer day.
 - The same name in the same family, with the same possible day of death, is a mistake. Two families
   may remember the same person, who is then listed for each.
 - An observance that's named twice in one record is kept once.
 - One mistake in the records stops `check`, `write`, `card` and `list`. All the rows that have one
   are reported, but departed.csv isn't checked until families.csv is right.
-- Blank rows and extra columns in the records are ignored. An unknown field in temple.json is a
-  mistake.
+- A row with a stray quote or the wrong number of cells is one mistake, and the rows below it are
+  still checked. A mistake in a file's header is reported alone.
+- Blank rows, however many cells they have, and extra columns in the records are ignored. An unknown
+  field in temple.json is a mistake.
 - Every family gets a card and every day a list, even an empty one. Lists follow the order of the
-  observances in temple.json, then of the families, then of the records.
+  observances in temple.json, then of the families, then of the records. A card goes by date, and
+  within a day as a list does. Questions and warnings follow the families, then the records.
 - `write` replaces its folder only if that holds nothing but files with the names that it writes.
   The folder above it has to exist.
 - Civil dates are Gregorian, from the year 0 to 9999.

@@ -64,20 +64,46 @@ family's card says so, and the priests' list has a warning on each day that they
 
 ## What's proved and what's tested
 
-Proved, for every input on which the program doesn't stop with an error:
+Each of these is proved for every input on which the program doesn't crash or run out of memory, and
+is followed by where its proof stops.
 
-- Converting a civil day to any calendar and back gives the same day, and so does the reverse.
-- A day of death is worked out only if every possible time gives that day. Otherwise it's left
-  undecided, among days that include the true one. There are as many questions as undecided deaths.
-- Each requested observance that falls in the year, for a death whose day is known, is scheduled once
-  for its family's card and once for its day's list, and nothing else is. Each card and list has as
-  many rows as that.
-- A monthly anniversary has the roj of the death, and a yearly one has its roj and mah, or else the
-  custom's substitute where there's no such day. None is before the death, and successive ones are
-  30 to 36 days apart for months, and 365 or 366 for years.
-- The work that's counted for a list has that list's number of each observance, and their minutes.
+- **Dates.** Converting a civil day to any calendar and back gives the same day, and so does the
+  reverse. The names of the days, and which years a leap rule picks, are only tested.
+- **Rows.** Each row that isn't blank becomes exactly one family, one departed or one reported
+  mistake, and any mistake stops the reading from succeeding. A family has its row's id, name,
+  calendar and custom. A departed has their row's name and day of death, and is in the family that
+  it names. Splitting a file into numbered rows and cells is only tested. So are reading a row's
+  observances, refusing a repeat or a future death, and that a good row is accepted.
+- **The day of a death.** It's taken as known only if it's the one day that the row's date, time,
+  roj, mah and year allow, so the office's roj is always one of the possible days. Otherwise it's
+  undecided among exactly the days that they allow. A blank or unknown time allows every minute of
+  the date. Reading any other time, looking up the day's boundary and matching the names of the roj
+  and mah are only tested.
+- **Questions.** There's one for each undecided death, which gives its row, person and family and
+  offers each possible day. `check`, `write` and `list` don't end as done while there is one. That
+  they reach the terminal and `questions.txt`, the exit code itself, and the same for `card`, are
+  only tested.
+- **Anniversaries.** A monthly one has the roj of the death, and a yearly one has its roj and mah,
+  or else the custom's substitute where there's no such day. None is before the death, and
+  successive ones are 30 to 36 days apart for months, and 365 or 366 for years. Reading an
+  observance's `when`, and which counts it includes, is only tested.
+- **Cards and lists.** Each requested observance that falls in the year, for a death whose day is
+  known, is once on its family's card and once on its day's list, and nothing else is. Each row has
+  that prayer's own observance and person, with its day on a card and its family on a list. The
+  order of the rows, how dates are worded, choosing the year's span, and laying the rows out as HTML
+  or text are only tested.
+- **Warnings.** A card has one for each of its undecided deaths. A day's list has one for each
+  person whom any of the office's choices would make due that day, however old the death, and for
+  nobody else. Each names its person. Laying them out is only tested.
+- **Work.** What's counted for a list has that list's number of each observance, and their minutes.
+  Putting that on the right day of the calendar, the monthly totals and the number of undecided are
+  only tested.
 
-Only tested: reading the files, including the leap rules, the table of day boundaries, each `when`
-and the office's decisions; the names of days; the words and order of what's printed, and its
-warnings; and that the output folder is replaced whole, even after a crash. `test/large.py` compares
-every row for 30,000 departed with an independent model. A year for 100,000 takes about two seconds.
+Reading temple.json is only tested, and so is replacing the output folder whole, even after a crash.
+Indexes and arithmetic that the compiler can't prove safe are checked as the program runs, and a
+failed check stops it.
+
+`test/large.py` compares the cards, lists, work and questions, in order, with an independent model
+in `test/model.py`. It does so for 30,000 departed under the sample's rules, and for 6,000 under
+others that include a leap cycle, in civil and `--calendar` years. The records have ranges of times,
+dates by roj and the office's decisions. A year for 100,000 takes under two seconds.
