@@ -233,3 +233,25 @@ test "each row is one departed or one mistake, and the rest stand once those are
 test "each kind of row is read alike between two others" {
   _ = check_lines([:two_lines, each(Line.all), :by_roj, :bad_time], "\n")
 }
+
+test "two ditto marks don't hide the rows from one to the other" {
+  departed = """
+    family,name,date,time,roj,mah,year,observances,notes
+    F1,Jal,2025-01-01,12:00,,,,,"
+    F1,Dina,2025-01-02,12:00,,,,,paid
+    F2,Boman,2025-01-03,12:00,,,,,"
+    F9,Roda,2025-01-04,12:00,,,,,
+    """
+  expect mistakes_in(families_csv, departed) == """
+    departed.csv, row 2: a quote joins several rows into one, so look for a stray quote
+    departed.csv, row 3: there's no family called 'F9'
+    """
+
+  families = """
+    family,name,town,calendar,custom
+    F1,Mistry,",Shahenshahi,Full
+    F2,Irani,",Kadmi,Short
+    """
+  expect mistakes_in(families, samples.departed_header)
+    == "families.csv, row 2: a quote joins several rows into one, so look for a stray quote"
+}
