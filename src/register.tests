@@ -255,3 +255,49 @@ test "two ditto marks don't hide the rows from one to the other" {
   expect mistakes_in(families, samples.departed_header)
     == "families.csv, row 2: a quote joins several rows into one, so look for a stray quote"
 }
+
+// Calls `check` with quotes put in at each two places below the header.
+fn with_two_quotes(text: Str, check: fn(Str)) {
+  for first in text.cut('\n').0.size + 1..=text.size {
+    for second in first..=text.size {
+      check("{text[..first]}\"{text[first..second]}\"{text[second..]}")
+    }
+  }
+}
+
+test "wherever stray quotes are, everyone is read or there's a mistake" {
+  temple = sample_temple()
+  today = civil_day("2027-01-09")
+  families = "no,family,name,town,calendar,custom,note\n1,A,M,,Kadmi,Full,\n2,B,I,x,Fasli,Short,y\n"
+  with_two_quotes(families, spoiled => {
+    found = read_families(temple, spoiled, samples.departed_header, today) catch _ { return }
+    expect found.map(family => family.almanac.name) == ["Kadmi", "Fasli"]
+  })
+
+  departed = """
+    no,family,name,date,time,roj,mah,year,observances,note
+    1,A,Jal,,,Ram,Tir,1341,,
+
+    2,B,Dina,2025-01-02,,,,,Baj,x
+    3,A,Sam,,12:00,Din,Tir,1342,,y
+    """
+  with_two_quotes(departed, spoiled => {
+    found = read_families(temple, families, spoiled, today) catch _ { return }
+    expect found.map(family => family.departed.map(person => person.name))
+      == [["Jal", "Sam"], ["Dina"]]
+  })
+}
+
+test "a note or an address may still have several lines, with commas in them" {
+  families = """
+    family,name,calendar,custom,address
+    F1,Mistry,Kadmi,Full,"Flat 4,
+    B Wing, Cusrow Baug, Colaba Causeway, Colaba, Mumbai"
+    """
+  departed = """
+    family,name,date,time,roj,mah,year,observances,notes
+    F1,Jal,2025-01-01,12:00,,,,,"Please tell
+    Dina, Sam, Roda, Boman and Meher"
+    """
+  expect mistakes_in(families, departed) == ""
+}
