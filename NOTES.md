@@ -48,6 +48,9 @@
   are reported, but departed.csv isn't checked until families.csv is right.
 - A row with a stray quote or the wrong number of cells is one mistake, and the rows below it are
   still checked. A mistake in a file's header is reported alone.
+- A cell may have line breaks, but two stray quotes can also make one cell of several rows. So it's
+  a mistake if two of a row's lines, or of the header's, each have enough commas for a whole row. In
+  a row of families.csv, where an address may have that many, both have to name a calendar too.
 - Blank rows, however many cells they have, and extra columns in the records are ignored. An unknown
   field in temple.json is a mistake.
 - Every family gets a card and every day a list, even an empty one. Lists follow the order of the

@@ -37,6 +37,8 @@ pub fn Directory.add(edit self, name: Str) {
   @positions[key] = @positions.size
 }
 
+pub fn Directory.has(self, name: Str) -> Bool { @positions.has(unicode.name_key(name)) }
+
 pub fn Directory.find(self, name: Str) -> Size {
   @positions.get(unicode.name_key(name))
     else fail Mistake { message: "there's no {@kind} called '{name}'" }

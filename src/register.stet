@@ -142,6 +142,7 @@ fn enter_families(
     invariant if refusals.is_empty() { are_as_listed(families, file[..done], temple) }
 
     {
+      row.check_is_single(line => names_a_calendar(line, temple))
       record = row.record()
       almanac = temple.almanac(record.calendar)
       custom = temple.custom(record.custom)
@@ -153,6 +154,11 @@ fn enter_families(
   }
 
   refusals
+}
+
+// This tells a family's row from a line of an address, which may have as many commas.
+fn names_a_calendar(line: Str, temple: Temple) -> Bool {
+  line.split(',').any(cell => temple.has_almanac(cell.replace("\"", "")))
 }
 
 // The number of departed, in all the families, who were entered from this row.
@@ -221,6 +227,7 @@ fn enter_departed(
     }
 
     {
+      row.check_is_single(_ => true)
       position = ids.find(row.record().family)
       person = read_departed(row, position, families[position], edit rows_seen, temple, today)
       families[position].departed.push(person)

@@ -2,14 +2,27 @@
 import csv
 import ./names { Mistake }
 
-// A row that isn't blank. `number` is the one that a spreadsheet shows beside it.
-pub data Row<T> { number: Size, content: Content<T> }
+// A row that isn't blank.
+pub data Row<T> {
+  number: Size,  // The one that a spreadsheet shows beside it.
+  content: Content<T>,
+  wide_lines: List<Text>,  // If it has several lines, those with enough commas for a whole row.
+}
+
 pub type Content<T> = record(T) | unreadable(why: Text)
 
 pub fn Row.record(self) -> read T {
   match @content {
     :record(record) => record
     :unreadable(why) => fail Mistake { message: why }
+  }
+}
+
+// Two stray quotes, such as ditto marks, make one valid cell of all that's between them. So a row
+// is refused if more than one of its lines could be a row by itself.
+pub fn Row.check_is_single(self, is_like_row: fn(Str) -> Bool) {
+  if @wide_lines.count(line => is_like_row(line)) > 1 {
+    fail Mistake { message: "a quote joins several rows into one, so look for a stray quote" }
   }
 }
 
@@ -38,12 +51,26 @@ pub fn read<T: csv.Csv + Owned>(file: Str, text: Str) -> List<Row<T>> {
 
     if step is :need_input { continue }
     if not is_header and content_of<T>(reader, step) is some(content) {
-      rows.push(Row { number: reader.line - 1 - breaks_in_cells, content })
+      number = reader.line - 1 - breaks_in_cells
+      rows.push(Row { number, content, wide_lines: wide_lines(reader) })
+    }
+
+    if is_header and wide_lines(reader).size > 1 {
+      fail Mistake {
+        message: "{file}: a quote joins the header to a row, so look for a stray quote",
+      }
     }
 
     is_header = false
     breaks_in_cells += reader.raw_lines().trim_end().count(byte => byte == '\n')
   }
+}
+
+fn wide_lines(reader: csv.LineReader) -> List<Text> {
+  raw = reader.raw_lines().trim_end()
+  if not raw.has('\n') { return [] }
+  lines = raw.utf8_lossy().lines().map(line => copy line)
+  lines.filter(line => line.split(',').count() >= reader.names.size)
 }
 
 // Returns the file's header in lower case, with no names for the columns that aren't wanted.

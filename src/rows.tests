@@ -30,6 +30,11 @@ test "a header that repeats a column is refused" {
   expect split("name,age,Name\na,1,b").starts_with("f.csv: ")
 }
 
+test "a stray quote in the header doesn't hide the rows below it" {
+  expect split("name,age,\"note\na,1,x\nb,1,\"\nc,1,y")
+    == "f.csv: a quote joins the header to a row, so look for a stray quote"
+}
+
 test "a quote that's never closed doesn't hide a long file" {
   rows = read<Pair>("f.csv", "name,age\n\"a,1\n" + "{"b".repeat(1000)},1\n".repeat(2000))
   expect rows.size == 2001 and rows[2000].number == 2002

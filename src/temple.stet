@@ -98,6 +98,8 @@ fn read_customs(file: TempleFile, observance_names: Directory) -> List<Frozen<Cu
 
 pub fn Temple.almanac(self, name: Str) -> Frozen<Almanac> { @almanacs[@almanac_names.find(name)] }
 
+pub fn Temple.has_almanac(self, name: Str) -> Bool { @almanac_names.has(name) }
+
 pub fn Temple.custom(self, name: Str) -> Frozen<Custom> { @customs[@custom_names.find(name)] }
 
 pub fn Temple.find_observance(self, name: Str) -> Size { @observance_names.find(name) }
