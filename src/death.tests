@@ -26,6 +26,8 @@ test by_sunrise {
   "2025-01-10", "02:00 - 07:12" => "2025-01-09 to 2025-01-10"
   "2025-01-10", "23:00-05:00"   => "2025-01-10"
   "2025-01-10", "23:00-08:00"   => "2025-01-10 to 2025-01-11"
+  "2025-01-10", "00:00-00:00"   => "2025-01-09 to 2025-01-10"
+  "2025-01-10", "12:00-12:00"   => "2025-01-10 to 2025-01-11"
   "2024-02-29", "07:00"         => "2024-02-28"
   "2025-03-01", "07:00"         => "2025-03-01"
   "2025-12-31", "07:00"         => "2025-12-31"
