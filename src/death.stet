@@ -77,6 +77,14 @@ pub fn TimeOfDeath.parse(date: time.Date, clock: Str) -> TimeOfDeath {
     result.earliest == date.day_number() * 1440 and result.latest == result.earliest + 1439
   }
 
+  // A range begins on the date, and lasts until the clock next shows its second time. So it's never
+  // taken for an exact time.
+  claim if succeeds and clock.cut('-') is (from, some(until)) {
+    parse_clock(from.trim()) == result.earliest - date.day_number() * 1440
+      and parse_clock(until.trim()) == result.latest.floor_mod(1440)
+      and 0 < result.latest - result.earliest <= 1440
+  }
+
   (earliest, latest) = parse_clock_range(clock) else fail Mistake {
     message: "the time '{clock}' isn't like 05:30, 17:30, 23:00-05:00 or unknown",
   }
