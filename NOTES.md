@@ -36,6 +36,7 @@
 - A roj, mah or year that disagrees with the row's date and time is a mistake. In a row with no
   date, the time isn't read.
 - A time such as 5:30 is refused, since it may mean the evening.
+- A range with the same time at both ends, such as 12:00-12:00, lasts 24 hours.
 - The office is asked about every undecided death, even one with nothing due in the year. `card`
   asks only about its own family.
 - After a death on an additional day, month 1 is the first mah of the new year.

@@ -77,8 +77,8 @@ is followed by where its proof stops.
 - **The day of a death.** It's taken as known only if it's the one day that the row's date, time,
   roj, mah and year allow, so the office's roj is always one of the possible days. Otherwise it's
   undecided among exactly the days that they allow. A blank or unknown time allows every minute of
-  the date. Reading any other time, looking up the day's boundary and matching the names of the roj
-  and mah are only tested.
+  the date, and a range every minute until the clock next shows its second time. Reading a clock
+  time, looking up the day's boundary and matching the names of the roj and mah are only tested.
 - **Questions.** There's one for each undecided death, which gives its row, person and family and
   offers each possible day. `check`, `write` and `list` don't end as done while there is one. That
   they reach the terminal and `questions.txt`, the exit code itself, and the same for `card`, are

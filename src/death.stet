@@ -69,8 +69,8 @@ fn DayBoundary.prayer_day(self, minute: Minute) -> DayNumber {
 // The first and the last minute in which someone may have died.
 pub type TimeOfDeath { earliest: Minute, latest: Minute } where earliest <= latest
 
-// `clock` is a time, two times with a hyphen between them, "unknown" or blank. If the second time
-// is before the first, it's on the morning after `date`.
+// `clock` is a time, two times with a hyphen between them, "unknown" or blank. Unless the second
+// time is after the first, it's on the day after `date`.
 pub fn TimeOfDeath.parse(date: time.Date, clock: Str) -> TimeOfDeath {
   // With no time, every minute of the date is possible.
   claim if succeeds and (clock.is_empty() or clock.equals_no_case_ascii("unknown")) {
@@ -103,8 +103,9 @@ fn parse_clock_range(text: Str) -> (Int, Int)? {
   if text.is_empty() or text.equals_no_case_ascii("unknown") { return (0, minutes_per_day - 1) }
   (first, second) = text.cut('-')
   earliest = try parse_clock(first.trim())
-  latest = try parse_clock((second else first).trim())
-  (earliest, if latest < earliest { latest + minutes_per_day } else { latest })
+  until = second else return (earliest, earliest)
+  latest = try parse_clock(until.trim())
+  (earliest, if latest <= earliest { latest + minutes_per_day } else { latest })
 }
 
 // Says whether one of the possible times of the death is in this prayer day.

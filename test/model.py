@@ -67,7 +67,7 @@ class Custom:
         """Returns the prayer days that have a minute in common with a row's date and time."""
         clocks = ("00:00-23:59" if time in ("", "unknown") else time).split("-")
         earliest, latest = moment(date, clocks[0]), moment(date, clocks[-1])
-        if latest < earliest:
+        if len(clocks) == 2 and latest <= earliest:
             latest += DAY
         return [day for day in (date - DAY, date, date + DAY)
                 if self.day_begins(day) <= latest and earliest < self.day_begins(day + DAY)]
