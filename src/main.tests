@@ -1,4 +1,5 @@
 // These tests run the real main on a simulated machine, which has the sample office in office/.
+import sim
 import server/scenarios {
   CommandResult, check_all_or_nothing, check_concurrent, read_file, run_command, write_file,
 }
@@ -193,6 +194,34 @@ test "write never replaces a folder that has other files" with scenarios {
     write_file("out/cards.html/letter.txt", "keep")
     expect run_command("office write out --year 2026").exit_code == 1
     expect written("cards.html/letter.txt") == "keep"
+  })
+}
+
+// Saves a file in out/, and says whether a `write` that's under way has begun its last page.
+fn save_own_file() -> Bool {
+  write_file("out/cards.pdf", "mine")
+  scenarios.main_host().edit_disk(disk => disk.files.any((path, _) => path.ends_with("/work.html")))
+}
+
+test "a file that's saved in the folder while the pages are being written is kept" with scenarios {
+  set_time_limit(120s)
+  with_office(() => {
+    write_file("out/cards.html", "old")
+    var operation = 0, is_on_last_page = false
+    while not is_on_last_page {
+      operation += 1
+      (result, paused) = sim.pause_at_file_operation(
+        operation,
+        1m,
+        () => run_command("office write out --year 2026"),
+        _ => save_own_file(),
+      )
+
+      expect read_file("out/cards.pdf") == "mine"
+      expect result.exit_code == 1 and written("cards.html") == "old"
+      scenarios.main_host().edit_disk(disk => { _ = disk.files.swap_remove("out/cards.pdf") })
+      is_on_last_page = paused else panic("write ended without its last page")
+    }
   })
 }
 
