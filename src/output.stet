@@ -24,6 +24,13 @@ fn OutputFile.contents(self, year: Book) -> Text {
 }
 
 pub fn save(folder: Path, year: Book) {
+  // Making the pages takes a while, so what's in the folder is looked at after the last of them.
+  claim if succeeds {
+    after file_trees.TreeWriter.add_file(_, _, _, _) returned _ {
+      check_is_replaceable(folder) returned _
+    }
+  }
+
   check_is_replaceable(folder)
   options = system.TreeOptions {
     max_total_bytes: Size.largest(),
