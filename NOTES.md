@@ -58,5 +58,6 @@
   observances in temple.json, then of the families, then of the records. A card goes by date, and
   within a day as a list does. Questions and warnings follow the families, then the records.
 - `write` replaces its folder only if that holds nothing but files with the names that it writes.
-  The folder above it has to exist.
+  It looks again once the pages are made, but a file that's saved there between that and the swap is
+  lost. The folder above it has to exist.
 - Civil dates are Gregorian, from the year 0 to 9999.

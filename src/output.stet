@@ -43,6 +43,8 @@ pub fn save(folder: Path, year: Book) {
       contents = file.contents(year)
       if not contents.is_empty() { tree.add_file(file.file_name, fill: add => add(contents)) }
     }
+
+    check_is_replaceable(folder)
   })
 }
 
