@@ -95,6 +95,20 @@ test "someone can't be entered twice, but can share a name or be remembered by t
   expect families_with(first + "F1,Jal,1960-01-02,,,,,\nF2,Jal,2025-01-02,,,,,") succeeds
 }
 
+test "a second space doesn't make someone else, and an invisible name is blank" {
+  lines = """
+    F1,Jal Sam,2025-01-01,12:00,,,,
+    F1,Jal  Sam,2025-01-01,12:00,,,,
+    F1,\u{200b},2025-01-01,12:00,,,,
+    """
+  expect families_with(lines) fails Mistake {
+    message: """
+      departed.csv, row 3: Jal  Sam is already in row 2
+      departed.csv, row 4: name: can't be blank, or have a tab or a line break in it
+      """,
+  }
+}
+
 test "a repeat is found on any possible day, even of a row that's itself a repeat" {
   lines = """
     F1,Jal,2025-03-30,12:00,,,,
