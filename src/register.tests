@@ -315,3 +315,30 @@ test "a note or an address may still have several lines, with commas in them" {
     """
   expect mistakes_in(families, departed) == ""
 }
+
+// Ways to type the gap between two words, which all look alike on a page.
+table Gap        | typed: Str {
+  space          | " "
+  no_break       | "\u{a0}"
+  then_zero      | " \u{200b}"
+  then_joiner    | "\u{200d} "
+  then_direction | " \u{200e}"
+  then_soft      | "\u{ad} "
+}
+
+type Gaps = List<Gap> where 1 <= it.size <= 3
+
+test "names that look alike are the same name, wherever they're compared" (gaps: Gaps) {
+  gap = gaps.map(each => each.typed).join("")
+  jal = "{gap}Jal{gap}Sam{gap}"
+  expect families_with("F1,Jal Sam,2025-01-01,,,,,\nF1,{jal},2025-01-01,,,,,") fails Mistake {
+    message: "departed.csv, row 3: {jal.trim()} is already in row 2",
+  }
+
+  expect families_with("F1,{gap},2025-01-01,,,,,") fails Mistake { .. }
+  expect mistakes_in(families_csv + "F1{gap},Tata,Kadmi,Full", departed_csv).contains("twice")
+  expect families_with("F1{gap},Jal,,,Ahunavad{gap}Gatha,,1341,Varsi{gap}Siroza") succeeds
+
+  // A gap that can be seen still counts.
+  expect families_with("F1,JalSam,2025-01-01,,,,,\nF1,{jal},2025-01-01,,,,,") succeeds
+}
