@@ -28,7 +28,8 @@ calendar. The other commands print to the terminal.
 ## The office's files
 
 Copy `sample/` and edit it. **Its rules and sunrise times are illustrations, for the priests to
-correct.** A *roj* is a day's name and a *mah* is a month's. Names are matched whatever their case.
+correct.** A *roj* is a day's name and a *mah* is a month's. Names are matched whatever their case,
+extra spaces or invisible characters.
 
 **temple.json** has the temple's `name` and four lists.
 

@@ -12,10 +12,16 @@ pub fn checking<T: Owned>(place: Str, work: fn() -> T fails Mistake) -> T {
 pub type Name = Text where is_name(it), "can't be blank, or have a tab or a line break in it"
 
 fn is_name(text: Str) -> Bool {
-  not unicode.trim(text).is_empty() and text.bytes.all(byte => byte >= ' ' and byte != 0x7f)
+  not comparable(text).is_empty() and text.bytes.all(byte => byte >= ' ' and byte != 0x7f)
 }
 
-// Finds the position of a name, ignoring case and the spaces around it.
+// This is the same for names that differ only in case, in extra spaces or in invisible characters.
+pub fn comparable(name: Str) -> Text {
+  visible = unicode.split_where(name, c => unicode.is_default_ignorable(c)).join("")
+  unicode.name_key(unicode.words(visible).join(" "))
+}
+
+// Finds the position of a name, or of one that's `comparable` to it.
 pub type Directory { kind: Text, positions: Map<Text, Size> }
   claim every at, entry in @positions.entry_list() { entry.value == at }
 
@@ -29,7 +35,7 @@ pub fn Directory.new(kind: Str, names: [Text] = []) -> Directory {
 }
 
 pub fn Directory.add(edit self, name: Str) {
-  key = unicode.name_key(name)
+  key = comparable(name)
   if @positions.has(key) {
     fail Mistake { message: "the {@kind} '{name}' is listed twice" }
   }
@@ -37,10 +43,10 @@ pub fn Directory.add(edit self, name: Str) {
   @positions[key] = @positions.size
 }
 
-pub fn Directory.has(self, name: Str) -> Bool { @positions.has(unicode.name_key(name)) }
+pub fn Directory.has(self, name: Str) -> Bool { @positions.has(comparable(name)) }
 
 pub fn Directory.find(self, name: Str) -> Size {
-  @positions.get(unicode.name_key(name))
+  @positions.get(comparable(name))
     else fail Mistake { message: "there's no {@kind} called '{name}'" }
 }
 

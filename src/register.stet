@@ -1,7 +1,6 @@
 // Reads families.csv and departed.csv, which are the office's records.
 import csv
 import time { DayNumber }
-import unicode
 import ./almanac { Almanac }
 import ./anniversaries { Reckoning }
 import ./calendar { Date, Year }
@@ -107,7 +106,7 @@ fn report(file: Str, refusals: [Refusal]) {
 spec fn is_directory_of(ids: Directory, families: [Family]) -> Bool {
   every name: Text {
     if ids.find(name) returns at {
-      families.get(at) is some(family) and unicode.name_key(family.id) == unicode.name_key(name)
+      families.get(at) is some(family) and names.comparable(family.id) == names.comparable(name)
     }
   }
 }
@@ -187,7 +186,7 @@ spec fn describes(
 ) -> Bool {
   :record(record) = row.content else return false
   row.number == person.row
-    and unicode.name_key(record.family) == unicode.name_key(family_id)
+    and names.comparable(record.family) == names.comparable(family_id)
     and record.name == person.name
     and (read_death(record, almanac, custom.day_boundary) returns died and died == person.died)
     and (read_observances(record.observances, temple, custom) returns asked
@@ -260,7 +259,7 @@ fn read_departed(
   // Names recur within a family, so only the same name on the same day is a repeat.
   var first_row = row.number
   for day in first..=last {
-    seen = rows_seen.get_or_insert((position, unicode.name_key(record.name), day), row.number)
+    seen = rows_seen.get_or_insert((position, names.comparable(record.name), day), row.number)
     first_row = min(first_row, seen)
   }
 
