@@ -23,6 +23,9 @@ test split {
   "name,age\n\"a,1\n\nb,1\n\"c\",1\n\"d,1" => "2:? 4:b 5:c 6:?"
   "name,age,note\na,1,\"x\r\n\ny\"\nb,1,"  => "2:a 3:b"
   "name,age\nname,age\n"                   => "2:?"
+  "name,paid,age,Paid\na,x,1,y"            => "2:a"
+  ",,\n \nname,age\na,1"                   => "4:a"
+  "name,age,note\n\"\",\"\"\na,1,"         => "3:a"
   "name,years\na,1"                        => "f.csv: there's no column called 'age'"
 }
 
