@@ -43,3 +43,45 @@ test "a quote that's never closed doesn't hide a long file" {
   expect rows.size == 2001 and rows[2000].number == 2002
   expect rows.count(row => row.content is :unreadable(_)) == 1
 }
+
+table Extra | heading: Str {
+  unnamed   | ""
+  space     | " "
+  paid      | "paid"
+  capital   | "Paid"
+  two_lines | "Paid,\n\"when\""
+}
+
+type BlankCell = empty | space | no_break | quoted
+type Few = Int where 0 <= it <= 3
+type Extras = List<(Extra, Few)> where it.size <= 4
+type BlankRows = List<(BlankCell, Few, Few)> where it.size <= 4
+
+fn quoted(cell: Str) -> Text { "\"{cell.replace("\"", "\"\"")}\"" }
+
+test "extra columns and blank rows change only the rows' numbers, wherever they are" (
+  extras: Extras,
+  blank_rows: BlankRows,
+) {
+  var grid: List<List<Text>> = [["name", "age"], ["a", "1"], ["b", "2"]]
+  for (extra, at) in extras {
+    for edit cells in grid { cells.insert(min(at, cells.size), quoted(extra.heading)) }
+  }
+
+  var lines = grid.map(cells => cells.join(","))
+  (a, b) = (copy lines[1], copy lines[2])
+  for (kind, commas, at) in blank_rows {
+    cell: Text = match kind {
+      :empty => ""
+      :space => " "
+      :no_break => "\u{a0}"
+      :quoted => quoted("")
+    }
+
+    lines.insert(at, List.filled(commas + 1, cell).join(","))
+  }
+
+  number_of_a = (lines.find(a) else panic("it's there")) + 1
+  number_of_b = (lines.find(b) else panic("it's there")) + 1
+  expect split(lines.join("\n")) == "{number_of_a}:a {number_of_b}:b"
+}
