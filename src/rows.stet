@@ -50,18 +50,20 @@ pub fn read<T: csv.Csv + Owned>(file: Str, text: Str) -> List<Row<T>> {
     }
 
     if step is :need_input { continue }
-    if not is_header and content_of<T>(reader, step) is some(content) {
-      number = reader.line - 1 - breaks_in_cells
-      rows.push(Row { number, content, wide_lines: wide_lines(reader) })
-    }
-
-    if is_header and wide_lines(reader).size > 1 {
-      fail Mistake {
-        message: "{file}: a quote joins the header to a row, so look for a stray quote",
+    if not is_blank(reader, step) {
+      if not is_header {
+        number = reader.line - 1 - breaks_in_cells
+        content = content_of<T>(reader, step)
+        rows.push(Row { number, content, wide_lines: wide_lines(reader) })
+      } else if wide_lines(reader).size > 1 {
+        fail Mistake {
+          message: "{file}: a quote joins the header to a row, so look for a stray quote",
+        }
       }
+
+      is_header = false
     }
 
-    is_header = false
     breaks_in_cells += reader.raw_lines().trim_end().count(byte => byte == '\n')
   }
 }
@@ -75,29 +77,40 @@ fn wide_lines(reader: csv.LineReader) -> List<Text> {
 
 // Returns the file's header in lower case, with no names for the columns that aren't wanted.
 fn plain_header(file: Str, text: Str, wanted: [Text]) -> Text {
-  {
-    var reader = csv.named_reader(text, ',')
-    reader.rename_columns(name => name.trim().lower_ascii())
-    for column in wanted {
-      if not reader.names.has(column) {
-        fail Mistake { message: "{file}: there's no column called '{column}'" }
-      }
+  header = first_row(text) catch error { fail Mistake { message: "{file}: {error}" } }
+  columns = header.map(name => name.trim().lower_ascii())
+  for column in wanted {
+    match columns.count(name => name == column) {
+      0 => fail Mistake { message: "{file}: there's no column called '{column}'" }
+      1 => {}
+      else => fail Mistake { message: "{file}: more than one column is called '{column}'" }
     }
-
-    reader.names.map(name => if wanted.has(name) { name } else { "" }).join(",")
-  } catch csv.ParseError(error) {
-    fail Mistake { message: "{file}: {error}" }
   }
+
+  columns.map(name => if wanted.has(name) { name } else { "" }).join(",")
 }
 
-// Returns none for a blank row, however many cells it has.
-fn content_of<T: csv.Csv + Owned>(reader: csv.LineReader, step: csv.LineResult) -> Content<T>? {
+// Returns the cells of the first row that isn't blank, if there is one.
+fn first_row(text: Str) -> List<Text> {
+  var reader = csv.reader(text, ',')
+  while reader.next() {
+    if not reader.row.all(cell => cell.is_blank()) { return reader.row }
+  }
+
+  []
+}
+
+// A blank row may have any number of cells, which the reader takes for an error.
+fn is_blank(reader: csv.LineReader, step: csv.LineResult) -> Bool {
+  if step is :row { return reader.row.all(cell => cell.is_blank()) }
+  first_row(reader.raw_lines().utf8_lossy()).is_empty() catch _ { false }
+}
+
+fn content_of<T: csv.Csv + Owned>(reader: csv.LineReader, step: csv.LineResult) -> Content<T> {
   if step is :invalid(kind) {
-    if reader.raw_lines().all(byte => byte == ',' or byte is ' ' | '\t' | '\n') { return none }
     return :unreadable("{csv.ParseError { line: reader.error_line() - 1, kind }}")
   }
 
-  if reader.row.all(cell => cell.is_blank()) { return none }
   record = reader.decode<T>(csv.RecordOptions { trim_cells: true }) catch error {
     return :unreadable("{error.column}: {error.message}")
   }
