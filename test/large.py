@@ -3,7 +3,7 @@
 
 To try another size, pass the number of departed.
 """
-import collections, csv, datetime, html, json, os, pathlib, random, re, subprocess, sys, time
+import collections, csv, datetime, html, itertools, json, os, pathlib, random, re, subprocess, sys, time
 
 sys.dont_write_bytecode = True
 from model import DAY, Calendar, Custom, prayers
@@ -47,6 +47,7 @@ class Office:
 
     def __init__(self, temple, departed):
         self.temple, self.kinds = temple, collections.Counter()
+        self.choices_of_three = itertools.cycle([None, 0, 1, 2])
         self.calendars = [Calendar(entry) for entry in temple["calendars"]]
         customs = [Custom(entry, temple) for entry in temple["customs"]]
         self.families = [
@@ -80,10 +81,12 @@ class Office:
         written = rng.choice([exact] * 4 + [near, "", "unknown", f"{exact}-{other}", f"{near}-{near_next}"])
         days = custom.possible_days(date, written)
         cells, kind = [date, written, "", "", ""], f"{len(days)} possible"
-        if rng.randrange(3) == 0:
-            chosen = rng.randrange(len(days))
+        chosen = rng.randrange(len(days)) if rng.randrange(3) == 0 else None
+        if len(days) == 3:  # These are too rare to leave to chance.
+            chosen = next(self.choices_of_three)
+        if chosen is not None:
             roj, mah, year = calendar.cells(days[chosen])
-            if rng.randrange(3) == 0:
+            if len(days) < 3 and rng.randrange(3) == 0:
                 cells, kind = ["", "", roj, mah, year], "by roj" if mah else "by additional day"
             else:
                 cells, kind = [date, written, roj, mah, rng.choice([year, ""])], f"chose {chosen + 1} of {len(days)}"
