@@ -11,6 +11,19 @@
   everyone, and not on anniversaries, so they're left out.
 - **What about an old record with a roj and mah but no year?** It's refused, since the year decides
   which observances are still due. An estimated year changes only that and the printed count.
+- **When is month 1 after a death on a Gatha day?** It's in the first mah of the new year. With the
+  sample's Short custom, a death on the last Gatha has its Masiso the very next day, before its
+  Chaharum. A custom could instead start counting a mah later.
+- **Should a death close to sunrise be put to the office?** Each listed time is taken as exact until
+  the next. The sample's jump by up to nine minutes, so a death within that of sunrise may be put on
+  the wrong day without a question. The office can list every date, or there could be a margin.
+- **Should an unlikely year be refused?** None is. A death in the year 95, meant as 1395, gets "Baj
+  (year 1301)" and no first-year prayers. `write --year 1396` with no `--calendar` replaces the
+  folder with empty cards for the civil year 1396. Refusing them needs limits from the office.
+- **Whose today limits a death?** The world's earliest time zone's, since a death may be abroad. So
+  from 15:30 in Mumbai, a date that's mistyped as tomorrow's is accepted. Mumbai's could be used.
+- **Should a time with no date be a mistake?** It isn't read, since the roj decides the day. So a
+  roj that was copied from the civil date, for a death at 03:00, is taken as it stands.
 
 ## Rules that must always hold
 
@@ -39,7 +52,7 @@
 - A range with the same time at both ends, such as 12:00-12:00, lasts 24 hours.
 - The office is asked about every undecided death, even one with nothing due in the year. `card`
   asks only about its own family.
-- After a death on an additional day, month 1 is the first mah of the new year.
+- A comma in an observance's `when` always separates counts, so `day 1,095` is days 1 and 95.
 - A death after today, in every time zone, is a mistake. That includes one dated tomorrow whose time
   would put it in today's prayer day.
 - The same name in the same family, with the same possible day of death, is a mistake. Two families

@@ -73,7 +73,8 @@ is followed by where its proof stops.
 - **Rows.** Each row that isn't blank becomes exactly one family, one departed or one reported
   mistake, and any mistake stops the reading from succeeding. A family has its row's id, name,
   calendar and custom. A departed has their row's name and day of death, and is in the family that
-  it names. Splitting a file into numbered rows and cells is only tested. So are reading a row's
+  it names. Splitting a file into numbered rows and cells is only tested, and so is noticing that
+  stray quotes have joined rows. So are finding a calendar or a custom by its name, reading a row's
   observances, refusing a repeat or a future death, and that a good row is accepted.
 - **The day of a death.** It's taken as known only if it's the one day that the row's date, time,
   roj, mah and year allow, so the office's roj is always one of the possible days. Otherwise it's
@@ -92,19 +93,23 @@ is followed by where its proof stops.
   known, is once on its family's card and once on its day's list, and nothing else is. Each row has
   that prayer's own observance and person, with its day on a card and its family on a list. The
   order of the rows, how dates are worded, choosing the year's span, and laying the rows out as HTML
-  or text are only tested.
+  or text are only tested. So is that `write` saves every card and list, and that `card` and `list`
+  print the one that was asked for.
 - **Warnings.** A card has one for each of its undecided deaths. A day's list has one for each
   person whom any of the office's choices would make due that day, however old the death, and for
   nobody else. Each names its person. Laying them out is only tested.
 - **Work.** What's counted for a list has that list's number of each observance, and their minutes.
   Putting that on the right day of the calendar, the monthly totals and the number of undecided are
   only tested.
+- **The output folder.** `write` succeeds only if it has checked the folder after making its last
+  page. That the check refuses other people's files is only tested, and so is replacing the folder
+  whole, even after a crash.
 
-Reading temple.json is only tested, and so is replacing the output folder whole, even after a crash.
+Reading temple.json is only tested, and so is which names count as the same.
 Indexes and arithmetic that the compiler can't prove safe are checked as the program runs, and a
 failed check stops it.
 
 `test/large.py` compares the cards, lists, work and questions, in order, with an independent model
 in `test/model.py`. It does so for 30,000 departed under the sample's rules, and for 6,000 under
 others that include a leap cycle, in civil and `--calendar` years. The records have ranges of times,
-dates by roj and the office's decisions. A year for 100,000 takes under two seconds.
+dates by roj and the office's decisions. A year for 100,000 takes about two seconds.
