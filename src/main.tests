@@ -182,6 +182,65 @@ test "a mistake in the records leaves the last year's files as they were" with s
   })
 }
 
+// Says whether the command only said which years it takes.
+fn is_year_refused(result: CommandResult) -> Bool {
+  result.exit_code == 1
+    and result.stdout.is_empty()
+    and result.stderr.contains("1500 to 2199")
+    and result.stderr.contains("civil unless --calendar is given")
+}
+
+test "a year of the wrong kind leaves the output folder as it was, or absent" with scenarios {
+  with_office(() => {
+    year = each("1396", "2026 --calendar Shahenshahi")
+    expect is_year_refused(run_command("office write out --year {year}"))
+    expect read_file("out/cards.html") is none
+
+    write_file("out/cards.html", "last year's cards")
+    expect is_year_refused(run_command("office write out --year {year}"))
+    expect written("cards.html") == "last year's cards"
+  })
+}
+
+test "a card may be for 2199, but not for a year that runs on into 2200" with scenarios {
+  with_office(() => {
+    write_file("office/departed.csv", samples.departed_header + "F1,Rustom,2024-08-15,12:00,,,,")
+    expect is_year_refused(run_command("office card F1 --year 1569 --calendar Shahenshahi"))
+    expect run_command("office card F1 --year 2199") == CommandResult {
+      stdout: """
+        Mistry (F1)
+        Sample Agiary, Mumbai
+        Shahenshahi calendar, 1 January 2199 to 31 December 2199
+
+        Date             Day                         Observance      In memory of
+        Thu 04 Jul 2199  Roj Hormazd, Mah Fravardin  Baj (year 175)  Rustom
+
+        """,
+    }
+  })
+}
+
+test "a year with a digit too many, or a minus sign, is refused in the same words" with scenarios {
+  with_office(() => {
+    year = each("20266", "13966", "-2026", "{Int.max_value()}", "{Int.min_value()}")
+    kind = each("", " --calendar Fasli")
+    expect is_year_refused(run_command("office card F1 --year {year}{kind}"))
+  })
+}
+
+test "a list and the conversions still reach from the year 0 to 9999" with scenarios {
+  with_office(() => {
+    date = each("0000-01-01", "1499-12-31", "2200-01-01", "9999-12-31")
+    expect run_command("office list {date}").exit_code == 0
+    expect run_command("office to-roj {date}").exit_code == 0
+
+    year = each(95, 2026)
+    expect run_command(
+      "office to-civil --calendar Kadmi --year {year} --mah Tir --roj Ram"
+    ).exit_code == 0
+  })
+}
+
 test "write never replaces a folder that has other files" with scenarios {
   with_office(() => {
     expect run_command("office write office --year 2026") == CommandResult {
