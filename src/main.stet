@@ -11,6 +11,17 @@ import ./register { Family }
 import ./temple { Temple }
 import ./timing { Period }
 
+// Cards are only made for a year that's wholly in the civil years 1500 to 2199, and nothing but
+// saving such a year changes a file.
+claim before print_card(_, _, _, period) { is_within_limits(period.first, period.last) }
+claim before output.save(_, year) { is_within_limits(year.period.first, year.period.last) }
+claim never uses files except [io.read_text, output.save]
+
+spec fn is_within_limits(first: Int, last: Int) -> Bool {
+  first >= time.Date { year: 1500, month: 1, day: 1 }.day_number()
+    and last <= time.Date { year: 2199, month: 12, day: 31 }.day_number()
+}
+
 // Works out the days on which a fire temple prays for the departed.
 data Options {
   office: cli.File,  // the folder that has temple.json, families.csv and departed.csv
@@ -83,6 +94,26 @@ fn check_records(families: [Family]) -> Outcome {
 }
 
 fn YearChoice.period(self, temple: Temple) -> Period {
+  // A year within the limits is never refused, and has all its own days and no others.
+  claim if @calendar is none {
+    succeeds == (1500 <= @year <= 2199)
+      and if succeeds {
+        result.first == time.Date { year: @year, month: 1, day: 1 }.day_number()
+          and result.last == time.Date { year: @year, month: 12, day: 31 }.day_number()
+      }
+  }
+
+  claim if @calendar is some(name) and temple.almanac(name) returns almanac {
+    if almanac.calendar.has_year(@year) {
+      first = almanac.calendar.new_year(@year)
+      last = first + almanac.calendar.days_in(@year) - 1
+      succeeds == is_within_limits(first, last)
+        and if succeeds { (result.first, result.last) == (first, last) }
+    } else {
+      fails
+    }
+  }
+
   name = @calendar else {
     january = time.Date.of(@year, 1, 1)
       else fail Mistake { message: "a civil year is from 0 to 9999" }
