@@ -17,9 +17,8 @@
 - **Should a death close to sunrise be put to the office?** Each listed time is taken as exact until
   the next. The sample's jump by up to nine minutes, so a death within that of sunrise may be put on
   the wrong day without a question. The office can list every date, or there could be a margin.
-- **Should an unlikely year be refused?** None is. A death in the year 95, meant as 1395, gets "Baj
-  (year 1301)" and no first-year prayers. `write --year 1396` with no `--calendar` replaces the
-  folder with empty cards for the civil year 1396. Refusing them needs limits from the office.
+- **Should an unlikely year of death be refused?** None is. A death in the year 95, meant as 1395,
+  gets "Baj (year 1301)" and no first-year prayers.
 - **Whose today limits a death?** The world's earliest time zone's, since a death may be abroad. So
   from 15:30 in Mumbai, a date that's mistyped as tomorrow's is accepted. Mumbai's could be used.
 - **Should a time with no date be a mistake?** It isn't read, since the roj decides the day. So a
@@ -38,6 +37,7 @@
    guesses.
 6. A record with a mistake in it is never passed over in silence.
 7. The calendar of work counts exactly what's on the priests' lists.
+8. A refused year never changes the output folder.
 
 ## Other rules
 
@@ -73,4 +73,5 @@
 - `write` replaces its folder only if that holds nothing but files with the names that it writes.
   It looks again once the pages are made, but a file that's saved there between that and the swap is
   lost. The folder above it has to exist.
-- Civil dates are Gregorian, from the year 0 to 9999.
+- The records are checked before the year, so if both are wrong, only their mistakes are reported.
+- Civil dates are Gregorian.

@@ -18,10 +18,14 @@ Build it with `stet build`, which writes `tmp/main`. Then try it on the sample o
 `questions.txt` if the office has something to decide. The year is a civil one unless you name a
 calendar. The other commands print to the terminal.
 
+`write` and `card` refuse a year, civil or a calendar's, unless all its days are in the civil years
+1500 to 2199. That catches 1396 without `--calendar`, and 2026 with it. `list`, `to-roj` and
+`to-civil` take any day in the civil years 0 to 9999.
+
 | Exit code | Meaning |
 |-|-|
 | 0 | Done. |
-| 1 | A file, a name or the output folder needs correcting, and nothing was written. |
+| 1 | A file, a name, the year or the output folder needs correcting, and nothing was written. |
 | 2 | The command line is malformed, or a file couldn't be read or written. |
 | 3 | Done, but the day of someone's death awaits the office's decision. |
 
@@ -89,12 +93,15 @@ is followed by where its proof stops.
   or else the custom's substitute where there's no such day. None is before the death, and
   successive ones are 30 to 36 days apart for months, and 365 or 366 for years. Reading an
   observance's `when`, and which counts it includes, is only tested.
+- **Years.** A card is printed, or a file changed, only for a span of days within 1500 to 2199. A
+  year is accepted exactly when all its days are within those, and its span is then those days. The
+  message, the exit code and that a refusal prints nothing else are only tested.
 - **Cards and lists.** Each requested observance that falls in the year, for a death whose day is
   known, is once on its family's card and once on its day's list, and nothing else is. Each row has
   that prayer's own observance and person, with its day on a card and its family on a list. The
-  order of the rows, how dates are worded, choosing the year's span, and laying the rows out as HTML
-  or text are only tested. So is that `write` saves every card and list, and that `card` and `list`
-  print the one that was asked for.
+  order of the rows, how dates are worded, and laying the rows out as HTML or text are only tested.
+  So is that `write` saves every card and list of the year that was asked for, and that `card` and
+  `list` print the right one.
 - **Warnings.** A card has one for each of its undecided deaths. A day's list has one for each
   person whom any of the office's choices would make due that day, however old the death, and for
   nobody else. Each names its person. Laying them out is only tested.

@@ -11,6 +11,11 @@ import ./register { Family }
 import ./temple { Temple }
 import ./timing { Period }
 
+// The office has two kinds of year, such as 2026 and 1396. One that's taken for the other kind
+// falls outside these civil years.
+const first_year = 1500
+const last_year = 2199
+
 // Cards are only made for a year that's wholly in the civil years 1500 to 2199, and nothing but
 // saving such a year changes a file.
 claim before print_card(_, _, _, period) { is_within_limits(period.first, period.last) }
@@ -37,8 +42,8 @@ type Command =
   | to_civil(NamedDate)  // convert a calendar's date to a civil date
 
 data YearChoice {
-  year: calendar.Year,  // a civil year, unless there's a --calendar
-  calendar: Text?,      // use this calendar's year, from one New Year to the next
+  year: Int,        // a civil year, unless there's a --calendar
+  calendar: Text?,  // use this calendar's year, from one New Year to the next
 }
 
 data NamedDate {
@@ -114,16 +119,30 @@ fn YearChoice.period(self, temple: Temple) -> Period {
     }
   }
 
+  period = @days(temple)
+  if period is some(days) and is_usable(days.first) and is_usable(days.last) { return days }
+  fail Mistake {
+    message: "the year {@year} isn't wholly in the civil years {first_year} to {last_year}. "
+      + "A year is civil unless --calendar is given.",
+  }
+}
+
+fn is_usable(day: time.DayNumber) -> Bool {
+  first_year <= time.Date.from_day_number(day).year <= last_year
+}
+
+// Returns none if the year isn't wholly in the civil years 0 to 9999.
+fn YearChoice.days(self, temple: Temple) -> Period? {
   name = @calendar else {
-    january = time.Date.of(@year, 1, 1)
-      else fail Mistake { message: "a civil year is from 0 to 9999" }
+    january = try time.Date.of(@year, 1, 1)
     december = time.Date { year: january.year, month: 12, day: 31 }
     return Period { first: january.day_number(), last: december.day_number() }
   }
 
-  almanac = temple.almanac(name)
-  first = almanac.civil_day(Date { year: @year, day: 0 })
-  last = almanac.civil_day(Date { year: @year, day: almanac.calendar.days_in(@year) - 1 })
+  kept_in = temple.almanac(name).calendar
+  if not kept_in.has_year(@year) { return none }
+  first = try time.DayNumber.of(kept_in.new_year(@year))
+  last = try time.DayNumber.of(first + kept_in.days_in(@year) - 1)
   Period { first, last }
 }
 
