@@ -90,6 +90,25 @@ test "a death today is accepted, and one next week isn't" with scenarios {
   })
 }
 
+test "a death before 1500 is reported with the other mistakes, and has no card or list"
+    with scenarios {
+  with_office(() => {
+    add_departed("F1,Rustom,,,Behram,Tir,95,\nF9,Jal,2026-01-05,,,,,\nF2,Dina,1395-04-20,,,,,")
+    command = each("check", "card F1 --year 2026", "list 2026-01-01", "write out --year 2026")
+    expect run_command("office {command}") == CommandResult {
+      exit_code: 1,
+      stderr: """
+        departed.csv, row 9: the death is before 1500, so check its year
+        departed.csv, row 10: there's no family called 'F9'
+        departed.csv, row 11: the death is before 1500, so check its year
+
+        """,
+    }
+
+    expect read_file("out/cards.html") is none
+  })
+}
+
 test "a card covers a civil year, or one of a calendar's years" with scenarios {
   with_office(() => {
     expect run_command("office card f4 --year 2026") == CommandResult {

@@ -58,6 +58,30 @@ test "the office can't choose tomorrow" {
     == "the death is in the future, on 2027-01-10"
 }
 
+test "a death before 1500 is a mistake, however far back, and whatever else its date says" {
+  cells = each(
+    ",,Behram,Tir,95",
+    "0025-12-30,12:00,,,",
+    "1395-04-20,,,,",
+    ",,Khorshed,Fravardin,869",
+    "1499-12-31,23:00-08:00,,,",
+    "1499-12-31,23:00-08:00,Mohor,Fravardin,",
+    "1395-04-20,12:00,Behram,Tir,1395",
+    "0000-01-01,03:00,,,",
+    ",,Behram,Tir,-1395",
+    ",,Behram,Tir,-10020",
+  )
+  expect death_in(cells).contains("before 1500")
+}
+
+test "a death on 1 January 1500 is accepted, even in the prayer day before" {
+  expect death_in(",,Mohor,Fravardin,869") == "Roj Mohor, Mah Fravardin, 869"
+  expect death_in(each("1500-01-01,03:00,,,", "1500-01-01,,Khorshed,Fravardin,869"))
+    == "Roj Khorshed, Mah Fravardin, 869"
+  expect death_in("1500-01-01,,,,")
+    == "Roj Khorshed, Mah Fravardin, 869 or Roj Mohor, Mah Fravardin, 869"
+}
+
 test "each undecided death gets its own question, which offers every possible day" {
   families = families_with("""
     F2,Boman,1960-03-31,06:40-06:35,,,,
