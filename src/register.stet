@@ -76,6 +76,9 @@ pub fn read_families(
     are_as_written(result, rows.read<DepartedRow>("departed.csv", departed_csv), temple)
   }
 
+  // Nobody's prayers are counted from before the prayer day in which 1500 began.
+  claim if succeeds { are_since_1500(result) }
+
   // No refusal is left out of the report.
   claim after enter_families(_, _, _, _) returned refusals { report(_, refusals) called }
   claim after enter_departed(_, _, _, _, _) returned refusals { report(_, refusals) called }
@@ -88,6 +91,14 @@ pub fn read_families(
   departed_rows = rows.read<DepartedRow>("departed.csv", departed_csv)
   report("departed.csv", enter_departed(edit families, ids, departed_rows, temple, today))
   families
+}
+
+spec fn start_of_1500() -> DayNumber { time.Date { year: 1500, month: 1, day: 1 }.day_number() }
+
+spec fn are_since_1500(families: [Family]) -> Bool {
+  every family in families {
+    every person in family.departed { person.died.possible_days().0 >= start_of_1500() - 1 }
+  }
 }
 
 // Fails with a line for each refusal, if there are any.
@@ -304,6 +315,12 @@ spec fn DepartedRow.is_complete(self) -> Bool {
   }
 }
 
+// The row's civil date counts if it has one, and otherwise the civil day of its roj, mah and year.
+spec fn DepartedRow.is_before_1500(self, almanac: Almanac) -> Bool {
+  if @date is some(date) { return date.day_number() < start_of_1500() }
+  @is_complete() and any day: DayNumber { day < start_of_1500() and @names(day, almanac) }
+}
+
 // A record has a civil date, or the date in the family's calendar, or both. With both, the roj is
 // the office's decision among the days that the civil date and the time allow.
 fn read_death(row: DepartedRow, almanac: Almanac, boundary: DayBoundary) -> DayOfDeath {
@@ -318,6 +335,13 @@ fn read_death(row: DepartedRow, almanac: Almanac, boundary: DayBoundary) -> DayO
 
   // The office's roj settles the day, and nobody is asked to choose among fewer than two.
   claim if succeeds and result is :undecided(first, last) { row.roj.is_empty() and first < last }
+
+  // A death before 1500 is refused as that, whatever else is wrong with its date.
+  claim if row.is_before_1500(almanac) {
+    fails Mistake(mistake) and mistake.message.contains("before 1500")
+  }
+
+  claim if succeeds { result.possible_days().0 >= start_of_1500() - 1 }
 
   // A row is refused only if it's incomplete, or no day fits it.
   claim if succeeds { row.is_complete() }
