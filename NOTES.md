@@ -17,8 +17,6 @@
 - **Should a death close to sunrise be put to the office?** Each listed time is taken as exact until
   the next. The sample's jump by up to nine minutes, so a death within that of sunrise may be put on
   the wrong day without a question. The office can list every date, or there could be a margin.
-- **Should an unlikely year of death be refused?** None is. A death in the year 95, meant as 1395,
-  gets "Baj (year 1301)" and no first-year prayers.
 - **Whose today limits a death?** The world's earliest time zone's, since a death may be abroad. So
   from 15:30 in Mumbai, a date that's mistyped as tomorrow's is accepted. Mumbai's could be used.
 - **Should a time with no date be a mistake?** It isn't read, since the roj decides the day. So a
@@ -38,6 +36,7 @@
 6. A record with a mistake in it is never passed over in silence.
 7. The calendar of work counts exactly what's on the priests' lists.
 8. A refused year never changes the output folder.
+9. No death before 1500 reaches a card or a list, and its row is always reported.
 
 ## Other rules
 
@@ -55,6 +54,7 @@
 - A comma in an observance's `when` always separates counts, so `day 1,095` is days 1 and 95.
 - A death after today, in every time zone, is a mistake. That includes one dated tomorrow whose time
   would put it in today's prayer day.
+- A `year` outside -10020 to 20019 isn't read as a year, so its row's mistake gives that range.
 - The same name in the same family, with the same possible day of death, is a mistake. Two families
   may remember the same person, who is then listed for each.
 - An observance that's named twice in one record is kept once.

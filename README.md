@@ -63,6 +63,9 @@ spreadsheet, format the columns as text, so that it doesn't rewrite dates and ti
 | `roj`, `mah`, `year` | The date in the family's calendar, if there's no civil date. An additional day needs no mah. |
 | `observances` | Names separated by `;`, or blank for the custom's usual ones. |
 
+A death before 1 January 1500 is a mistake. The row's `date` counts if it has one, so 1500-01-01 at
+03:00 is accepted. Otherwise the civil day of its `roj`, `mah` and `year` counts.
+
 If the time leaves the day open, the program asks, and names the possible days. Answer by filling in
 the `time`, or the `roj` and `mah` that the office chooses. Until then that person has no dates. The
 family's card says so, and the priests' list has a warning on each day that they might be due.
@@ -85,6 +88,10 @@ is followed by where its proof stops.
   undecided among exactly the days that they allow. A blank or unknown time allows every minute of
   the date, and a range every minute until the clock next shows its second time. Reading a clock
   time, looking up the day's boundary and matching the names of the roj and mah are only tested.
+- **Deaths before 1500.** No departed has a day of death before the prayer day of 31 December 1499,
+  which includes the first hours of 1500. A row that's dated before 1500 is refused, and reading its
+  date says "before 1500". Reading the date of a later row fails only if it's incomplete or no day
+  fits it. The wording for a roj, mah and year from before the civil year 0 is only tested.
 - **Questions.** There's one for each undecided death, which gives its row, person and family and
   offers each possible day. `check`, `write` and `list` don't end as done while there is one. That
   they reach the terminal and `questions.txt`, the exit code itself, and the same for `card`, are

@@ -343,10 +343,18 @@ fn read_death(row: DepartedRow, almanac: Almanac, boundary: DayBoundary) -> DayO
 
   claim if succeeds { result.possible_days().0 >= start_of_1500() - 1 }
 
-  // A row is refused only if it's incomplete, or no day fits it.
+  // A row is refused only if it's incomplete, it's before 1500, or no day fits it.
   claim if succeeds { row.is_complete() }
   claim every day: DayNumber {
-    if row.is_complete() and row.allows(day, almanac, boundary) { succeeds }
+    if row.is_complete()
+        and not row.is_before_1500(almanac)
+        and row.allows(day, almanac, boundary) {
+      succeeds
+    }
+  }
+
+  if row.is_too_early(almanac) {
+    fail Mistake { message: "the death is before 1500, so check its year" }
   }
 
   if row.roj.is_empty() and (not row.mah.is_empty() or row.year is not none) {
@@ -374,6 +382,19 @@ fn read_death(row: DepartedRow, almanac: Almanac, boundary: DayBoundary) -> DayO
     message: "the roj, mah or year disagrees with the date and time, which give "
       + possible_dates(died, almanac).join(" or "),
   }
+}
+
+// An earlier death is a slip in its year. Founders who died centuries ago are still remembered.
+const earliest_death = time.Date { year: 1500, month: 1, day: 1 }
+
+// With no civil date, this compares in the family's calendar, whose years go back before the
+// year 0.
+fn DepartedRow.is_too_early(self, almanac: Almanac) -> Bool {
+  if @date is some(date) { return date.day_number() < earliest_death.day_number() }
+  year = @year else return false
+  earliest = almanac.calendar.date_of(earliest_death.day_number())
+  if @roj.is_empty() or year > earliest.year { return false }
+  year < earliest.year or almanac.find_day(@roj, @mah) < earliest.day
 }
 
 fn possible_dates(died: DayOfDeath, almanac: Almanac) -> List<Text> {

@@ -218,6 +218,8 @@ table Line         | cells: Str                                | outcome: Outcom
   wrong_roj        | "F1,NAME,2025-08-15,,Ram,Fravardin,,"     | :refused
   no_leap_day      | "F3,NAME,,,Avardad-sal-Gah,,1394,"        | :refused
   future           | "F1,NAME,2027-01-10,,,,,"                 | :refused
+  early_date       | "F1,NAME,1395-04-20,12:00,,,,"            | :refused
+  early_year       | "F3,NAME,,,Behram,Tir,95,"                | :refused
   bad_observance   | "F1,NAME,2025-01-01,12:00,,,,Baj; Bhaj"   | :refused
   too_short        | "F1,NAME,2025-01-01"                      | :refused
   too_long         | "F1,NAME,Jr,2025-01-01,12:00,,,,"         | :refused
