@@ -133,6 +133,18 @@ test "a second space doesn't make someone else, and an invisible name is blank" 
   }
 }
 
+test "a name can't have a line break or a control character from beyond ASCII" {
+  inside = each("\u{85}", "\u{9b}", "\u{2028}")
+  expect families_with("F1,Rustom{inside}Dinshaw,2024-08-15,12:00,,,,") fails Mistake {
+    message: "departed.csv, row 2: name: can't be blank, or have a tab or a line break in it",
+  }
+}
+
+test "a Gujarati or a Persian name keeps its joiners" {
+  name = each("રુસ્\u{200d}તમ અરદેશર", "خدا\u{200c}مراد")
+  expect families_with("F1,{name},2020-01-01,12:00,,,,")[0].departed[0].name == name
+}
+
 test "a repeat is found on any possible day, even of a row that's itself a repeat" {
   lines = """
     F1,Jal,2025-03-30,12:00,,,,
