@@ -1,0 +1,61 @@
+import json
+import ./register
+import ./samples { civil_day, departed_csv, families_csv, temple_json }
+import ./temple { Temple }
+
+fn characters(first: u32, last: u32) -> List<Char> {
+  var found = List<Char>()
+  for code in first..=last {
+    if Char.of(code) is some(c) { found.push(c) }
+  }
+
+  found
+}
+
+fn is_control_or_line_break(c: Char) -> Bool {
+  unicode.category(c) is :control | :line_separator | :paragraph_separator
+}
+
+test "a name may have any character but those that Unicode calls controls or line breaks" {
+  for c in characters(0, 0xffff) {
+    expect (c, is_name("Jal{c}Sam")) == (c, not is_control_or_line_break(c))
+  }
+}
+
+// Returns what's said of the sample office, once `inside` is put in the middle of one of its names.
+fn mistake_with(name: Str, inside: Str) -> Text {
+  spoiled = "{name[..1]}{inside}{name[1..]}"
+  in_json = "\"{json.encode(spoiled).trim_chars("\"")}"
+  {
+    temple = Temple.parse(temple_json.replace("\"{name}", in_json))
+    families = families_csv.replace(name, spoiled)
+    departed = departed_csv.replace(name, spoiled)
+    _ = register.read_families(temple, families, departed, civil_day("2027-01-09"))
+  } catch e {
+    return e.message
+  }
+
+  ""
+}
+
+test "each kind of name refuses the controls and line breaks beyond ASCII as it does a tab" {
+  name = each(
+    "Sample Agiary",
+    "Kadmi",
+    "Meher",
+    "Gosh",
+    "Ahunavad",
+    "Avardad",
+    "midnight",
+    "Dahum",
+    "Short",
+    "F4",
+    "Mistry",
+    "Homai",
+  )
+  for_tab = mistake_with(name, "\t")
+  expect for_tab.contains("a tab or a line break")
+  for c in characters(0x80, 0x9f) + characters(0x2028, 0x2029) {
+    expect mistake_with(name, "{c}") == for_tab
+  }
+}
