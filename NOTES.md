@@ -57,6 +57,8 @@
 - A `year` outside -10020 to 20019 isn't read as a year, so its row's mistake gives that range.
 - The same name in the same family, with the same possible day of death, is a mistake. Two families
   may remember the same person, who is then listed for each.
+- Spaces and tabs around a cell are dropped. Any other control character is a mistake even at the
+  end of a name.
 - An observance that's named twice in one record is kept once.
 - One mistake in the records stops `check`, `write`, `card` and `list`. All the rows that have one
   are reported, but departed.csv isn't checked until families.csv is right.

@@ -33,7 +33,9 @@ calendar. The other commands print to the terminal.
 
 Copy `sample/` and edit it. **Its rules and sunrise times are illustrations, for the priests to
 correct.** A *roj* is a day's name and a *mah* is a month's. Names are matched whatever their case,
-extra spaces or invisible characters.
+extra spaces or invisible characters. A name can't have a tab, a line break or another control
+character in it, which includes U+0080 to U+009F, U+2028 and U+2029. The joiners in Gujarati and
+Persian names are accepted.
 
 **temple.json** has the temple's `name` and four lists.
 
@@ -119,7 +121,7 @@ is followed by where its proof stops.
   page. That the check refuses other people's files is only tested, and so is replacing the folder
   whole, even after a crash.
 
-Reading temple.json is only tested, and so is which names count as the same.
+Reading temple.json is only tested, and so is which names are allowed, and which count as the same.
 Indexes and arithmetic that the compiler can't prove safe are checked as the program runs, and a
 failed check stops it.
 

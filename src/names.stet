@@ -12,7 +12,8 @@ pub fn checking<T: Owned>(place: Str, work: fn() -> T fails Mistake) -> T {
 pub type Name = Text where is_name(it), "can't be blank, or have a tab or a line break in it"
 
 fn is_name(text: Str) -> Bool {
-  not comparable(text).is_empty() and text.bytes.all(byte => byte >= ' ' and byte != 0x7f)
+  has_separator = text.contains("\u{2028}") or text.contains("\u{2029}")  // Of lines or paragraphs.
+  not comparable(text).is_empty() and not text.has_controls() and not has_separator
 }
 
 // This is the same for names that differ only in case, in extra spaces or in invisible characters.
