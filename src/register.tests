@@ -365,6 +365,37 @@ test "a real note that looks like two rows is refused, with a way out" {
       + "If the quotes are right, put the cell's text on one line."
 }
 
+table NoteLine | text: Str {
+  empty        | ""
+  short        | "Son Jal"
+  quoting      | "Called \"Jolly\", at home"
+  address      | "Flat 4, 2nd floor, Block C, Cusrow Baug, Causeway, Colaba, Mumbai, 400001, India"
+  calendars    | "Was Kadmi, then, from 1990, Fasli, by marriage"
+}
+
+type Note = List<NoteLine> where it.size <= 4
+type NotePlace = families_header | family | departed_header | departed
+
+// Returns what's said of a small office that has this note in one cell, rightly quoted.
+fn mistakes_with_note(note: Str, place: NotePlace) -> Text {
+  quoted = "\"{note.replace("\"", "\"\"")}\""
+  cells = NotePlace.all.map(each => if each == place { copy quoted } else { "notes" })
+  mistakes_in(
+    "family,name,calendar,custom,{cells[0]}\nF1,Mistry,Kadmi,Full,{cells[1]}",
+    "{samples.departed_header.trim()},{cells[2]}\nF1,Jal,2025-01-01,12:00,,,,,{cells[3]}",
+  )
+}
+
+test "wherever a real note is, it's accepted, or the office is told what will mend it" (
+  note: Note,
+  place: NotePlace,
+) {
+  lines = note.map(line => line.text)
+  said = mistakes_with_note(lines.join("\n"), place)
+  expect said == "" or said.contains("put the cell's text on one line")
+  expect mistakes_with_note(lines.join(" "), place) == ""
+}
+
 // Ways to type the gap between two words, which all look alike on a page.
 table Gap        | typed: Str {
   space          | " "
