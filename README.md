@@ -55,7 +55,9 @@ Persian names are accepted.
 **families.csv** gives each `family` an id, a `name`, a `calendar` and a `custom`.
 
 **departed.csv** has a row for each person that a family remembers. Save both files as UTF-8. In a
-spreadsheet, format the columns as text, so that it doesn't rewrite dates and times.
+spreadsheet, format the columns as text, so that it doesn't rewrite dates and times. A note of
+several lines is refused if it has so many commas that it looks like several rows, so put such a
+note on one line.
 
 | Column | What goes in it |
 |-|-|

@@ -295,7 +295,7 @@ test "two ditto marks don't hide the rows from one to the other" {
     F9,Roda,2025-01-04,12:00,,,,,
     """
   expect mistakes_in(families_csv, departed) == """
-    departed.csv, row 2: a quote joins several rows into one, so look for a stray quote
+    departed.csv, row 2: a quote joins several rows into one, so look for a stray quote. If the quotes are right, put the cell's text on one line.
     departed.csv, row 3: there's no family called 'F9'
     """
 
@@ -305,7 +305,8 @@ test "two ditto marks don't hide the rows from one to the other" {
     F2,Irani,",Kadmi,Short
     """
   expect mistakes_in(families, samples.departed_header)
-    == "families.csv, row 2: a quote joins several rows into one, so look for a stray quote"
+    == "families.csv, row 2: a quote joins several rows into one, so look for a stray quote. "
+      + "If the quotes are right, put the cell's text on one line."
 }
 
 // Calls `check` with quotes put in at each two places below the header.

@@ -18,11 +18,15 @@ pub fn Row.record(self) -> read T {
   }
 }
 
+// Quotes that seem to join rows may be around a real note, and the file can't show which.
+const quote_advice =
+  "so look for a stray quote. If the quotes are right, put the cell's text on one line."
+
 // Two stray quotes, such as ditto marks, make one valid cell of all that's between them. So a row
 // is refused if more than one of its lines could be a row by itself.
 pub fn Row.check_is_single(self, is_like_row: fn(Str) -> Bool) {
   if @wide_lines.count(line => is_like_row(line)) > 1 {
-    fail Mistake { message: "a quote joins several rows into one, so look for a stray quote" }
+    fail Mistake { message: "a quote joins several rows into one, {quote_advice}" }
   }
 }
 
@@ -56,9 +60,7 @@ pub fn read<T: csv.Csv + Owned>(file: Str, text: Str) -> List<Row<T>> {
         content = content_of<T>(reader, step)
         rows.push(Row { number, content, wide_lines: wide_lines(reader) })
       } else if wide_lines(reader).size > 1 {
-        fail Mistake {
-          message: "{file}: a quote joins the header to a row, so look for a stray quote",
-        }
+        fail Mistake { message: "{file}: a quote joins the header to a row, {quote_advice}" }
       }
 
       is_header = false

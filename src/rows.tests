@@ -35,7 +35,8 @@ test "a header that repeats a column is refused" {
 
 test "a stray quote in the header doesn't hide the rows below it" {
   expect split("name,age,\"note\na,1,x\nb,1,\"\nc,1,y")
-    == "f.csv: a quote joins the header to a row, so look for a stray quote"
+    == "f.csv: a quote joins the header to a row, so look for a stray quote. "
+      + "If the quotes are right, put the cell's text on one line."
 }
 
 test "a quote that's never closed doesn't hide a long file" {
