@@ -2,25 +2,10 @@
 
 ## Open questions about the spec
 
-- **Do two observances on one day both stand?** The spec says that each requested observance
-  appears, so none replaces another. If the twelfth monthly prayer should give way to the first
-  anniversary, the priests leave month 12 out of the monthly rule.
-- **Which year does a yearly card cover?** The office chooses, and one span of days serves the cards,
-  the lists and the work calendar, so that they can be checked against each other.
-- **Are Muktad and Farvardegan remembrances in the spec's sense?** They fall on the same days for
-  everyone, and not on anniversaries, so they're left out.
-- **What about an old record with a roj and mah but no year?** It's refused, since the year decides
-  which observances are still due. An estimated year changes only that and the printed count.
-- **When is month 1 after a death on a Gatha day?** It's in the first mah of the new year. With the
-  sample's Short custom, a death on the last Gatha has its Masiso the very next day, before its
-  Chaharum. A custom could instead start counting a mah later.
-- **Should a death close to sunrise be put to the office?** Each listed time is taken as exact until
-  the next. The sample's jump by up to nine minutes, so a death within that of sunrise may be put on
-  the wrong day without a question. The office can list every date, or there could be a margin.
-- **Whose today limits a death?** The world's earliest time zone's, since a death may be abroad. So
-  from 15:30 in Mumbai, a date that's mistyped as tomorrow's is accepted. Mumbai's could be used.
-- **Should a time with no date be a mistake?** It isn't read, since the roj decides the day. So a
-  roj that was copied from the civil date, for a death at 03:00, is taken as it stands.
+- **Should a name be allowed the marks that set the direction of text?** They're accepted, since a
+  Persian name may be pasted with them. But `card` and `list` can show a replacement mark for one,
+  such as U+202B, and `check` sends it to the terminal as it is. They could be refused, or left out
+  when printing.
 
 ## Rules that must always hold
 
@@ -40,20 +25,27 @@
 
 ## Other rules
 
+- Two observances on one day both stand. For one to give way, the priests leave it out of its rule.
+- One span of days, which the office chooses, serves the cards, the lists and the work.
+- Month 1 after a death on a Gatha day is in the new year's first mah, on the roj that the priests
+  choose. So it may come before the Chaharum.
+- For now, Muktad and Farvardegan are left out, and a roj and mah with neither a date nor a year is
+  refused.
 - A prayer day is listed under the civil date on which it begins, even for a prayer in its last
   hours, before the next dawn.
-- A death at the very minute of the day boundary belongs to the new day.
+- A day boundary's listed times are exact, with no margin. A death at that very minute belongs to
+  the new day.
 - Times are compared with the boundary as they're written, with no time zones. For a death abroad,
   leave out the time and give the roj and mah, or leave out the date too and give the year.
 - A roj, mah or year that disagrees with the row's date and time is a mistake. In a row with no
-  date, the time isn't read.
+  date, the roj decides and the time isn't read.
 - A time such as 5:30 is refused, since it may mean the evening.
 - A range with the same time at both ends, such as 12:00-12:00, lasts 24 hours.
 - The office is asked about every undecided death, even one with nothing due in the year. `card`
   asks only about its own family.
 - A comma in an observance's `when` always separates counts, so `day 1,095` is days 1 and 95.
-- A death after today, in every time zone, is a mistake. That includes one dated tomorrow whose time
-  would put it in today's prayer day.
+- A death after today is a mistake, and "today" is that of the world's earliest time zone. That
+  includes one dated tomorrow whose time would put it in today's prayer day.
 - A `year` outside -10020 to 20019 isn't read as a year, so its row's mistake gives that range.
 - The same name in the same family, with the same possible day of death, is a mistake. Two families
   may remember the same person, who is then listed for each.
