@@ -248,6 +248,25 @@ def check_year(office, year, calendar=None):
         check_printed(result, card)
 
 
+def check_early_deaths(office):
+    """Drops the hundreds from a third of the years, and expects just those rows to be reported."""
+    records, spoiled = [list(record) for record in office.records], []
+    for row, record in enumerate(records, 2):
+        if rng.randrange(3) == 0:
+            if record[2]:
+                record[2] = "00" + str(record[2])[2:]
+            else:
+                record[6] %= 100
+            spoiled.append(row)
+
+    write_departed(records)
+    cards = written("cards.html")
+    result = run("write", "out", "--year", 2025)
+    assert (result.returncode, result.stdout) == (1, "") and written("cards.html") == cards
+    expect_same("early deaths", result.stderr.splitlines(),
+                [f"departed.csv, row {row}: the death is before 1500, so check its year" for row in spoiled])
+
+
 def check_mistakes(office):
     """Spoils a third of the rows, and expects each of those to be reported once."""
     records, spoiled = [list(record) for record in office.records], []
@@ -266,6 +285,7 @@ def check_mistakes(office):
 
 office = Office(sample_temple(), DEPARTED)
 check_year(office, 2024)  # Its February and its Fasli year both have a leap day.
+check_early_deaths(office)
 check_mistakes(office)
 
 office = Office(unusual_temple(), 6000)
