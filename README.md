@@ -93,9 +93,9 @@ is followed by where its proof stops.
   the date, and a range every minute until the clock next shows its second time. Reading a clock
   time, looking up the day's boundary and matching the names of the roj and mah are only tested.
 - **Deaths before 1500.** No departed has a day of death before the prayer day of 31 December 1499,
-  which includes the first hours of 1500. A row that's dated before 1500 is refused, and reading its
-  date says "before 1500". Reading the date of a later row fails only if it's incomplete or no day
-  fits it. The wording for a roj, mah and year from before the civil year 0 is only tested.
+  which includes the first hours of 1500. A row that's dated before 1500 is always refused, and the
+  limit refuses no row that's complete, has a possible day and is dated later. That the words "before
+  1500" reach the report is only tested.
 - **Questions.** There's one for each undecided death, which gives its row, person and family and
   offers each possible day. `check`, `write` and `list` don't end as done while there is one. That
   they reach the terminal and `questions.txt`, the exit code itself, and the same for `card`, are
@@ -104,7 +104,7 @@ is followed by where its proof stops.
   or else the custom's substitute where there's no such day. None is before the death, and
   successive ones are 30 to 36 days apart for months, and 365 or 366 for years. Reading an
   observance's `when`, and which counts it includes, is only tested.
-- **Years.** A card is printed, or a file changed, only for a span of days within 1500 to 2199. A
+- **Years.** A card is made, or a file changed, only for a span of days within 1500 to 2199. A
   year is accepted exactly when all its days are within those, and its span is then those days. The
   message, the exit code and that a refusal prints nothing else are only tested.
 - **Cards and lists.** Each requested observance that falls in the year, for a death whose day is

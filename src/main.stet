@@ -18,7 +18,7 @@ const last_year = 2199
 
 // Cards are only made for a year that's wholly in the civil years 1500 to 2199, and nothing but
 // saving such a year changes a file.
-claim before print_card(_, _, _, period) { is_within_limits(period.first, period.last) }
+claim before Book.card(year, _) { is_within_limits(year.period.first, year.period.last) }
 claim before output.save(_, year) { is_within_limits(year.period.first, year.period.last) }
 claim never uses files except [io.read_text, output.save]
 
