@@ -221,6 +221,7 @@ fn enter_departed(
   }
 
   claim are_as_written(families, file, temple)
+  claim are_since_1500(families)
 
   // Nothing else about a family changes.
   claim families.size == old families.size and every at, family in families {
@@ -231,6 +232,7 @@ fn enter_departed(
   for done, row in file {
     invariant is_directory_of(ids, families)
     invariant are_as_written(families, file, temple)
+    invariant are_since_1500(families)
     invariant every number: Size {
       departed_from(families, number) + refusals.count(refusal => refusal.row == number)
         == file[..done].count(each => each.number == number)
