@@ -149,6 +149,8 @@ fn enter_families(
   var refusals = List<Refusal>()
   for done, row in file {
     invariant ids.size() == families.size and is_directory_of(ids, families)
+
+    // Until a row is refused, the families line up with the rows that are done.
     invariant if refusals.is_empty() { are_as_listed(families, file[..done], temple) }
 
     {
