@@ -2,26 +2,34 @@
 
 ## Open questions about the spec
 
-- **Should a name be allowed the marks that set the direction of text?** They're accepted, since a
-  Persian name may be pasted with them. But `card` and `list` can show a replacement mark for one,
-  such as U+202B, and `check` sends it to the terminal as it is. They could be refused, or left out
-  when printing.
+- **Does a namesake with neither date nor roj repeat one who has a roj or a date?** Such a death
+  "may have" any roj, so the ticket could be read that way. It's taken as someone else, since names
+  recur in a family and the office would have no way to enter both.
+- **Should a forgotten year with nothing to keep be a mistake?** If the row names no observance and
+  none of the usual ones applies, it's accepted, and the person is on no card or list.
 
 ## Rules that must always hold
 
 1. Converting a date to a family's calendar and back gives the same day.
-2. Each observance that a family asked for is on its card once, and on the priests' list for that
-   day once. Nothing else is on either.
+2. Each observance that a family asked for is on its card once, and on the priests' list once for
+   each of its days. Nothing else is on either.
 3. An anniversary keeps the roj (day name) of the death, and a yearly one its mah (month) too, in
-   the family's own calendar. Only the family's custom moves one, where that day doesn't exist.
+   the family's own calendar. Only the family's custom moves one, where that day doesn't exist. An
+   observance with fixed days keeps those instead, in the same calendar.
 4. No month's or year's remembrance is skipped or kept twice, even for a death on a Gatha day or a
    leap day, and none is kept before the death.
 5. When an unknown time of death could change the date, the office is asked. The program never
-   guesses.
+   guesses, so an undecided death only has the keepings that every possible day agrees on.
 6. A record with a mistake in it is never passed over in silence.
-7. The calendar of work counts exactly what's on the priests' lists.
+7. The calendar of work counts exactly what's on the priests' lists. The minutes of an observance
+   that's per family count once a day for each family that's listed for it.
 8. A refused year never changes the output folder.
 9. No death before 1500 reaches a card or a list, and its row is always reported.
+10. A keeping is whole: a person is listed once on each of its days or on none, and never before
+    their death.
+11. A card's rows cover exactly the days on which the lists have that person for that observance.
+12. An office that uses no fixed days, `per`, `usual`, unknown years or direction marks gets the
+    same output as it did before those were added.
 
 ## Other rules
 
@@ -29,8 +37,14 @@
 - One span of days, which the office chooses, serves the cards, the lists and the work.
 - Month 1 after a death on a Gatha day is in the new year's first mah, on the roj that the priests
   choose. So it may come before the Chaharum.
-- For now, Muktad and Farvardegan are left out, and a roj and mah with neither a date nor a year is
-  refused.
+- A keeping's own length decides whether it has day numbers. So one from additional day 5 to 6 has
+  them only in a leap year.
+- Someone whose death is undecided may be listed for a keeping, and be in the same list's warnings
+  for another observance.
+- A `when` has no end if any of its parts has none, as in `years 1, 5-`.
+- A forgotten year may have the leap day for its roj in any calendar that names one.
+- Direction marks are left out of all that's printed to the terminal, but the files that `write`
+  saves keep them.
 - A prayer day is listed under the civil date on which it begins, even for a prayer in its last
   hours, before the next dawn.
 - A day boundary's listed times are exact, with no margin. A death at that very minute belongs to
@@ -49,6 +63,7 @@
 - A `year` outside -10020 to 20019 isn't read as a year, so its row's mistake gives that range.
 - The same name in the same family, with the same possible day of death, is a mistake. Two families
   may remember the same person, who is then listed for each.
+- Of two rows that repeat each other, the later is reported, whichever has the forgotten year.
 - Spaces and tabs around a cell are dropped. Any other control character is a mistake even at the
   end of a name.
 - An observance that's named twice in one record is kept once.
@@ -62,8 +77,9 @@
 - Blank rows, even above the header and however many cells they have, are ignored. So are extra
   columns, whatever their names. An unknown field in temple.json is a mistake.
 - Every family gets a card and every day a list, even an empty one. Lists follow the order of the
-  observances in temple.json, then of the families, then of the records. A card goes by date, and
-  within a day as a list does. Questions and warnings follow the families, then the records.
+  observances in temple.json, then of the families, then of the records. A card goes by each row's
+  first date, and within a day as a list does. Questions and warnings follow the families, then the
+  records.
 - `write` replaces its folder only if that holds nothing but files with the names that it writes.
   It looks again once the pages are made, but a file that's saved there between that and the swap is
   lost. The folder above it has to exist.
