@@ -2,12 +2,12 @@
 import cli
 import io
 import time
-import unicode
 import ./book { Book }
 import ./calendar { Date }
 import ./names { Directory, Mistake }
 import ./output
 import ./register { Family }
+import ./sheet
 import ./temple { Temple }
 import ./timing { Period }
 
@@ -91,8 +91,9 @@ fn check_records(families: [Family]) -> Outcome {
 
   questions = register.questions(families)
   departed = families.sum(family => family.departed.size)
+  asked = names.for_terminal(questions.join(""))
   io.write_stdout("""
-    {questions.join("")}{families.size.with_noun("family", "families")}, {departed} departed, {questions.size} awaiting a decision
+    {asked}{families.size.with_noun("family", "families")}, {departed} departed, {questions.size} awaiting a decision
 
     """)
   if questions.is_empty() { :done } else { :awaiting_decision }
@@ -146,16 +147,22 @@ fn YearChoice.days(self, temple: Temple) -> Period? {
   Period { first, last }
 }
 
+fn print_message(message: Str) {
+  claim any io.print_error(text) returned _ { text == names.for_terminal(message) }
+
+  io.print_error(names.for_terminal(message))
+}
+
 // Asks the office's questions on standard error, after a command's own output.
 fn ask_office(families: [Family]) -> Outcome {
   claim result == outcome_for(families)
   claim if result is :awaiting_decision {
-    any io.print_error(text) returned _ { text == register.questions(families).join("").trim_end() }
+    any print_message(text) returned _ { text == register.questions(families).join("").trim_end() }
   }
 
   questions = register.questions(families)
   if questions.is_empty() { return :done }
-  io.print_error(questions.join("").trim_end())
+  print_message(questions.join("").trim_end())
   :awaiting_decision
 }
 
@@ -190,7 +197,7 @@ fn print_dates(temple: Temple, date: time.Date) -> Outcome {
     rows.push([almanac.name, almanac.date_name(date.day_number())])
   }
 
-  io.write_stdout(unicode.format_table(rows, []))
+  io.write_stdout(sheet.plain_table(rows))
   :done
 }
 
@@ -220,7 +227,7 @@ fn main() -> u8 {
   outcome = run(options) catch e {
     match e {
       Mistake(mistake) => {
-        io.print_error(mistake.message)
+        print_message(mistake.message)
         Outcome.mistake
       }
       else => {

@@ -192,6 +192,36 @@ test "write saves a sheet for each family and each day, and the open questions" 
   })
 }
 
+// Writes an office that has `mark` in each kind of name.
+fn mark_names(mark: Str, observance: Str) {
+  var marked: Text = temple_json
+  for name in ["Sample", "Shahen", "Amar", "Chaha"] { marked = marked.replace(name, name + mark) }
+  write_file("office/temple.json", marked)
+  write_file("office/families.csv", families_csv.replace("Mistry", "Mis{mark}try"))
+  add_departed("F1,{mark}Jal,2026-01-05,,,,,\nF1,Di{mark}na,2026-01-04,12:00,,,,{observance}{mark}")
+}
+
+test "direction marks change nothing that's printed" with scenarios {
+  with_office(() => {
+    command = each("check", "card F1 --year 2026", "list 2026-01-07", "to-roj 2026-01-07")
+    observance = each("Chaharum", "Charum")
+    mark_names("", observance)
+    plain = run_command("office {command}")
+    mark_names("\u{202b}\u{200f}\u{2069}", observance)
+    expect run_command("office {command}") == plain
+  })
+}
+
+test "the files that are saved keep a name's direction marks" with scenarios {
+  with_office(() => {
+    mark_names("\u{202b}", "Chaharum")
+    result = run_command("office write out --year 2026")
+    expect result.stderr.contains("did Jal, of Mistry")
+    expect written("questions.txt").contains("did \u{202b}Jal, of Mis\u{202b}try")
+    expect written("lists.html").contains("<td>Di\u{202b}na</td>")
+  })
+}
+
 test "a mistake in the records leaves the last year's files as they were" with scenarios {
   with_office(() => {
     expect run_command("office write out --year 2025").exit_code == 0

@@ -22,6 +22,13 @@ pub fn comparable(name: Str) -> Text {
   unicode.name_key(unicode.words(visible).join(" "))
 }
 
+// A name may have marks that set the direction of its text, but they'd garble a terminal's lines.
+pub fn for_terminal(text: Str) -> Text { unicode.split_where(text, is_direction_mark).join("") }
+
+fn is_direction_mark(c: Char) -> Bool {
+  Int(c) is 0x061c | 0x200e | 0x200f | 0x202a..=0x202e | 0x2066..=0x2069
+}
+
 // Finds the position of a name, or of one that's `comparable` to it.
 pub type Directory { kind: Text, positions: Map<Text, Size> }
   claim every at, entry in @positions.entry_list() { entry.value == at }

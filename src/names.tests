@@ -22,6 +22,12 @@ test "a name may have any character but those that Unicode calls controls or lin
   }
 }
 
+test "of all that a name may have, a terminal is spared just what's unsafe to print" {
+  for c in characters(0, 0xffff).filter(c => not is_control_or_line_break(c)) {
+    expect for_terminal("Jal{c}Sam") == if c.is_unsafe_to_print() { "JalSam" } else { "Jal{c}Sam" }
+  }
+}
+
 // Returns what's said of the sample office, once `inside` is put in the middle of one of its names.
 fn mistake_with(name: Str, inside: Str) -> Text {
   spoiled = "{name[..1]}{inside}{name[1..]}"

@@ -2,6 +2,7 @@
 import markup
 import printf
 import unicode
+import ./names
 
 pub data Sheet {
   title: Text,
@@ -15,14 +16,17 @@ const no_rows = "No prayers are scheduled."
 
 pub fn Sheet.plain_text(self) -> Text {
   var text = ""
-  for line in [@title] + @details + @warnings { text.add("{printf.replace_control_chars(line)}\n") }
-  table_text = if @rows.is_empty() {
-    "{no_rows}\n"
-  } else {
-    unicode.format_table([@columns] + @rows, [])
+  for line in [@title] + @details + @warnings {
+    text.add("{printf.replace_control_chars(names.for_terminal(line))}\n")
   }
 
+  table_text = if @rows.is_empty() { "{no_rows}\n" } else { plain_table([@columns] + @rows) }
   "{text}\n{table_text}"
+}
+
+// Lines up the cells in columns, for a terminal.
+pub fn plain_table(rows: [List<Text>]) -> Text {
+  unicode.format_table(rows.map(row => row.map(cell => names.for_terminal(cell))), [])
 }
 
 // The title is in the table's head, so that a long sheet repeats it on each piece of paper.
