@@ -288,7 +288,17 @@ fn read_departed(
 
 fn read_observances(cell: Str, temple: Temple, custom: Custom) -> Set<Size> {
   if cell.is_empty() { return custom.observances }
-  Set.of(cell.split(';').map(name => temple.find_observance(name.trim())))
+
+  var asked = Set<Size>()
+  for name in cell.split(';') {
+    if names.comparable(name) == "usual" and not temple.has_observance(name) {
+      asked.add_all(custom.observances)
+    } else {
+      asked.add(temple.find_observance(name.trim()))
+    }
+  }
+
+  asked
 }
 
 // Says whether the row's roj and mah, and its year if it has one, are those of this day.

@@ -110,6 +110,24 @@ test "a record has its custom's observances unless it names its own, each once" 
   expect departed[1].observances.map(at => temple.observances[at].name) == ["Baj", "Dahum"]
 }
 
+// Returns the observances of someone in a family whose custom is Short.
+fn asked_for(cell: Str, temple: Temple = sample_temple()) -> Text {
+  asked = read_observances(cell, temple, temple.custom("Short"))
+  asked.keys().sorted().map(at => temple.observances[at].name).join(" ")
+}
+
+test asked_for {
+  "usual"                 => "Chaharum Masiso Chhamsi Varsi Baj"
+  "usual; Dahum"          => "Chaharum Dahum Masiso Chhamsi Varsi Baj"
+  "Baj;Sarosh;  USUAL"    => "Sarosh Chaharum Masiso Chhamsi Varsi Baj"
+  "Usual; usual; Chhamsi" => "Chaharum Masiso Chhamsi Varsi Baj"
+}
+
+test "an observance that's called Usual keeps its name" {
+  temple = Temple.parse(samples.temple_json.replace("Dahum", "Usual"))
+  expect asked_for("usual; Baj", temple) == "Usual Baj"
+}
+
 test "someone can't be entered twice, but can share a name or be remembered by two families" {
   first = "F1,Jal,2025-01-02,,,,,\n"
   expect families_with(first + "F1,JAL,2025-01-01,12:00,,,,") fails Mistake {

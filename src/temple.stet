@@ -103,3 +103,5 @@ pub fn Temple.has_almanac(self, name: Str) -> Bool { @almanac_names.has(name) }
 pub fn Temple.custom(self, name: Str) -> Frozen<Custom> { @customs[@custom_names.find(name)] }
 
 pub fn Temple.find_observance(self, name: Str) -> Size { @observance_names.find(name) }
+
+pub fn Temple.has_observance(self, name: Str) -> Bool { @observance_names.has(name) }
