@@ -15,7 +15,7 @@ pub fn civil_day(text: Str) -> DayNumber {
 }
 
 // Returns the sample's families, with these rows in place of its departed.csv.
-pub fn families_with(rows: Str) -> List<Family> {
+pub fn families_with(rows: Str, temple: Temple = sample_temple()) -> List<Family> {
   today = civil_day("2027-01-09")
-  register.read_families(sample_temple(), families_csv, departed_header + rows, today)
+  register.read_families(temple, families_csv, departed_header + rows, today)
 }

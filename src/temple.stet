@@ -19,7 +19,7 @@ TempleFile is Json
 
 type Calendars = List<Description> where it.size > 0, "must have at least one calendar"
 data BoundaryEntry { name: Name, day_begins: Map<Text, Text> }
-data ObservanceEntry { name: Name, when: Text, minutes: u16 }
+data ObservanceEntry { name: Name, when: Text, minutes: u16, per: Per = :person }
 
 data CustomEntry {
   name: Name,
@@ -29,8 +29,10 @@ data CustomEntry {
   observances: List<Text>,
 }
 
-// `minutes` is how much of the priests' time it takes.
-pub data Observance { name: Text, timing: Timing, minutes: u16 }
+// `minutes` is how much of the priests' time it takes, for each person or for each family.
+pub data Observance { name: Text, timing: Timing, minutes: u16, per: Per }
+
+pub type Per = person | family
 
 pub data Custom {
   name: Text,
@@ -73,7 +75,8 @@ fn read_observance(entry: ObservanceEntry) -> Observance {
       fail Mistake { message: "the records use ; to separate these names" }
     }
 
-    Observance { name: entry.name, timing: Timing.parse(entry.when), minutes: entry.minutes }
+    timing = Timing.parse(entry.when)
+    Observance { name: entry.name, timing, minutes: entry.minutes, per: entry.per }
   })
 }
 

@@ -41,6 +41,7 @@ test "a mistake in the priests' rules is refused" {
     == "custom Short: there's no day boundary called 'midnight'"
   expect mistake_after("00:00", "24:00")
     == "day boundary midnight: '24:00' isn't a time, such as 07:12"
+  expect mistake_after(`"day 10"`, `"day 10", "per": "house"`).contains("per")
   expect mistake_after(`days": 19`, `days": 31`).contains("1 to 30")
 }
 

@@ -6,8 +6,23 @@ import ./schedule { Prayer }
 import ./sheet
 import ./temple { Observance }
 
-// `counts` has a number for each of the temple's observances.
-data Work { counts: List<Int>, minutes: Int }
+// For each of the temple's observances, this has the number of its rows on a list, and the families
+// that they're from.
+data Work { counts: List<Int>, families: List<Set<Size>>, minutes: Int }
+
+// An earlier row has the same family's prayer, and one prayer serves them both.
+spec fn is_shared(list: [Prayer], row: Int, observances: [Observance]) -> Bool {
+  prayer = list.get(row) else return false
+  observances.get(prayer.observance)?.per == :family and any earlier in list[..row] {
+    earlier.observance == prayer.observance and earlier.family == prayer.family
+  }
+}
+
+spec fn minutes_for(list: [Prayer], row: Int, observances: [Observance]) -> Int {
+  prayer = list.get(row) else return 0
+  observance = observances.get(prayer.observance) else return 0
+  if is_shared(list, row, observances) { 0 } else { observance.minutes }
+}
 
 fn work_for(list: [Prayer], observances: [Observance]) -> Work {
   require every prayer in list { prayer.observance < observances.size }
@@ -16,15 +31,25 @@ fn work_for(list: [Prayer], observances: [Observance]) -> Work {
     result.counts[at] == list.count(prayer => prayer.observance == at)
   }
 
-  claim result.minutes == list.sum(prayer => Int(observances[prayer.observance].minutes))
-
-  var counts = List.filled(observances.size, 0), minutes = 0
-  for prayer in list {
-    counts[prayer.observance] += 1
-    minutes += observances[prayer.observance].minutes
+  claim result.families.size == observances.size and every at in 0..observances.size {
+    every family: Size {
+      result.families[at].has(family)
+        == any prayer in list { prayer.observance == at and prayer.family == family }
+    }
   }
 
-  Work { counts, minutes }
+  claim result.minutes == range_list(0, list.size).sum(row => minutes_for(list, row, observances))
+
+  var counts = List.filled(observances.size, 0), minutes = 0
+  var families = List.filled(observances.size, Set<Size>())
+  for prayer in list {
+    observance = observances[prayer.observance]
+    counts[prayer.observance] += 1
+    is_new_family = families[prayer.observance].add(prayer.family)
+    if is_new_family or observance.per is :person { minutes += observance.minutes }
+  }
+
+  Work { counts, families, minutes }
 }
 
 fn summary(prayers: Int, minutes: Int) -> Text {
@@ -83,9 +108,14 @@ fn day_cell(year: Book, date: time.Date, work: Work) -> Html {
   }
 
   for at, count in work.counts {
-    if count > 0 {
-      lines.push("<p>{count} × {year.temple.observances[at].name}</p>")
+    if count == 0 { continue }
+    observance = year.temple.observances[at]
+    families = match observance.per {
+      :person => ""
+      :family => " ({work.families[at].size.with_noun("family", "families")})"
     }
+
+    lines.push("<p>{count} × {observance.name}{families}</p>")
   }
 
   in_doubt = year.in_doubt_on(date.day_number()).size

@@ -1,9 +1,9 @@
 import ./samples { civil_day, families_with, sample_temple }
+import ./temple { Temple }
 import ./timing { Period }
 
-fn work_html(rows: Str, first: Str, last: Str) -> Text {
-  temple = sample_temple()
-  families = families_with(rows)
+fn work_html(rows: Str, first: Str, last: Str, temple: Temple = sample_temple()) -> Text {
+  families = families_with(rows, temple)
   period = Period { first: civil_day(first), last: civil_day(last) }
   document(Book(temple, families, period)).text()
 }
@@ -24,6 +24,25 @@ test "each day and each month has its prayers and their time" {
     "January 2026</h1>\n<p>Expected work at Sample Agiary, Mumbai: 7 prayers, 6h 00m"
   )
   expect html.contains("February 2026</h1>\n<p>Expected work at Sample Agiary, Mumbai: 0 prayers")
+}
+
+test "an observance that's per family takes its minutes once a day for each family" {
+  sarosh = `"when": "days 1-3"`
+  temple = Temple.parse(samples.temple_json.replace(sarosh, `"per": "family", ` + sarosh))
+  rows = """
+    F1,Jal,2026-01-05,12:00,,,,Sarosh; Uthamna
+    F2,Dina,2026-01-06,12:00,,,,Sarosh
+    F1,Roda,2026-01-05,12:00,,,,Sarosh; Uthamna
+    """
+  html = work_html(rows, "2026-01-01", "2026-01-31", temple)
+  expect html.contains(
+    "<h2>5</h2><p class='total'>2 prayers, 0h 45m</p><p>2 × Sarosh (1 family)</p>"
+  )
+  expect html.contains(
+    "<h2>7</h2><p class='total'>5 prayers, 4h 30m</p>"
+      + "<p>3 × Sarosh (2 families)</p><p>2 × Uthamna</p></td>"
+  )
+  expect html.contains("Expected work at Sample Agiary, Mumbai: 11 prayers, 7h 30m")
 }
 
 test "days sit under their weekdays, and those outside the period are marked" {
