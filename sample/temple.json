@@ -93,7 +93,15 @@
     { "name": "Varsi Siroza", "when": "eve of year 1", "minutes": 75 },
     { "name": "Varsi", "when": "year 1", "minutes": 120 },
     { "name": "Baj", "when": "years 2-", "minutes": 60 },
-    { "name": "Monthly Farokhshi", "when": "months 13-", "minutes": 30 }
+    { "name": "Monthly Farokhshi", "when": "months 13-", "minutes": 30 },
+    {
+      "name": "Muktad", "when": "years 1-", "minutes": 20, "per": "family",
+      "fixed": { "from": { "mah": 12, "roj": 26 }, "to": { "additional": 6 }, "after_day": 4 }
+    },
+    {
+      "name": "Farvardegan", "when": "years 1-", "minutes": 20,
+      "fixed": { "from": { "mah": 1, "roj": 19 }, "to": { "mah": 1, "roj": 19 }, "after_day": 4 }
+    }
   ],
   "customs": [
     {

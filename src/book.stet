@@ -141,14 +141,20 @@ pub fn Book.span(self) -> Text {
   "{formatted("%-d %B %Y", @period.first)} to {formatted("%-d %B %Y", @period.last)}"
 }
 
-// Returns a name such as "Baj (year 7)".
+// Returns a name such as "Baj (year 7)" or "Muktad (year 2, day 3)".
 fn Book.observance_name(self, prayer: Prayer) -> Text {
   claim result.starts_with(@temple.observances[prayer.observance].name)
-  claim result.ends_with(" {prayer.count})")
+  claim result.ends_with(" {prayer.count}{day_number(prayer)})")
 
   observance = @temple.observances[prayer.observance]
   eve = if observance.timing.is_eve { "eve of " } else { "" }
-  "{observance.name} ({eve}{observance.timing.unit.name} {prayer.count})"
+  "{observance.name} ({eve}{observance.timing.unit.name} {prayer.count}{day_number(prayer)})"
+}
+
+// The days of a keeping are numbered from 1, unless it has only one.
+fn day_number(prayer: Prayer) -> Text {
+  if prayer.keeping.first == prayer.keeping.last { return "" }
+  ", day {prayer.day - prayer.keeping.first + 1}"
 }
 
 fn formatted(pattern: Str, day: DayNumber) -> Text {

@@ -153,6 +153,18 @@ test "a day's list names the day in each calendar, and everyone who's due" with 
   })
 }
 
+test "a list numbers the days of a keeping, in each family's own calendar" with scenarios {
+  with_office(() => {
+    expect run_command("office list 2026-08-07").stdout.ends_with(
+      "Calendar\nMuktad (year 55, day 3)  Ervad Dinshaw Ervad Pestonji  Mistry (F1)  Shahenshahi\n"
+    )
+    expect run_command("office list 2026-07-15").stdout
+      .ends_with("Calendar\nMuktad (year 2, day 10)  Behdin Gover Khodamurad  Irani (F2)  Kadmi\n")
+    expect run_command("office list 2026-09-02").stdout
+      .contains("Farvardegan (year 55)         Ervad")
+  })
+}
+
 test "an undecided death has no dates, and a warning wherever it might" with scenarios {
   with_office(() => {
     add_departed("F1,Jal,2026-01-05,,,,,Chaharum")

@@ -2,13 +2,25 @@
 // are two groupings of the same prayers.
 import time { DayNumber }
 import ./anniversaries { Reckoning }
+import ./fixed { Keeping }
 import ./register { Family }
 import ./temple { Observance }
 import ./timing { Occurrence, Period }
 
 // One observance, for one person, on one day. The first three fields are positions: in the temple's
 // observances, in the families, and in that family's departed.
-pub data Prayer { observance: Size, family: Size, person: Size, day: DayNumber, count: Int }
+pub data Prayer {
+  observance: Size,
+  family: Size,
+  person: Size,
+  day: DayNumber,
+  count: Int,
+  keeping: Keeping,
+}
+
+spec fn Prayer.occurrence(self) -> Occurrence {
+  Occurrence { day: @day, count: @count, keeping: @keeping }
+}
 
 // A family asked for the prayer, the day of the death is known, and the prayer falls on its day.
 pub spec fn is_due(prayer: Prayer, observances: [Observance], families: [Family]) -> Bool {
@@ -23,7 +35,7 @@ pub spec fn is_due(prayer: Prayer, observances: [Observance], families: [Family]
   }
 
   person.observances.has(prayer.observance)
-    and observance.timing.is_due(reckoning, prayer.day, prayer.count)
+    and observance.timing.is_due(reckoning, prayer.occurrence())
 }
 
 pub type Schedule { by_family: Map<Size, List<Prayer>>, by_day: Map<DayNumber, List<Prayer>> }
@@ -133,11 +145,13 @@ fn as_prayers(
   claim every prayer: Prayer {
     result.count(each => each == prayer)
       == if (prayer.observance, prayer.family, prayer.person) == (observance, family, person) {
-        occurrences.count(each => each == Occurrence { day: prayer.day, count: prayer.count })
+        occurrences.count(each => each == prayer.occurrence())
       } else {
         0
       }
   }
 
-  occurrences.map(each => Prayer { observance, family, person, day: each.day, count: each.count })
+  occurrences.map(each => {
+    Prayer { observance, family, person, day: each.day, count: each.count, keeping: each.keeping }
+  })
 }

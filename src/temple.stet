@@ -4,6 +4,7 @@ import scan
 import ./almanac { Almanac, Description }
 import ./anniversaries { LeapDayChoice, RojNumber, Substitutes }
 import ./death { DayBoundary }
+import ./fixed { FixedDays, FixedEntry }
 import ./names { Directory, Mistake, Name }
 import ./timing { Timing }
 
@@ -19,7 +20,14 @@ TempleFile is Json
 
 type Calendars = List<Description> where it.size > 0, "must have at least one calendar"
 data BoundaryEntry { name: Name, day_begins: Map<Text, Text> }
-data ObservanceEntry { name: Name, when: Text, minutes: u16, per: Per = :person }
+
+data ObservanceEntry {
+  name: Name,
+  when: Text,
+  minutes: u16,
+  per: Per = :person,
+  fixed: FixedEntry?,
+}
 
 data CustomEntry {
   name: Name,
@@ -75,7 +83,8 @@ fn read_observance(entry: ObservanceEntry) -> Observance {
       fail Mistake { message: "the records use ; to separate these names" }
     }
 
-    timing = Timing.parse(entry.when)
+    fixed_days = names.checking("fixed", () => entry.fixed.map(days => FixedDays(days)))
+    timing = Timing.parse(entry.when, fixed_days)
     Observance { name: entry.name, timing, minutes: entry.minutes, per: entry.per }
   })
 }

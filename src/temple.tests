@@ -45,6 +45,31 @@ test "a mistake in the priests' rules is refused" {
   expect mistake_after(`days": 19`, `days": 31`).contains("1 to 30")
 }
 
+test "fixed days that are missing or impossible are refused" {
+  good = `"fixed": {"from": {"mah": 12, "roj": 26}, "to": {"additional": 6}, "after_day": 4}, `
+  baj = `"when": "years 2-"`
+  expect mistake_after(baj, good + baj) == "no mistake"
+
+  (before, after) = each(
+    (`"from": {"mah": 12, "roj": 26}, `, ""),
+    (`"to": {"additional": 6}, `, ""),
+    (`, "after_day": 4`, ""),
+    (`, "roj": 26`, ""),
+    ("roj", "day"),
+    ("12", "0"),
+    ("12", "13"),
+    ("26", "0"),
+    ("26", "31"),
+    (": 6", ": 0"),
+    (": 6", ": 7"),
+    (": 4", ": 0"),
+    (": 4", ": 366"),
+  )
+  expect mistake_after(baj, good.replace(before, after) + baj).contains("fixed")
+  expect mistake_after(baj, "{good}\"when\": \"{each("day 4", "months 1-", "eve of years 1-")}\"")
+    == "observance Baj: with fixed days, 'when' has to be like 'year 1' or 'years 1-'"
+}
+
 test "no rule of a custom is assumed" {
   expect mistake_after(`"missing_leap_day": "day_after",`, "").contains("missing_leap_day")
 }

@@ -1,6 +1,7 @@
 // When an observance is kept, as in "day 4", "months 2-5, 7-11", "years 2-" or "eve of month 6".
 import time { DayNumber }
 import ./anniversaries { Reckoning, Unit }
+import ./fixed { FixedDays, Keeping }
 import ./names { Mistake }
 
 pub data Period { first: DayNumber, last: DayNumber } where first <= last
@@ -10,13 +11,25 @@ pub fn Period.has(self, day: Int) -> Bool { @first <= day <= @last }
 // A run of counts, which has no end if `last` is none.
 data Run { first: Int, last: Int? }
 
-pub type Timing { pub readonly unit: Unit, pub readonly is_eve: Bool, runs: List<Run> }
+// With `fixed` days, the counts pick among their keepings, and not among anniversaries.
+pub type Timing {
+  pub readonly unit: Unit,
+  pub readonly is_eve: Bool,
+  runs: List<Run>,
+  fixed: FixedDays? = none,
+}
   claim not (@is_eve and @unit is :day)
 
-pub fn Timing.parse(text: Str) -> Timing {
-  parse_timing(text.trim().lower_ascii()) else fail Mistake {
+pub fn Timing.parse(text: Str, fixed_days: FixedDays? = none) -> Timing {
+  timing = parse_timing(text.trim().lower_ascii()) else fail Mistake {
     message: "'{text}' isn't like 'day 4', 'months 2-5, 7-11', 'years 2-' or 'eve of month 6'",
   }
+
+  if fixed_days is not none and (timing.is_eve or timing.unit is not :year) {
+    fail Mistake { message: "with fixed days, 'when' has to be like 'year 1' or 'years 1-'" }
+  }
+
+  Timing { ..timing, fixed: fixed_days }
 }
 
 fn parse_timing(text: Str) -> Timing? {
@@ -46,22 +59,46 @@ pub fn Timing.includes(self, count: Int) -> Bool {
   count >= 1 and @runs.any(run => run.first <= count <= (run.last else count))
 }
 
-// One keeping of an observance. `count` says which day, month or year since the death it marks.
-pub data Occurrence { day: DayNumber, count: Int }
+// One day of an observance. `count` says which day, month or year since the death it marks. An
+// anniversary is a keeping of one day.
+pub data Occurrence { day: DayNumber, count: Int, keeping: Keeping }
 
-pub spec fn Timing.is_due(self, reckoning: Reckoning, day: DayNumber, count: Int) -> Bool {
-  @includes(count) and reckoning.is_anniversary(@unit, count, if @is_eve { day + 1 } else { day })
+pub spec fn Timing.is_due(self, reckoning: Reckoning, occurrence: Occurrence) -> Bool {
+  Occurrence { day, count, keeping } = occurrence
+  @includes(count)
+    and if @fixed is some(days) {
+      days.year_kept(reckoning.calendar, day) is some(year)
+        and keeping == days.keeping(reckoning.calendar, year)
+        and count == year - days.year_one(reckoning.calendar, reckoning.died) + 1
+    } else {
+      keeping == Keeping { first: day, last: day }
+        and reckoning.is_anniversary(@unit, count, if @is_eve { day + 1 } else { day })
+    }
 }
 
 pub fn Timing.occurrences(self, reckoning: Reckoning, period: Period) -> List<Occurrence> {
   // Whatever is due in the period is listed once, and nothing else is listed.
   claim every wanted: Occurrence {
     result.count(each => each == wanted)
-      == Int(period.has(wanted.day) and @is_due(reckoning, wanted.day, wanted.count))
+      == Int(period.has(wanted.day) and @is_due(reckoning, wanted))
   }
 
   // Nobody is prayed for as departed before the day on which they died.
   claim every occurrence in result { occurrence.day >= reckoning.died }
+
+  if @fixed is some(days) {
+    @on_fixed_days(days, reckoning, period)
+  } else {
+    @on_anniversaries(reckoning, period)
+  }
+}
+
+fn Timing.on_anniversaries(self, reckoning: Reckoning, period: Period) -> List<Occurrence> {
+  proved require @fixed is none
+  claim every wanted: Occurrence {
+    result.count(each => each == wanted)
+      == Int(period.has(wanted.day) and @is_due(reckoning, wanted))
+  }
 
   days_early = Int(@is_eve)
   (lowest, highest) =
@@ -69,24 +106,52 @@ pub fn Timing.occurrences(self, reckoning: Reckoning, period: Period) -> List<Oc
   var found = List<Occurrence>()
   for count in lowest..highest + 1 {
     invariant every wanted: Occurrence {
-      found.count(each => each == wanted) == Int(
-        wanted.count < count
-          and period.has(wanted.day)
-          and @is_due(reckoning, wanted.day, wanted.count)
-      )
+      found.count(each => each == wanted)
+        == Int(wanted.count < count and period.has(wanted.day) and @is_due(reckoning, wanted))
     }
 
     if not @includes(count) { continue }
     anniversary = reckoning.anniversary(@unit, count) else continue
     day = anniversary - days_early
-    if period.has(day) { found.push(Occurrence { day, count }) }
+    if period.has(day) {
+      found.push(Occurrence { day, count, keeping: Keeping { first: day, last: day } })
+    }
+  }
+
+  found
+}
+
+fn Timing.on_fixed_days(
+  self,
+  days: FixedDays,
+  reckoning: Reckoning,
+  period: Period,
+) -> List<Occurrence> {
+  proved require @fixed == days
+  claim every wanted: Occurrence {
+    result.count(each => each == wanted)
+      == Int(period.has(wanted.day) and @is_due(reckoning, wanted))
+  }
+
+  calendar = reckoning.calendar
+  year_one = days.year_one(calendar, reckoning.died)
+  var found = List<Occurrence>()
+
+  // A keeping from the year before may run over New Year.
+  for year in calendar.date_of(period.first).year - 1..calendar.date_of(period.last).year + 1 {
+    count = year - year_one + 1
+    if not @includes(count) { continue }
+    keeping = days.keeping(calendar, year)
+    for day in max(keeping.first, period.first)..min(keeping.last, period.last) + 1 {
+      found.push(Occurrence { day, count, keeping })
+    }
   }
 
   found
 }
 
 pub spec fn Timing.falls_on(self, reckoning: Reckoning, day: DayNumber) -> Bool {
-  any count: Int { @is_due(reckoning, day, count) }
+  any occurrence: Occurrence { occurrence.day == day and @is_due(reckoning, occurrence) }
 }
 
 // Returns the days of the occurrences.
