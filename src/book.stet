@@ -2,7 +2,9 @@
 import markup
 import time { DayNumber }
 import zone
+import ./almanac { Almanac }
 import ./doubt { InDoubt }
+import ./fixed { Keeping }
 import ./register { Family }
 import ./schedule { Prayer, Schedule }
 import ./sheet { Sheet }
@@ -43,14 +45,14 @@ pub fn Book.new(temple: Temple, families: [Family], period: Period) -> Book {
 pub fn Book.card(self, position: Size) -> Sheet {
   claim result.title == @families[position].label()
 
-  // The rows are the family's prayers, each with its own day, observance and person.
+  // The rows are the family's prayers, each with its own days, observance and person.
   claim result.rows.size == @schedule.card(position).size
-  spec kept_in = @families[position].almanac
   claim every at, prayer in @schedule.card(position) {
+    days = @period.part_of(prayer.keeping)
     result.rows[at] == [
-      formatted("%a %d %b %Y", prayer.day),
-      kept_in.day_name(kept_in.calendar.date_of(prayer.day).day),
-      @observance_name(prayer),
+      card_dates(days),
+      card_day_names(days, @families[position].almanac),
+      @observance_name(prayer, days),
       @families[position].departed[prayer.person].name,
     ]
   }
@@ -72,12 +74,15 @@ pub fn Book.card(self, position: Size) -> Sheet {
       "The dates for {person.name} will follow once the office has decided the day of the death."
     }),
     columns: ["Date", "Day", "Observance", "In memory of"],
-    rows: @schedule.card(position).map(prayer => [
-      formatted("%a %d %b %Y", prayer.day),
-      almanac.day_name(almanac.calendar.date_of(prayer.day).day),
-      @observance_name(prayer),
-      family.departed[prayer.person].name,
-    ]),
+    rows: @schedule.card(position).map(prayer => {
+      days = @period.part_of(prayer.keeping)
+      [
+        card_dates(days),
+        card_day_names(days, almanac),
+        @observance_name(prayer, days),
+        family.departed[prayer.person].name,
+      ]
+    }),
   }
 }
 
@@ -88,7 +93,7 @@ pub fn Book.list(self, day: DayNumber) -> Sheet {
   claim result.rows.size == @schedule.list(day).size
   claim every at, prayer in @schedule.list(day) {
     result.rows[at] == [
-      @observance_name(prayer),
+      @observance_name(prayer, Period { first: day, last: day }),
       @families[prayer.family].departed[prayer.person].name,
       @families[prayer.family].label(),
       @families[prayer.family].almanac.name,
@@ -115,7 +120,7 @@ pub fn Book.list(self, day: DayNumber) -> Sheet {
     rows: @schedule.list(day).map(prayer => {
       family = @families[prayer.family]
       [
-        @observance_name(prayer),
+        @observance_name(prayer, Period { first: day, last: day }),
         family.departed[prayer.person].name,
         family.label(),
         family.almanac.name,
@@ -141,20 +146,34 @@ pub fn Book.span(self) -> Text {
   "{formatted("%-d %B %Y", @period.first)} to {formatted("%-d %B %Y", @period.last)}"
 }
 
-// Returns a name such as "Baj (year 7)" or "Muktad (year 2, day 3)".
-fn Book.observance_name(self, prayer: Prayer) -> Text {
+// Returns a name such as "Baj (year 7)" or "Muktad (year 2, days 1-10)", for a row with these days.
+fn Book.observance_name(self, prayer: Prayer, days: Period) -> Text {
   claim result.starts_with(@temple.observances[prayer.observance].name)
-  claim result.ends_with(" {prayer.count}{day_number(prayer)})")
+  claim result.ends_with(" {prayer.count}{day_numbers(prayer.keeping, days)})")
 
   observance = @temple.observances[prayer.observance]
   eve = if observance.timing.is_eve { "eve of " } else { "" }
-  "{observance.name} ({eve}{observance.timing.unit.name} {prayer.count}{day_number(prayer)})"
+  count = "{observance.timing.unit.name} {prayer.count}"
+  "{observance.name} ({eve}{count}{day_numbers(prayer.keeping, days)})"
 }
 
 // The days of a keeping are numbered from 1, unless it has only one.
-fn day_number(prayer: Prayer) -> Text {
-  if prayer.keeping.first == prayer.keeping.last { return "" }
-  ", day {prayer.day - prayer.keeping.first + 1}"
+fn day_numbers(keeping: Keeping, days: Period) -> Text {
+  if keeping.first == keeping.last { return "" }
+  first = days.first - keeping.first + 1
+  last = days.last - keeping.first + 1
+  if first == last { ", day {first}" } else { ", days {first}-{last}" }
+}
+
+// Names the first and the last of the days, or a lone day once.
+fn from_to(days: Period, name: fn(DayNumber) -> Text) -> Text {
+  if days.first == days.last { name(days.first) } else { "{name(days.first)} to {name(days.last)}" }
+}
+
+fn card_dates(days: Period) -> Text { from_to(days, day => formatted("%a %d %b %Y", day)) }
+
+fn card_day_names(days: Period, almanac: Almanac) -> Text {
+  from_to(days, day => almanac.day_name(almanac.calendar.date_of(day).day))
 }
 
 fn formatted(pattern: Str, day: DayNumber) -> Text {

@@ -19,3 +19,12 @@ pub fn families_with(rows: Str, temple: Temple = sample_temple()) -> List<Family
   today = civil_day("2027-01-09")
   register.read_families(temple, families_csv, departed_header + rows, today)
 }
+
+// Returns the sample's temple.json with more observances, which come after its own.
+pub fn temple_json_with(observances: Str) -> Text {
+  temple_json.replace("\n  ],\n  \"customs\"", ", {observances}], \"customs\"")
+}
+
+// This runs over New Year, and is only kept twice.
+pub const long_muktad: Str = `{"name": "Long Muktad", "when": "years 1-2", "minutes": 20, "fixed":`
+  + `{"from": {"mah": 12, "roj": 25}, "to": {"mah": 1, "roj": 7}, "after_day": 4}}`

@@ -41,12 +41,15 @@ pub spec fn is_due(prayer: Prayer, observances: [Observance], families: [Family]
 pub type Schedule { by_family: Map<Size, List<Prayer>>, by_day: Map<DayNumber, List<Prayer>> }
 
 pub fn Schedule.new(observances: [Observance], families: [Family], period: Period) -> Schedule {
-  // Each prayer that's due is once on its family's card and once on its day's list. No card or list
-  // has anything else.
+  // Each prayer that's due is once on its day's list, and each keeping is once on its family's
+  // card, under its first day in the period. No card or list has anything else.
   claim every prayer: Prayer {
     every family: Size {
       result.card(family).count(each => each == prayer) == Int(
-        prayer.family == family and period.has(prayer.day) and is_due(prayer, observances, families)
+        prayer.family == family
+          and period.has(prayer.day)
+          and is_due(prayer, observances, families)
+          and not (period.has(prayer.day - 1) and prayer.keeping.has(prayer.day - 1))
       )
     }
   }
@@ -60,13 +63,14 @@ pub fn Schedule.new(observances: [Observance], families: [Family], period: Perio
 
   var prayers = due_prayers(observances, families, period)
   prayers.sort_by(prayer => prayer.day)
+  first_days = prayers.filter(prayer => prayer.day == max(prayer.keeping.first, period.first))
   Schedule {
-    by_family: prayers.group_by(prayer => prayer.family),
+    by_family: first_days.group_by(prayer => prayer.family),
     by_day: prayers.group_by(prayer => prayer.day),
   }
 }
 
-// Returns a family's prayers, in order of their days.
+// Returns a family's prayers, in order of their days. A keeping's first stands for all of it.
 pub fn Schedule.card(self, family: Size) -> [Prayer] { @by_family.get(family) else [] }
 
 // Returns a day's prayers, in the order of the temple's observances and then of the records.

@@ -8,6 +8,13 @@ pub data Period { first: DayNumber, last: DayNumber } where first <= last
 
 pub fn Period.has(self, day: Int) -> Bool { @first <= day <= @last }
 
+// Returns the days of a keeping that are in the period, which has to have at least one.
+pub fn Period.part_of(self, keeping: Keeping) -> Period {
+  claim every day: Int { result.has(day) == (@has(day) and keeping.has(day)) }
+
+  Period { first: max(keeping.first, @first), last: min(keeping.last, @last) }
+}
+
 // A run of counts, which has no end if `last` is none.
 data Run { first: Int, last: Int? }
 

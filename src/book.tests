@@ -1,0 +1,65 @@
+import ./samples { civil_day, families_with, long_muktad, temple_json_with }
+
+// Returns the rows of a family's card. F1 keeps the Shahenshahi calendar, and F3 the Fasli.
+fn card(records: Str, first: Str, last: Str, observance: Str = long_muktad) -> Text {
+  temple = Temple.parse(temple_json_with(observance))
+  families = families_with(records, temple).filter(family => not family.departed.is_empty())
+  book = Book(temple, families, Period { first: civil_day(first), last: civil_day(last) })
+  book.card(0).rows.map(row => row.join(" | ")).join("\n")
+}
+
+test "a keeping is one row, and year 1 is the first that begins after day 4" {
+  records = """
+    F1,Shirin,2019-08-13,16:40,,,,Baj; Muktad; Farvardegan
+    F1,Rustom,2026-08-01,12:00,,,,Baj; Muktad; Farvardegan
+    F1,Homai,2026-08-02,12:00,,,,Baj; Muktad; Farvardegan
+    """
+  muktad = "Wed 05 Aug 2026 to Fri 14 Aug 2026 | Roj Ashtad, Mah Aspandard to Vahishtoisht Gatha"
+  expect card(records, "2026-01-01", "2026-12-31") == """
+    {muktad} | Muktad (year 7, days 1-10) | Shirin
+    {muktad} | Muktad (year 1, days 1-10) | Rustom
+    Tue 11 Aug 2026 | Ushtavad Gatha | Baj (year 7) | Shirin
+    Wed 02 Sep 2026 | Roj Fravardin, Mah Fravardin | Farvardegan (year 8) | Shirin
+    Wed 02 Sep 2026 | Roj Fravardin, Mah Fravardin | Farvardegan (year 1) | Rustom
+    Wed 02 Sep 2026 | Roj Fravardin, Mah Fravardin | Farvardegan (year 1) | Homai
+    """
+}
+
+test "a row that the year cuts covers the days inside, with their numbers" {
+  records = """
+    F1,Rustom,2025-12-30,12:00,,,,Long Muktad
+    F1,Shirin,2025-01-10,12:00,,,,Long Muktad
+    F1,Homai,2026-08-10,12:00,,,,Long Muktad
+    """
+  start = "Sat 15 Aug 2026 to Fri 21 Aug 2026 | "
+    + "Roj Hormazd, Mah Fravardin to Roj Amardad, Mah Fravardin"
+  end = "Wed 04 Aug 2027 to Sat 14 Aug 2027 | Roj Ashishvangh, Mah Aspandard to Vahishtoisht Gatha"
+  expect card(records, "2026-08-15", "2027-08-14") == """
+    {start} | Long Muktad (year 1, days 12-18) | Rustom
+    {start} | Long Muktad (year 2, days 12-18) | Shirin
+    {end} | Long Muktad (year 2, days 1-11) | Rustom
+    {end} | Long Muktad (year 1, days 1-11) | Homai
+    """
+}
+
+test "a lone day has one date, and a cut row is placed by its own first day" {
+  expect card("F1,Jal,2024-08-21,12:00,,,,Long Muktad; Baj", "2026-08-21", "2027-08-04") == """
+    Fri 21 Aug 2026 | Roj Amardad, Mah Fravardin | Baj (year 2) | Jal
+    Fri 21 Aug 2026 | Roj Amardad, Mah Fravardin | Long Muktad (year 2, day 18) | Jal
+    """
+}
+
+test "Muktad has a day more in a leap year" {
+  expect card("F3,Meher,2024-03-20,11:00,,,,Baj; Muktad", "2028-01-01", "2028-12-31") == """
+    Fri 10 Mar 2028 to Mon 20 Mar 2028 | Roj Ashtad, Mah Aspandard to Avardad-sal-Gah | Muktad (year 4, days 1-11) | Meher
+    Mon 20 Mar 2028 | Avardad-sal-Gah | Baj (year 4) | Meher
+    """
+}
+
+test "keepings that follow one another without a gap have a row each" {
+  all_year = long_muktad.replace(`"mah": 1, "roj": 7`, `"mah": 12, "roj": 24`)
+  expect card("F1,Jal,2025-01-10,12:00,,,,Long Muktad", "2026-08-03", "2026-08-04", all_year) == """
+    Mon 03 Aug 2026 | Roj Din, Mah Aspandard | Long Muktad (year 1, day 365) | Jal
+    Tue 04 Aug 2026 | Roj Ashishvangh, Mah Aspandard | Long Muktad (year 2, day 1) | Jal
+    """
+}
