@@ -1,6 +1,6 @@
 // Counts days, months and years from a death, in the family's calendar.
-import time { DayNumber }
 import ./calendar { Calendar, DayOrMorrow, days_in_months, leap_day }
+import ./death { DayOfDeath }
 
 pub type Unit = day | month | year
 
@@ -10,17 +10,18 @@ pub data Substitutes { monthly_roj_for_additional_days: RojNumber, missing_leap_
 pub type RojNumber = Int where 1 <= it <= 30
 pub type LeapDayChoice = day_before | day_after
 
-// All that decides when one person's anniversaries fall.
-pub data Reckoning { calendar: read Calendar, substitutes: Substitutes, died: DayNumber }
+// All that decides when one person's anniversaries fall. An undecided death has none.
+pub data Reckoning { calendar: read Calendar, substitutes: Substitutes, died: DayOfDeath }
 
 // Says whether `day` is, for instance, the sixth month's anniversary. The day of the death is
 // day 1. This is the rule as a priest would check it, by reading the calendar on that day.
 pub spec fn Reckoning.is_anniversary(self, unit: Unit, count: Int, day: DayOrMorrow) -> Bool {
-  death = @calendar.date_of(@died)
+  :known(died) = @died else return false
+  death = @calendar.date_of(died)
   date = @calendar.date_of(day)
   years = date.year - death.year
   match unit {
-    :day => day - @died + 1 == count
+    :day => day - died + 1 == count
     :month => date.day < 360
       and if death.day < 360 {
         date.day % 30 == death.day % 30 and 12 * years + date.day / 30 - death.day / 30 == count
@@ -41,9 +42,10 @@ pub spec fn Reckoning.is_anniversary(self, unit: Unit, count: Int, day: DayOrMor
 pub fn Reckoning.anniversary(self, unit: Unit, count: Int) -> Int? {
   claim every day: DayOrMorrow { @is_anniversary(unit, count, day) == (result == day) }
 
-  death = @calendar.date_of(@died)
+  :known(died) = @died else return none
+  death = @calendar.date_of(died)
   match unit {
-    :day => @died + count - 1
+    :day => died + count - 1
     :month => {
       // The additional days count as part of the last month.
       is_additional = death.day >= days_in_months
@@ -83,11 +85,12 @@ pub fn Reckoning.counts_around(
     }
   }
 
-  death_year = @calendar.date_of(@died).year
+  :known(died) = @died else return (1, 0)
+  death_year = @calendar.date_of(died).year
   fewest_years = @calendar.date_of(first).year - death_year - 1
   most_years = @calendar.date_of(last).year - death_year
   match unit {
-    :day => (first - @died + 1, last - @died + 1)
+    :day => (first - died + 1, last - died + 1)
     :month => (12 * fewest_years, 12 * (most_years + 1))
     :year => (fewest_years, most_years)
   }
@@ -97,8 +100,8 @@ pub fn Reckoning.counts_around(
 pub proof fn anniversaries_are_evenly_spaced(reckoning: Reckoning, unit: Unit, count: Size) {
   require count >= 1
 
-  claim if reckoning.anniversary(unit, count) is some(day) {
-    if unit is :day { day >= reckoning.died } else { day > reckoning.died }
+  claim if reckoning.anniversary(unit, count) is some(day) and reckoning.died is :known(died) {
+    if unit is :day { day >= died } else { day > died }
   }
 
   claim if reckoning.anniversary(unit, count) is some(day)

@@ -10,7 +10,7 @@ fn named(
 ) -> Text {
   almanac = sample_temple().almanac(calendar_name)
   substitutes = Substitutes { monthly_roj_for_additional_days: 19, missing_leap_day }
-  reckoning = Reckoning { calendar: almanac.calendar, substitutes, died: civil_day(died) }
+  reckoning = Reckoning { calendar: almanac.calendar, substitutes, died: :known(civil_day(died)) }
   almanac.date_name(reckoning.anniversary(unit, count) else panic("it's in range"))
 }
 

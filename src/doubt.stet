@@ -1,15 +1,15 @@
-// Finds the days on which someone whose death is undecided may turn out to be due. They have no
-// place in the schedule, so the priests are warned on those days.
+// Finds the days on which someone whose death is undecided may turn out to be due. The schedule
+// only has the prayers that are certain, so the priests are warned of the others.
 import time { DayNumber }
 import ./anniversaries { Reckoning }
 import ./register { Departed, Family }
 import ./temple { Observance }
-import ./timing { Period }
+import ./timing { Period, Timing }
 
 // Both are positions: in the families, and in that family's departed.
 pub data InDoubt { family: Size, person: Size }
 
-// The death is undecided, and one of the office's choices would make a prayer due on `day`.
+// The death is undecided, and one of the office's choices would add a prayer on `day`.
 pub spec fn may_be_due(
   who: InDoubt,
   day: DayNumber,
@@ -22,7 +22,7 @@ pub spec fn may_be_due(
   any died in first..=last { would_be_due(person, family, died, day, observances) }
 }
 
-// One of the person's observances would be due on `day`, had they died on the day `died`.
+// One of the person's observances isn't due on `day`, but would be had they died on the day `died`.
 spec fn would_be_due(
   person: Departed,
   family: Family,
@@ -33,12 +33,17 @@ spec fn would_be_due(
   reckoning = Reckoning {
     calendar: family.almanac.calendar,
     substitutes: family.custom.substitutes,
-    died,
+    died: person.died,
   }
 
   any at in 0..observances.size {
-    person.observances.has(at) and observances[at].timing.falls_on(reckoning, day)
+    person.observances.has(at) and would_add(observances[at].timing, reckoning, died, day)
   }
+}
+
+spec fn would_add(timing: Timing, reckoning: Reckoning, died: DayNumber, day: DayNumber) -> Bool {
+  timing.falls_on(Reckoning { ..reckoning, died: :known(died) }, day)
+    and not timing.falls_on(reckoning, day)
 }
 
 spec fn times_named(in_doubt: Map<DayNumber, List<InDoubt>>, day: DayNumber, who: InDoubt) -> Int {
@@ -113,7 +118,7 @@ fn name_on(edit in_doubt: Map<DayNumber, List<InDoubt>>, days: Set<DayNumber>, n
   }
 }
 
-// Returns the days of the person's prayers, had they died on the day `died`.
+// Returns the days of the prayers that the person would gain, had they died on the day `died`.
 fn days_due(
   person: Departed,
   family: Family,
@@ -125,17 +130,21 @@ fn days_due(
     result.has(day) == (period.has(day) and would_be_due(person, family, died, day, observances))
   }
 
-  reckoning = family.reckoning(died)
+  undecided = family.reckoning(person.died)
+  decided = family.reckoning(:known(died))
   var days = Set<DayNumber>()
   for at, observance in observances {
     invariant every day: DayNumber {
       days.has(day)
         == (period.has(day) and any earlier in 0..at {
-          person.observances.has(earlier) and observances[earlier].timing.falls_on(reckoning, day)
+          person.observances.has(earlier)
+            and would_add(observances[earlier].timing, undecided, died, day)
         })
     }
 
-    if person.observances.has(at) { days.add_all(observance.timing.days(reckoning, period)) }
+    if not person.observances.has(at) { continue }
+    certain = observance.timing.days(undecided, period)
+    days.add_all(observance.timing.days(decided, period).difference(certain))
   }
 
   days

@@ -1,5 +1,7 @@
 import ./book { Book }
+import ./register
 import ./samples { civil_day, families_with, sample_temple }
+import ./temple { Temple }
 
 fn year_2026() -> Period {
   Period { first: civil_day("2026-01-01"), last: civil_day("2026-12-31") }
@@ -47,4 +49,36 @@ test "a list's warning names each person and family, and a card's only its own" 
   expect book.card(1).warnings
     == ["The dates for Boman will follow once the office has decided the day of the death."]
   expect book.card(2).warnings.is_empty()
+}
+
+// Returns what the lists of 2026 have for a row, and on how many days they have it.
+fn listed_for(row: Str) -> Text {
+  temple = Temple.parse(samples.temple_json_with(samples.long_muktad))
+  families = families_with(row, temple)
+  book = Book(temple, families, year_2026())
+  expect book.card(0).warnings.size == 1 and register.questions(families).size == 1
+
+  var days = Map<Text, Int>()
+  for day in book.period.first..=book.period.last {
+    list = book.list(day)
+    for cells in list.rows { days.increment(cells[0].cut(',').0.trim_suffix(")") + ")") }
+    for _ in list.warnings { days.increment("a warning") }
+  }
+
+  expect book.card(0).rows.size == days.count((what, _) => what != "a warning")
+  days.map((what, count) => "{what} on {count}").join(", ")
+}
+
+// Muktad begins on 5 August in 2024, 2025 and 2026, and Long Muktad the day before. A blank time
+// allows the date and the day before it.
+test listed_for {
+  "F1,Jal,2020-01-10,,,,,Muktad"              => "Muktad (year 7) on 10"
+  "F1,Jal,2026-08-01,,,,,Muktad"              => "Muktad (year 1) on 10"
+  "F1,Jal,2026-08-02,,,,,Muktad"              => "a warning on 10"
+  "F1,Jal,2026-08-03,,,,,Muktad"              => ""
+  "F1,Jal,2025-08-02,,,,,Muktad"              => "a warning on 10"
+  "F1,Jal,2026-08-02,,,,,Muktad; Farvardegan" => "a warning on 10, Farvardegan (year 1) on 1"
+  "F1,Jal,2019-08-13,,,,,Muktad; Baj"         => "Muktad (year 7) on 10, a warning on 2"
+  "F1,Jal,2024-08-01,,,,,Long Muktad"         => "a warning on 18"
+  "F1,Jal,2023-08-02,,,,,Long Muktad"         => ""
 }

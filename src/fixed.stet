@@ -4,6 +4,7 @@ import json { Json }
 import time { DayNumber }
 import ./anniversaries { RojNumber }
 import ./calendar { Calendar, DayOfYear, days_in_months, leap_day }
+import ./death { DayOfDeath }
 import ./names { Mistake }
 
 // Fixed days as temple.json describes them.
@@ -77,4 +78,12 @@ pub fn FixedDays.year_one(self, calendar: Calendar, died: DayNumber) -> Int {
   var year: Int = calendar.date_of(died).year
   while calendar.new_year(year) + @from < died + @after_day { year += 1 }
   year
+}
+
+// Returns none if that depends on the office's decision. A later death never has an earlier year 1,
+// so the first and the last possible day settle it.
+pub fn FixedDays.agreed_year_one(self, calendar: Calendar, died: DayOfDeath) -> Int? {
+  (first, last) = died.possible_days()
+  year = @year_one(calendar, first)
+  if @year_one(calendar, last) == year { year } else { none }
 }

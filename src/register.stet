@@ -19,7 +19,7 @@ pub data Family {
 
 pub fn Family.label(self) -> Text { "{@name} ({@id})" }
 
-pub fn Family.reckoning(self, died: DayNumber) -> Reckoning {
+pub fn Family.reckoning(self, died: DayOfDeath) -> Reckoning {
   Reckoning { calendar: @almanac.calendar, substitutes: @custom.substitutes, died }
 }
 

@@ -22,16 +22,15 @@ spec fn Prayer.occurrence(self) -> Occurrence {
   Occurrence { day: @day, count: @count, keeping: @keeping }
 }
 
-// A family asked for the prayer, the day of the death is known, and the prayer falls on its day.
+// A family asked for the prayer, and what's known of the death puts it on its day.
 pub spec fn is_due(prayer: Prayer, observances: [Observance], families: [Family]) -> Bool {
   observance = observances.get(prayer.observance) else return false
   family = families.get(prayer.family) else return false
   person = family.departed.get(prayer.person) else return false
-  :known(died) = person.died else return false
   reckoning = Reckoning {
     calendar: family.almanac.calendar,
     substitutes: family.custom.substitutes,
-    died,
+    died: person.died,
   }
 
   person.observances.has(prayer.observance)
@@ -132,8 +131,8 @@ fn family_prayers(
     }
 
     if not departed.observances.has(observance) { continue }
-    :known(died) = departed.died else continue
-    occurrences = observances[observance].timing.occurrences(record.reckoning(died), period)
+    reckoning = record.reckoning(departed.died)
+    occurrences = observances[observance].timing.occurrences(reckoning, period)
     prayers.append(as_prayers(occurrences, observance, family, person))
   }
 

@@ -72,11 +72,14 @@ pub data Occurrence { day: DayNumber, count: Int, keeping: Keeping }
 
 pub spec fn Timing.is_due(self, reckoning: Reckoning, occurrence: Occurrence) -> Bool {
   Occurrence { day, count, keeping } = occurrence
+  (first, last) = reckoning.died.possible_days()
   @includes(count)
     and if @fixed is some(days) {
       days.year_kept(reckoning.calendar, day) is some(year)
         and keeping == days.keeping(reckoning.calendar, year)
-        and count == year - days.year_one(reckoning.calendar, reckoning.died) + 1
+        and every died in first..=last {
+          count == year - days.year_one(reckoning.calendar, died) + 1
+        }
     } else {
       keeping == Keeping { first: day, last: day }
         and reckoning.is_anniversary(@unit, count, if @is_eve { day + 1 } else { day })
@@ -91,7 +94,7 @@ pub fn Timing.occurrences(self, reckoning: Reckoning, period: Period) -> List<Oc
   }
 
   // Nobody is prayed for as departed before the day on which they died.
-  claim every occurrence in result { occurrence.day >= reckoning.died }
+  claim every occurrence in result { occurrence.day >= reckoning.died.possible_days().1 }
 
   if @fixed is some(days) {
     @on_fixed_days(days, reckoning, period)
@@ -141,7 +144,7 @@ fn Timing.on_fixed_days(
   }
 
   calendar = reckoning.calendar
-  year_one = days.year_one(calendar, reckoning.died)
+  year_one = days.agreed_year_one(calendar, reckoning.died) else return []
   var found = List<Occurrence>()
 
   // A keeping from the year before may run over New Year.

@@ -27,7 +27,7 @@ test "a timing that makes no sense is refused" {
 fn kept(text: Str, died: Str, first: Str, last: Str) -> Text {
   almanac = sample_temple().almanac("Shahenshahi")
   substitutes = Substitutes { monthly_roj_for_additional_days: 19, missing_leap_day: :day_before }
-  reckoning = Reckoning { calendar: almanac.calendar, substitutes, died: civil_day(died) }
+  reckoning = Reckoning { calendar: almanac.calendar, substitutes, died: :known(civil_day(died)) }
   period = Period { first: civil_day(first), last: civil_day(last) }
   found = Timing.parse(text).occurrences(reckoning, period)
   found.map(each => "{time.Date.from_day_number(each.day)} #{each.count}").join(", ")
