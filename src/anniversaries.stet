@@ -1,5 +1,5 @@
 // Counts days, months and years from a death, in the family's calendar.
-import ./calendar { Calendar, DayOrMorrow, days_in_months, leap_day }
+import ./calendar { Calendar, Date, DayOrMorrow, days_in_months, leap_day }
 import ./death { DayOfDeath }
 
 pub type Unit = day | month | year
@@ -13,15 +13,29 @@ pub type LeapDayChoice = day_before | day_after
 // All that decides when one person's anniversaries fall. An undecided death has none.
 pub data Reckoning { calendar: read Calendar, substitutes: Substitutes, died: DayOfDeath }
 
+// Returns the date that anniversaries are counted from, if there is one. A forgotten year is taken
+// to be the calendar's first, which is before any civil day.
+fn Reckoning.death(self) -> Date? {
+  claim if @died is :known(day) { result == @calendar.date_of(day) }
+  claim if @died is :forgotten(day) { result?.day == day }
+
+  match @died {
+    :known(day) => @calendar.date_of(day)
+    :undecided(..) => none
+    :forgotten(day) => Date { year: @calendar.first_year, day: try day }
+  }
+}
+
+fn Reckoning.day_one(self, death: Date) -> Int { @calendar.new_year(death.year) + death.day }
+
 // Says whether `day` is, for instance, the sixth month's anniversary. The day of the death is
 // day 1. This is the rule as a priest would check it, by reading the calendar on that day.
 pub spec fn Reckoning.is_anniversary(self, unit: Unit, count: Int, day: DayOrMorrow) -> Bool {
-  :known(died) = @died else return false
-  death = @calendar.date_of(died)
+  death = @death() else return false
   date = @calendar.date_of(day)
   years = date.year - death.year
   match unit {
-    :day => day - died + 1 == count
+    :day => day - @day_one(death) + 1 == count
     :month => date.day < 360
       and if death.day < 360 {
         date.day % 30 == death.day % 30 and 12 * years + date.day / 30 - death.day / 30 == count
@@ -42,10 +56,9 @@ pub spec fn Reckoning.is_anniversary(self, unit: Unit, count: Int, day: DayOrMor
 pub fn Reckoning.anniversary(self, unit: Unit, count: Int) -> Int? {
   claim every day: DayOrMorrow { @is_anniversary(unit, count, day) == (result == day) }
 
-  :known(died) = @died else return none
-  death = @calendar.date_of(died)
+  death = try @death()
   match unit {
-    :day => died + count - 1
+    :day => @day_one(death) + count - 1
     :month => {
       // The additional days count as part of the last month.
       is_additional = death.day >= days_in_months
@@ -85,12 +98,11 @@ pub fn Reckoning.counts_around(
     }
   }
 
-  :known(died) = @died else return (1, 0)
-  death_year = @calendar.date_of(died).year
-  fewest_years = @calendar.date_of(first).year - death_year - 1
-  most_years = @calendar.date_of(last).year - death_year
+  death = @death() else return (1, 0)
+  fewest_years = @calendar.date_of(first).year - death.year - 1
+  most_years = @calendar.date_of(last).year - death.year
   match unit {
-    :day => (first - died + 1, last - died + 1)
+    :day => (first - @day_one(death) + 1, last - @day_one(death) + 1)
     :month => (12 * fewest_years, 12 * (most_years + 1))
     :year => (fewest_years, most_years)
   }

@@ -146,14 +146,18 @@ pub fn Book.span(self) -> Text {
   "{formatted("%-d %B %Y", @period.first)} to {formatted("%-d %B %Y", @period.last)}"
 }
 
-// Returns a name such as "Baj (year 7)" or "Muktad (year 2, days 1-10)", for a row with these days.
+// Returns a name such as "Baj (every year)" or "Muktad (year 2, days 1-10)", for a row of these
+// days.
 fn Book.observance_name(self, prayer: Prayer, days: Period) -> Text {
   claim result.starts_with(@temple.observances[prayer.observance].name)
-  claim result.ends_with(" {prayer.count}{day_numbers(prayer.keeping, days)})")
+  claim if prayer.count is some(number) {
+    result.ends_with(" {number}{day_numbers(prayer.keeping, days)})")
+  }
 
   observance = @temple.observances[prayer.observance]
   eve = if observance.timing.is_eve { "eve of " } else { "" }
-  count = "{observance.timing.unit.name} {prayer.count}"
+  unit = observance.timing.unit.name
+  count = if prayer.count is some(number) { "{unit} {number}" } else { "every {unit}" }
   "{observance.name} ({eve}{count}{day_numbers(prayer.keeping, days)})"
 }
 

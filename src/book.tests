@@ -63,3 +63,38 @@ test "keepings that follow one another without a gap have a row each" {
     Tue 04 Aug 2026 | Roj Ashishvangh, Mah Aspandard | Long Muktad (year 2, day 1) | Jal
     """
 }
+
+test "a forgotten year has what never ends, and with no roj only the fixed days" {
+  siroza = `{"name": "Baj Siroza", "when": "eve of years 1, 5-", "minutes": 75}`
+  records = """
+    F1,Dinshaw,,,Behram,Tir,unknown,usual; Muktad; Baj Siroza
+    F1,Pestonji,,,,,Unknown,usual; Muktad
+    """
+  muktad = "Wed 05 Aug 2026 to Fri 14 Aug 2026 | Roj Ashtad, Mah Aspandard to Vahishtoisht Gatha"
+  expect card(records, "2026-01-01", "2026-12-31", siroza) == """
+    {muktad} | Muktad (every year, days 1-10) | Dinshaw
+    {muktad} | Muktad (every year, days 1-10) | Pestonji
+    Tue 01 Dec 2026 | Roj Fravardin, Mah Tir | Baj Siroza (eve of every year) | Dinshaw
+    Wed 02 Dec 2026 | Roj Behram, Mah Tir | Baj (every year) | Dinshaw
+    """
+}
+
+test "a forgotten year has the custom's substitutes" {
+  expect card(
+    "F3,Meher,,,Avardad-sal-Gah,,unknown,Baj; Monthly Farokhshi",
+    "2027-03-01",
+    "2027-04-20",
+  ) == """
+    Sun 21 Mar 2027 | Roj Hormazd, Mah Fravardin | Baj (every year) | Meher
+    Sun 21 Mar 2027 | Roj Hormazd, Mah Fravardin | Monthly Farokhshi (every month) | Meher
+    Tue 20 Apr 2027 | Roj Hormazd, Mah Ardibehesht | Monthly Farokhshi (every month) | Meher
+    """
+  expect card("F3,Meher,,,Avardad-sal-Gah,,unknown,", "2028-01-01", "2028-12-31")
+    == "Mon 20 Mar 2028 | Avardad-sal-Gah | Baj (every year) | Meher"
+}
+
+test "a forgotten year is long ago, even on the first and the last civil day" {
+  lamp = `{"name": "Lamp", "when": "days 9000000-", "minutes": 1}`
+  day = each("0000-01-01", "9999-12-31")
+  expect card("F1,Jal,,,Ram,Tir,unknown,Lamp", day, day, lamp).ends_with("Lamp (every day) | Jal")
+}

@@ -1,6 +1,7 @@
 // Works out the day of a death. A Zoroastrian day begins in the morning, so a death in the small
 // hours belongs to the day before. A prayer day is known by the civil day on which it begins.
 import time { DayNumber }
+import ./calendar { DayOfYear }
 import ./names { Mistake }
 
 const minutes_per_day = 24 * 60
@@ -113,8 +114,10 @@ pub spec fn TimeOfDeath.may_be_on(self, day: Int, boundary: DayBoundary) -> Bool
   any minute in @earliest..=@latest { boundary.prayer_day(minute) == day }
 }
 
-// An undecided death may have been on any day from `first` to `last`.
-pub type DayOfDeath = known(DayNumber) | undecided(first: DayNumber, last: DayNumber)
+pub type DayOfDeath =
+  | known(DayNumber)
+  | undecided(first: DayNumber, last: DayNumber)  // It may have been any day from one to the other.
+  | forgotten(DayOfYear?)  // It was long ago, and at most its roj and mah are remembered.
 
 pub fn day_of_death(time_of_death: TimeOfDeath, boundary: DayBoundary) -> DayOfDeath {
   // The day is only taken as known if no possible time of death would change it.
@@ -136,9 +139,10 @@ pub fn day_of_death(time_of_death: TimeOfDeath, boundary: DayBoundary) -> DayOfD
 
   // Every day that's on offer is a possible one, even the middle one of three.
   claim every day: DayNumber {
-    time_of_death.may_be_on(day, boundary)
-      == (result.possible_days().0 <= day <= result.possible_days().1)
+    time_of_death.may_be_on(day, boundary) == result.may_be_on(day)
   }
+
+  claim result is not :forgotten(_)
 
   first = boundary.prayer_day(time_of_death.earliest)
   last = boundary.prayer_day(time_of_death.latest)
@@ -152,10 +156,20 @@ pub fn day_of_death(time_of_death: TimeOfDeath, boundary: DayBoundary) -> DayOfD
   if first == last { :known(first) } else { :undecided(first, last) }
 }
 
-// Returns the first and the last day on which the death may have been.
-pub fn DayOfDeath.possible_days(self) -> (DayNumber, DayNumber) {
+// Returns the first and the last day on which the death may have been, unless it's forgotten.
+pub fn DayOfDeath.possible_days(self) -> (DayNumber, DayNumber)? {
   match self {
     :known(day) => (day, day)
     :undecided(first, last) => (first, last)
+    :forgotten(_) => none
   }
+}
+
+pub spec fn DayOfDeath.may_be_on(self, day: Int) -> Bool {
+  @possible_days() is some((first, last)) and first <= day <= last
+}
+
+// Says whether the death was on this day or before it, whatever the office decides.
+pub spec fn DayOfDeath.is_by(self, day: Int) -> Bool {
+  if @possible_days() is some((_, last)) { last <= day } else { true }
 }

@@ -10,6 +10,7 @@ fn days(day_boundary: DayBoundary, date: Str, clock: Str) -> Text {
     :known(day) => "{time.Date.from_day_number(day)}"
     :undecided(first, last) =>
       "{time.Date.from_day_number(first)} to {time.Date.from_day_number(last)}"
+    :forgotten(_) => "forgotten"
   }
 }
 

@@ -81,9 +81,9 @@ pub fn FixedDays.year_one(self, calendar: Calendar, died: DayNumber) -> Int {
 }
 
 // Returns none if that depends on the office's decision. A later death never has an earlier year 1,
-// so the first and the last possible day settle it.
+// so the first and the last possible day settle it. A forgotten death is before every keeping.
 pub fn FixedDays.agreed_year_one(self, calendar: Calendar, died: DayOfDeath) -> Int? {
-  (first, last) = died.possible_days()
+  (first, last) = died.possible_days() else return calendar.first_year
   year = @year_one(calendar, first)
   if @year_one(calendar, last) == year { year } else { none }
 }

@@ -40,11 +40,34 @@ data DepartedRow {
   time: Text,
   roj: Text,
   mah: Text,
-  year: Year?,
+  year: YearOfDeath?,
   observances: Text,
 }
 
 DepartedRow is csv.Csv
+
+type YearCell = unknown | number(Int)
+type YearOfDeath = YearCell where is_year(it), "must be -10020 to 20019"
+
+fn is_year(cell: YearCell) -> Bool { cell is not :number(number) or Year.of(number) is not none }
+
+YearCell is Shown {
+  fn text(self) -> Text {
+    if self is :number(number) { "{number}" } else { "unknown" }
+  }
+}
+
+YearCell is FromText {
+  misfit = "must be a whole number"
+
+  fn read(text: Str) -> YearCell? {
+    if text.equals_no_case_ascii("unknown") { :unknown } else { :number(try text.to_int()) }
+  }
+}
+
+fn DepartedRow.known_year(self) -> Year? {
+  if @year is some(:number(number)) { Year.of(number) } else { none }
+}
 
 // Why a row can't be entered.
 data Refusal { row: Size, why: Text }
@@ -97,8 +120,13 @@ spec fn start_of_1500() -> DayNumber { time.Date { year: 1500, month: 1, day: 1 
 
 spec fn are_since_1500(families: [Family]) -> Bool {
   every family in families {
-    every person in family.departed { person.died.possible_days().0 >= start_of_1500() - 1 }
+    every person in family.departed { is_since_1500(person.died) }
   }
+}
+
+// A forgotten death has no day that could be too early.
+spec fn is_since_1500(died: DayOfDeath) -> Bool {
+  if died.possible_days() is some((first, _)) { first >= start_of_1500() - 1 } else { true }
 }
 
 // Fails with a line for each refusal, if there are any.
@@ -202,7 +230,7 @@ spec fn describes(
     and names.comparable(record.family) == names.comparable(family_id)
     and record.name == person.name
     and (read_death(record, almanac, custom.day_boundary) returns died and died == person.died)
-    and (read_observances(record.observances, temple, custom) returns asked
+    and (read_observances(record.observances, person.died, temple, custom) returns asked
       and identical(asked, person.observances))
 }
 
@@ -263,39 +291,56 @@ fn read_departed(
 ) -> Departed {
   record = row.record()
   died = read_death(record, family.almanac, family.custom.day_boundary)
-  (first, last) = died.possible_days()
-
-  // A death before dawn tomorrow would be in today's prayer day, so the civil date counts too.
-  earliest = max(first, record.date?.day_number() else first)
-  if earliest > today {
-    fail Mistake { message: "the death is in the future, on {time.Date.from_day_number(earliest)}" }
-  }
+  check_is_past(died, record.date, today)
 
   // Names recur within a family, so only the same name on the same day is a repeat.
   var first_row = row.number
-  for day in first..=last {
-    seen = rows_seen.get_or_insert((position, names.comparable(record.name), day), row.number)
-    first_row = min(first_row, seen)
+  if died.possible_days() is some((first, last)) {
+    for day in first..=last {
+      seen = rows_seen.get_or_insert((position, names.comparable(record.name), day), row.number)
+      first_row = min(first_row, seen)
+    }
   }
 
   if first_row != row.number {
     fail Mistake { message: "{record.name} is already in row {first_row}" }
   }
 
-  observances = read_observances(record.observances, temple, family.custom)
+  observances = read_observances(record.observances, died, temple, family.custom)
   Departed { name: record.name, row: row.number, died, observances }
 }
 
-fn read_observances(cell: Str, temple: Temple, custom: Custom) -> Set<Size> {
+fn check_is_past(died: DayOfDeath, date: time.Date?, today: DayNumber) {
+  (first, _) = died.possible_days() else return
+
+  // A death before dawn tomorrow would be in today's prayer day, so the civil date counts too.
+  earliest = max(first, date?.day_number() else first)
+  if earliest > today {
+    fail Mistake { message: "the death is in the future, on {time.Date.from_day_number(earliest)}" }
+  }
+}
+
+// The usual observances may include some that don't apply to this death, and so never fall due.
+fn read_observances(cell: Str, died: DayOfDeath, temple: Temple, custom: Custom) -> Set<Size> {
   if cell.is_empty() { return custom.observances }
 
   var asked = Set<Size>()
   for name in cell.split(';') {
     if names.comparable(name) == "usual" and not temple.has_observance(name) {
       asked.add_all(custom.observances)
-    } else {
-      asked.add(temple.find_observance(name.trim()))
+      continue
     }
+
+    position = temple.find_observance(name.trim())
+    observance = temple.observances[position]
+    if not observance.timing.applies_to(died) {
+      missing = if died is :forgotten(none) { "date" } else { "year" }
+      fail Mistake {
+        message: "{observance.name} can't be kept for a death whose {missing} is unknown",
+      }
+    }
+
+    asked.add(position)
   }
 
   asked
@@ -306,7 +351,7 @@ spec fn DepartedRow.names(self, day: DayNumber, almanac: Almanac) -> Bool {
   date = almanac.calendar.date_of(day)
   almanac.find_day(@roj, @mah) returns named
     and date.day == named
-    and (@year is none or @year == date.year)
+    and (@year is none or @known_year() == date.year)
 }
 
 // Says whether nothing that the row has rules out a death on this day.
@@ -335,16 +380,37 @@ spec fn DepartedRow.is_before_1500(self, almanac: Almanac) -> Bool {
   @is_complete() and any day: DayNumber { day < start_of_1500() and @names(day, almanac) }
 }
 
+fn read_death(row: DepartedRow, almanac: Almanac, boundary: DayBoundary) -> DayOfDeath {
+  // A year is forgotten only if the row says so, and never because it's blank.
+  claim if succeeds { (result is :forgotten(_)) == (row.year is some(:unknown)) }
+
+  if row.year is some(:unknown) {
+    read_forgotten_death(row, almanac)
+  } else {
+    read_dated_death(row, almanac, boundary)
+  }
+}
+
+fn read_forgotten_death(row: DepartedRow, almanac: Almanac) -> DayOfDeath {
+  if row.date is not none {
+    fail Mistake { message: "the year can't be unknown in a row that has a date" }
+  }
+
+  if not row.roj.is_empty() { return :forgotten(almanac.find_day(row.roj, row.mah)) }
+  if not row.mah.is_empty() { fail Mistake { message: "a mah needs a roj" } }
+  :forgotten(none)
+}
+
 // A record has a civil date, or the date in the family's calendar, or both. With both, the roj is
 // the office's decision among the days that the civil date and the time allow.
-fn read_death(row: DepartedRow, almanac: Almanac, boundary: DayBoundary) -> DayOfDeath {
+fn read_dated_death(row: DepartedRow, almanac: Almanac, boundary: DayBoundary) -> DayOfDeath {
+  proved require row.year is not some(:unknown)
+
   // Nothing is guessed. A day is known only if it's the one day that the row allows, and an
   // undecided death keeps every day that it allows.
   claim if succeeds {
-    every day: DayNumber {
-      row.allows(day, almanac, boundary)
-        == (result.possible_days().0 <= day <= result.possible_days().1)
-    }
+    result is not :forgotten(_)
+      and every day: DayNumber { row.allows(day, almanac, boundary) == result.may_be_on(day) }
   }
 
   // The office's roj settles the day, and nobody is asked to choose among fewer than two.
@@ -355,7 +421,7 @@ fn read_death(row: DepartedRow, almanac: Almanac, boundary: DayBoundary) -> DayO
     fails Mistake(mistake) and mistake.message.contains("before 1500")
   }
 
-  claim if succeeds { result.possible_days().0 >= start_of_1500() - 1 }
+  claim if succeeds { is_since_1500(result) }
 
   // A row is refused only if it's incomplete, it's before 1500, or no day fits it.
   claim if succeeds { row.is_complete() }
@@ -376,7 +442,8 @@ fn read_death(row: DepartedRow, almanac: Almanac, boundary: DayBoundary) -> DayO
   }
 
   date = row.date else {
-    year = row.year else fail Mistake { message: "give a date, or else a roj, a mah and a year" }
+    year = row.known_year()
+      else fail Mistake { message: "give a date, or else a roj, a mah and a year" }
     return :known(almanac.civil_day(Date { year, day: almanac.find_day(row.roj, row.mah) }))
   }
 
@@ -384,10 +451,10 @@ fn read_death(row: DepartedRow, almanac: Almanac, boundary: DayBoundary) -> DayO
   if row.roj.is_empty() { return died }
 
   chosen = almanac.find_day(row.roj, row.mah)
-  (first, last) = died.possible_days()
+  (first, last) = died.possible_days() else panic("a date has possible days")
   for day in first..=last {
     possible = almanac.calendar.date_of(day)
-    if possible.day == chosen and possible.year == (row.year else possible.year) {
+    if possible.day == chosen and possible.year == (row.known_year() else possible.year) {
       return :known(day)
     }
   }
@@ -405,18 +472,19 @@ const earliest_death = time.Date { year: 1500, month: 1, day: 1 }
 // year 0.
 fn DepartedRow.is_too_early(self, almanac: Almanac) -> Bool {
   if @date is some(date) { return date.day_number() < earliest_death.day_number() }
-  year = @year else return false
+  year = @known_year() else return false
   earliest = almanac.calendar.date_of(earliest_death.day_number())
   if @roj.is_empty() or year > earliest.year { return false }
   year < earliest.year or almanac.find_day(@roj, @mah) < earliest.day
 }
 
 fn possible_dates(died: DayOfDeath, almanac: Almanac) -> List<Text> {
-  spec days = died.possible_days()
-  claim if days.0 <= days.1 { result.size == days.1 - days.0 + 1 }
-  claim every day in days.0..=days.1 { result[day - days.0] == almanac.date_name(day) }
+  claim if died.possible_days() is some((from, to)) and from <= to {
+    result.size == to - from + 1
+      and every day in from..=to { result[day - from] == almanac.date_name(day) }
+  }
 
-  (first, last) = died.possible_days()
+  (first, last) = died.possible_days() else return []
   var dates = List<Text>()
   for day in first..=last { dates.push(almanac.date_name(day)) }
   dates

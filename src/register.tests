@@ -6,7 +6,12 @@ fn death_in(cells: Str) -> Text {
     return e.message.trim_prefix("departed.csv, row 2: ")
   }
 
-  possible_dates(families[0].departed[0].died, families[0].almanac).join(" or ")
+  almanac = families[0].almanac
+  match families[0].departed[0].died {
+    :forgotten(none) => "long ago"
+    :forgotten(some(day)) => "{almanac.day_name(day)}, long ago"
+    died => possible_dates(died, almanac).join(" or ")
+  }
 }
 
 test death_in {
@@ -22,6 +27,38 @@ test death_in {
   ",,Avardad-sal-Gah,,1341"                => "there's no Shahenshahi roj called 'Avardad-sal-Gah'"
   "2052-08-15,12:00,,,"                    => "the death is in the future, on 2052-08-15"
   ",,Behram,Tir,1972"                      => "the death is in the future, on 2602-07-16"
+}
+
+fn year_in(cells: Str) -> Text { death_in(cells) }
+
+test year_in {
+  ",,Behram,Tir,unknown"        => "Roj Behram, Mah Tir, long ago"
+  ",,Ahunavad Gatha,, UNKNOWN " => "Ahunavad Gatha, long ago"
+  ",,,,Unknown"                 => "long ago"
+  ",at dawn,,,unknown"          => "long ago"
+  ",,,,"                        => "give a date, or else a roj, a mah and a year"
+  ",,Behram,,unknown"           => "Roj Behram needs a mah"
+  ",,,Tir,unknown"              => "a mah needs a roj"
+  "2025-08-15,12:00,,,unknown"  => "the year can't be unknown in a row that has a date"
+  ",,Behram,Tir,forgotten"      => "year: must be a whole number"
+  ",,Behram,Tir,20020"          => "year: must be -10020 to 20019"
+  ",,Behram,Tir,-10021"         => "year: must be -10020 to 20019"
+}
+
+fn mistake_in(cells: Str) -> Text {
+  _ = families_with("F1,Jal,,,{cells}") catch e {
+    return e.message.trim_prefix("departed.csv, row 2: ")
+  }
+
+  ""
+}
+
+test mistake_in {
+  "Behram,Tir,unknown,usual; Baj; Muktad" => ""
+  "Behram,Tir,unknown,Varsi; Muktad"      => "Varsi can't be kept for a death whose year is unknown"
+  "Behram,Tir,unknown,usual; sarosh"      => "Sarosh can't be kept for a death whose year is unknown"
+  ",,unknown,usual; Muktad"               => ""
+  ",,unknown,Muktad; Baj"                 => "Baj can't be kept for a death whose date is unknown"
 }
 
 // The sun rises at 06:43 on 31 March and at 06:34 on 1 April, so this time has both sunrises in it.
@@ -112,7 +149,7 @@ test "a record has its custom's observances unless it names its own, each once" 
 
 // Returns the observances of someone in a family whose custom is Short.
 fn asked_for(cell: Str, temple: Temple = sample_temple()) -> Text {
-  asked = read_observances(cell, temple, temple.custom("Short"))
+  asked = read_observances(cell, :known(civil_day("2025-01-01")), temple, temple.custom("Short"))
   asked.keys().sorted().map(at => temple.observances[at].name).join(" ")
 }
 

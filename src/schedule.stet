@@ -14,7 +14,7 @@ pub data Prayer {
   family: Size,
   person: Size,
   day: DayNumber,
-  count: Int,
+  count: Int?,
   keeping: Keeping,
 }
 

@@ -1,6 +1,7 @@
 // When an observance is kept, as in "day 4", "months 2-5, 7-11", "years 2-" or "eve of month 6".
 import time { DayNumber }
 import ./anniversaries { Reckoning, Unit }
+import ./death { DayOfDeath }
 import ./fixed { FixedDays, Keeping }
 import ./names { Mistake }
 
@@ -66,24 +67,53 @@ pub fn Timing.includes(self, count: Int) -> Bool {
   count >= 1 and @runs.any(run => run.first <= count <= (run.last else count))
 }
 
-// One day of an observance. `count` says which day, month or year since the death it marks. An
-// anniversary is a keeping of one day.
-pub data Occurrence { day: DayNumber, count: Int, keeping: Keeping }
+fn Timing.has_no_end(self) -> Bool { @runs.any(run => run.last is none) }
+
+// A forgotten death only has what goes on forever, and with no roj, only what has fixed days.
+pub fn Timing.applies_to(self, died: DayOfDeath) -> Bool {
+  :forgotten(day) = died else return true
+  @has_no_end() and (day is not none or @fixed is not none)
+}
+
+// Says whether the observance is kept on the day, month or year that has this count.
+fn Timing.picks(self, count: Int, died: DayOfDeath) -> Bool {
+  if died is :forgotten(_) { @has_no_end() } else { @includes(count) }
+}
+
+// One day of an observance. `count` says which day, month or year since the death it marks, and is
+// none if the year of the death is forgotten. An anniversary is a keeping of one day.
+pub data Occurrence { day: DayNumber, count: Int?, keeping: Keeping }
+
+fn told(count: Int, died: DayOfDeath) -> Int? {
+  if died is :forgotten(_) { none } else { count }
+}
 
 pub spec fn Timing.is_due(self, reckoning: Reckoning, occurrence: Occurrence) -> Bool {
   Occurrence { day, count, keeping } = occurrence
-  (first, last) = reckoning.died.possible_days()
-  @includes(count)
+  is_picked = if reckoning.died is :forgotten(_) {
+    count is none and any run in @runs { run.last is none }
+  } else {
+    count is some(number) and @includes(number)
+  }
+
+  is_picked
     and if @fixed is some(days) {
       days.year_kept(reckoning.calendar, day) is some(year)
         and keeping == days.keeping(reckoning.calendar, year)
-        and every died in first..=last {
-          count == year - days.year_one(reckoning.calendar, died) + 1
+        and every died: DayNumber {
+          if reckoning.died.may_be_on(died) {
+            count is some(number) and number == year - days.year_one(reckoning.calendar, died) + 1
+          }
         }
     } else {
-      keeping == Keeping { first: day, last: day }
-        and reckoning.is_anniversary(@unit, count, if @is_eve { day + 1 } else { day })
+      keeping == Keeping { first: day, last: day } and any number: Int {
+        (count else number) == number and @marks(reckoning, number, day)
+      }
     }
+}
+
+spec fn Timing.marks(self, reckoning: Reckoning, count: Int, day: DayNumber) -> Bool {
+  reckoning.is_anniversary(@unit, count, if @is_eve { day + 1 } else { day })
 }
 
 pub fn Timing.occurrences(self, reckoning: Reckoning, period: Period) -> List<Occurrence> {
@@ -94,7 +124,7 @@ pub fn Timing.occurrences(self, reckoning: Reckoning, period: Period) -> List<Oc
   }
 
   // Nobody is prayed for as departed before the day on which they died.
-  claim every occurrence in result { occurrence.day >= reckoning.died.possible_days().1 }
+  claim every occurrence in result { reckoning.died.is_by(occurrence.day) }
 
   if @fixed is some(days) {
     @on_fixed_days(days, reckoning, period)
@@ -116,15 +146,19 @@ fn Timing.on_anniversaries(self, reckoning: Reckoning, period: Period) -> List<O
   var found = List<Occurrence>()
   for count in lowest..highest + 1 {
     invariant every wanted: Occurrence {
-      found.count(each => each == wanted)
-        == Int(wanted.count < count and period.has(wanted.day) and @is_due(reckoning, wanted))
+      found.count(each => each == wanted) == Int(
+        period.has(wanted.day)
+          and @is_due(reckoning, wanted)
+          and any earlier in lowest..count { @marks(reckoning, earlier, wanted.day) }
+      )
     }
 
-    if not @includes(count) { continue }
+    if not @picks(count, reckoning.died) { continue }
     anniversary = reckoning.anniversary(@unit, count) else continue
     day = anniversary - days_early
     if period.has(day) {
-      found.push(Occurrence { day, count, keeping: Keeping { first: day, last: day } })
+      keeping = Keeping { first: day, last: day }
+      found.push(Occurrence { day, count: told(count, reckoning.died), keeping })
     }
   }
 
@@ -150,10 +184,10 @@ fn Timing.on_fixed_days(
   // A keeping from the year before may run over New Year.
   for year in calendar.date_of(period.first).year - 1..calendar.date_of(period.last).year + 1 {
     count = year - year_one + 1
-    if not @includes(count) { continue }
+    if not @picks(count, reckoning.died) { continue }
     keeping = days.keeping(calendar, year)
     for day in max(keeping.first, period.first)..min(keeping.last, period.last) + 1 {
-      found.push(Occurrence { day, count, keeping })
+      found.push(Occurrence { day, count: told(count, reckoning.died), keeping })
     }
   }
 

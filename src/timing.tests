@@ -30,7 +30,11 @@ fn kept(text: Str, died: Str, first: Str, last: Str) -> Text {
   reckoning = Reckoning { calendar: almanac.calendar, substitutes, died: :known(civil_day(died)) }
   period = Period { first: civil_day(first), last: civil_day(last) }
   found = Timing.parse(text).occurrences(reckoning, period)
-  found.map(each => "{time.Date.from_day_number(each.day)} #{each.count}").join(", ")
+  found
+    .map(
+      each => "{time.Date.from_day_number(each.day)} #{each.count else panic("the year is known")}"
+    )
+    .join(", ")
 }
 
 test kept {
