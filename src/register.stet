@@ -3,7 +3,7 @@ import csv
 import time { DayNumber }
 import ./almanac { Almanac }
 import ./anniversaries { Reckoning }
-import ./calendar { Date, Year }
+import ./calendar { Calendar, Date, DayOfYear, Year }
 import ./death { DayBoundary, DayOfDeath, TimeOfDeath }
 import ./names { Directory, Mistake, Name }
 import ./rows { Row }
@@ -72,8 +72,14 @@ fn DepartedRow.known_year(self) -> Year? {
 // Why a row can't be entered.
 data Refusal { row: Size, why: Text }
 
-// The first row that has each family's position, name and possible day of death.
-type RowsSeen = Map<(Size, Text, DayNumber), Size>
+// For each family's position and name, the first row that has each clue.
+type RowsSeen = Map<(Size, Text), Map<Clue, Size>>
+
+// What tells the deaths of namesakes apart.
+type Clue =
+  | day(DayNumber)  // One of the possible days.
+  | roj(DayOfYear)  // The roj and mah of such a day.
+  | forgotten(DayOfYear?)
 
 // Returns the families in the order of their file. No death may be after `today`.
 pub fn read_families(
@@ -294,20 +300,34 @@ fn read_departed(
   check_is_past(died, record.date, today)
 
   // Names recur within a family, so only the same name on the same day is a repeat.
-  var first_row = row.number
-  if died.possible_days() is some((first, last)) {
-    for day in first..=last {
-      seen = rows_seen.get_or_insert((position, names.comparable(record.name), day), row.number)
-      first_row = min(first_row, seen)
-    }
-  }
-
+  edit namesakes = rows_seen.get_or_insert((position, names.comparable(record.name)), Map())
+  first_row = note_death(edit namesakes, died, family.almanac.calendar, row.number)
   if first_row != row.number {
     fail Mistake { message: "{record.name} is already in row {first_row}" }
   }
 
   observances = read_observances(record.observances, died, temple, family.custom)
   Departed { name: record.name, row: row.number, died, observances }
+}
+
+// Records a row's death among its namesakes'. Returns the first row that may have the same death,
+// which is this one unless it's a repeat.
+fn note_death(edit seen: Map<Clue, Size>, died: DayOfDeath, kept_in: Calendar, row: Size) -> Size {
+  var first_row = row
+  if died is :forgotten(roj) {
+    first_row = seen.get_or_insert(:forgotten(roj), row)
+    if roj is some(day) and seen.get(:roj(day)) is some(dated) { first_row = min(first_row, dated) }
+  }
+
+  (first, last) = died.possible_days() else return first_row
+  for day in first..=last {
+    roj = kept_in.date_of(day).day
+    _ = seen.get_or_insert(:roj(roj), row)
+    first_row = min(first_row, seen.get_or_insert(:day(day), row))
+    if seen.get(:forgotten(roj)) is some(forgotten) { first_row = min(first_row, forgotten) }
+  }
+
+  first_row
 }
 
 fn check_is_past(died: DayOfDeath, date: time.Date?, today: DayNumber) {

@@ -217,6 +217,32 @@ test "a repeat is found on any possible day, even of a row that's itself a repea
   }
 }
 
+// Says whether two namesakes in one family are a repeat, which mustn't depend on their order.
+fn are_repeats(one: Str, other: Str) -> Bool {
+  said = [(one, other), (other, one)].map(((first, second)) => {
+    mistakes_in(families_csv, "{samples.departed_header}F1,Jal,{first},\nF1,JAL,{second},")
+  })
+
+  expect said[0] == said[1] and said[0] is "" | "departed.csv, row 3: JAL is already in row 2"
+  expect families_with("F1,Jal,{one},\nF4,Jal,{other},\nF1,Dina,{other},") succeeds
+  said[0] != ""
+}
+
+// 2025-08-15 is Roj Hormazd, Mah Fravardin, and follows Vahishtoisht Gatha.
+test are_repeats {
+  ",,Hormazd,Fravardin,unknown", ",,Hormazd,Fravardin,unknown" => true
+  ",,Hormazd,Fravardin,unknown", ",,Hormazd,Fravardin,1341"    => true
+  ",,Hormazd,Fravardin,unknown", "2025-08-15,12:00,,,"         => true
+  ",,Hormazd,Fravardin,unknown", "2025-08-15,,,,"              => true
+  ",,Vahishtoisht Gatha,,unknown", "2025-08-15,,,,"            => true
+  ",,,,unknown", ",,,,unknown"                                 => true
+  ",,Vahishtoisht Gatha,,unknown", "2025-08-15,12:00,,,"       => false
+  ",,Hormazd,Fravardin,unknown", ",,Hormazd,Tir,unknown"       => false
+  ",,Hormazd,Fravardin,1341", "2025-08-15,12:00,,,"            => false
+  ",,,,unknown", ",,Hormazd,Fravardin,unknown"                 => false
+  ",,,,unknown", "2025-08-15,12:00,,,"                         => false
+}
+
 test "every row that has a mistake is reported" {
   lines = """
     F9,Jal,2025-01-01,,,,,
@@ -292,6 +318,10 @@ table Line         | cells: Str                                | outcome: Outcom
   too_long         | "F1,NAME,Jr,2025-01-01,12:00,,,,"         | :refused
   stray_quote      | "F1,NAME \"Jolly,2025-01-01,12:00,,,,"    | :refused
   open_quote       | "F1,\"NAME,2025-01-01,12:00,,,,"          | :refused
+  forgotten_year   | "F1,NAME,,,Behram,Tir,unknown,"           | :entered
+  forgotten_date   | "F2,NAME,,,,,unknown,usual; Muktad"       | :entered
+  dated_unknown    | "F1,NAME,2025-01-01,12:00,,,unknown,"     | :refused
+  ended_observance | "F1,NAME,,,Behram,Tir,unknown,Varsi"      | :refused
   recurring        | "F1,Same,2025-01-01,12:00,,,,"            | :entered_once
 }
 
