@@ -6,11 +6,12 @@ To try another size, pass the number of departed.
 import collections, csv, datetime, html, itertools, json, os, pathlib, random, re, subprocess, sys, time
 
 sys.dont_write_bytecode = True
-from model import DAY, Calendar, Custom, prayers
+from model import DAY, Calendar, Custom, applies_when_forgotten, forgotten_prayers, label, prayers
 
 DEPARTED = int(sys.argv[1]) if len(sys.argv) > 1 else 30_000
 Family = collections.namedtuple("Family", "id surname label calendar custom departed")
-Person = collections.namedtuple("Person", "row name days observances")
+# A forgotten death has no possible days. If its roj is known, `same_roj` is some date that has it.
+Person = collections.namedtuple("Person", "row name days same_roj observances")
 Sheet = collections.namedtuple("Sheet", "title details warnings rows")
 rng = random.Random(1)
 
@@ -34,11 +35,18 @@ def unusual_temple():
     temple["observances"][3:3] = [
         {"name": "Fortieth", "when": "days 40, 364-367", "minutes": 0},
         {"name": "Monthly Eve", "when": "eve of months 1-14, 12, 600-", "minutes": 7},
-        {"name": "Yearly Eve", "when": "eve of years 1-3, 25-", "minutes": 601},
+        {"name": "Yearly Eve", "when": "eve of years 1-3, 25-", "minutes": 601, "per": "family"},
+        {"name": "Lamp", "when": "days 2, 34000-", "minutes": 1, "per": "family"},
+        {"name": "Long Muktad", "when": "years 1-2, 30", "minutes": 11, "per": "person",
+         "fixed": {"from": {"mah": 12, "roj": 25}, "to": {"mah": 1, "roj": 7}, "after_day": 365}},
+        {"name": "Year's End", "when": "years 2-", "minutes": 5,
+         "fixed": {"from": {"additional": 5}, "to": {"additional": 6}, "after_day": 1}},
+        {"name": "All Year", "when": "year 1", "minutes": 2, "per": "family",
+         "fixed": {"from": {"additional": 1}, "to": {"mah": 12, "roj": 30}, "after_day": 2}},
     ]
     temple["customs"].append({
         "name": "Unusual", "day_boundary": "uneven", "monthly_roj_for_additional_days": 30,
-        "missing_leap_day": "day_after", "observances": ["Yearly Eve", "Baj", "Fortieth", "Sarosh"]})
+        "missing_leap_day": "day_after", "observances": ["Yearly Eve", "Baj", "Fortieth", "Sarosh", "Muktad"]})
     return temple
 
 
@@ -92,11 +100,20 @@ class Office:
                 cells, kind = [date, written, roj, mah, rng.choice([year, ""])], f"chose {chosen + 1} of {len(days)}"
             days = [days[chosen]]
 
+        same_roj, allowed = None, self.temple["observances"]
+        if len(days) < 3 and rng.randrange(12) == 0:
+            same_roj, days = rng.choice([days[0], days[0], None]), []
+            roj, mah, _ = calendar.cells(same_roj) if same_roj else ("", "", "")
+            cells = ["", "", roj, mah, rng.choice(["unknown", "Unknown"])]
+            kind = "no roj" if not roj else "forgotten" if mah else "forgotten additional day"
+            allowed = [each for each in allowed if applies_when_forgotten(each, same_roj)]
+
         self.kinds[kind] += 1
         self.kinds["leap day"] += any(calendar.named[day][1:] == (12, 5) for day in days)
-        names = [each["name"] for each in self.temple["observances"]]
+        names = [each["name"] for each in allowed] + ["usual"]
         asked = rng.sample(names, rng.choice([0, 0, 0, 2, len(names)]))
-        person = Person(row, f"D'Souza & <{row}>, બહેદીન", days, asked or custom.observances)
+        usual = custom.observances if "usual" in asked or not asked else []
+        person = Person(row, f"D'Souza & <{row}>, બહેદીન", days, same_roj, asked + usual)
         family.departed.append(person)
         return [family.id, person.name, *cells, ";".join(asked)]
 
@@ -117,31 +134,49 @@ class Office:
         for family in self.families:
             calendar, due, warnings = family.calendar, [], []
             for person in family.departed:
-                own = [(day, position, kept, person.name)
-                       for position, observance in enumerate(self.temple["observances"])
-                       if observance["name"] in person.observances
-                       for died in person.days
-                       for day, kept in prayers(calendar, family.custom, died, observance, first, last)]
-                if len(person.days) == 1:
-                    due += own
-                    continue
-                warnings.append(f"The dates for {person.name} will follow once the office has "
-                                "decided the day of the death.")
-                for day in {prayer[0] for prayer in own}:
+                in_doubt = set()
+                for position, observance in enumerate(self.temple["observances"]):
+                    if observance["name"] not in person.observances:
+                        continue
+                    certain, doubtful = prayers_for(person, family, observance, first, last)
+                    in_doubt |= {day for _, keeping in doubtful for day in keeping if day in lists}
+                    for which, keeping in certain:
+                        days = [day for day in keeping if day in lists]
+                        due.append((days, position, label(observance["name"], which, keeping, days), person.name))
+                        for day in days:
+                            row = label(observance["name"], which, keeping, [day])
+                            lists[day].rows.append((row, person.name, family.label, calendar.name))
+
+                if len(person.days) > 1:
+                    warnings.append(f"The dates for {person.name} will follow once the office has "
+                                    "decided the day of the death.")
+                for day in in_doubt:
                     lists[day].warnings.append(
                         f"May be due today, so ask the office: {person.name}, of {family.label}")
 
-            due.sort(key=lambda prayer: prayer[:2])
+            due.sort(key=lambda prayer: (prayer[0][0], prayer[1]))
             details = [self.temple["name"], f"{calendar.name} calendar, {long_date(first)} to {long_date(last)}"]
-            rows = [(f"{day:%a %d %b %Y}", calendar.day_name(day), kept, name) for day, _, kept, name in due]
+            rows = [(from_to(days, "{:%a %d %b %Y}".format), from_to(days, calendar.day_name), kept, name)
+                    for days, _, kept, name in due]
             cards.append(Sheet(family.label, details, warnings, rows))
-            for day, _, kept, name in due:
-                lists[day].rows.append((kept, name, family.label, calendar.name))
 
         order = {each["name"]: position for position, each in enumerate(self.temple["observances"])}
         for sheet in lists.values():
             sheet.rows.sort(key=lambda row: order[observance_in(row)])
         return cards, lists
+
+
+def prayers_for(person, family, observance, first, last):
+    """Returns the prayers that are certain, and those that depend on the office's decision."""
+    if not person.days:
+        return list(forgotten_prayers(family.calendar, family.custom, person.same_roj, observance, first, last)), []
+    choices = [set(prayers(family.calendar, family.custom, died, observance, first, last)) for died in person.days]
+    certain = set.intersection(*choices) if len(choices) == 1 or "fixed" in observance else set()
+    return certain, set.union(*choices) - certain
+
+
+def from_to(days, name):
+    return name(days[0]) if len(days) == 1 else f"{name(days[0])} to {name(days[-1])}"
 
 
 def long_date(day):
@@ -193,25 +228,33 @@ def check_sheets(name, sheets):
 
 def check_work(temple, lists):
     minutes_for = {each["name"]: each["minutes"] for each in temple["observances"]}
+    per_family = {each["name"] for each in temple["observances"] if each.get("per") == "family"}
 
-    def summary(rows):
-        hours, minutes = divmod(sum(minutes_for[observance_in(row)] for row in rows), 60)
-        return f"{len(rows):,} prayer{'s' * (len(rows) != 1)}, {hours}h {minutes:02}m"
+    def summary(days):
+        rows, minutes = map(sum, zip(*days))
+        return f"{rows:,} prayer{'s' * (rows != 1)}, {minutes // 60}h {minutes % 60:02}m"
 
     wanted, months = [], collections.defaultdict(list)
     for day, sheet in lists.items():
         counts = collections.Counter(map(observance_in, sheet.rows))
-        lines = [summary(sheet.rows)] * bool(sheet.rows)
-        lines += [f"{count} × {name}" for name, count in counts.items()]
+        minutes, lines = 0, []
+        for name, count in counts.items():
+            times, note = count, ""
+            if name in per_family:
+                times = len({row[2] for row in sheet.rows if observance_in(row) == name})
+                note = f" ({times:,} {'family' if times == 1 else 'families'})"
+            minutes += times * minutes_for[name]
+            lines.append(f"{count} × {name}{note}")
+        lines[:0] = [summary([(len(sheet.rows), minutes)])] * bool(sheet.rows)
         lines += [f"{len(sheet.warnings)} undecided"] * bool(sheet.warnings)
         wanted.append((str(day), lines))
-        months[f"{day:%B %Y}"] += sheet.rows
+        months[f"{day:%B %Y}"].append((len(sheet.rows), minutes))
 
     page = written("work.html")
     cells = re.findall("<td id='(.*?)'>(.*?)</td>", page)
-    expect_same("work", [(day, re.findall("<p[^>]*>(.*?)</p>", cell)) for day, cell in cells], wanted)
+    expect_same("work", [(day, re.findall("<p[^>]*>(.*?)</p>", html.unescape(cell))) for day, cell in cells], wanted)
     expect_same("months", re.findall("<h1>(.*?)</h1>\n<p>.*: (.*?)</p>", page),
-                [(month, summary(rows)) for month, rows in months.items()])
+                [(month, summary(days)) for month, days in months.items()])
 
 
 def check_printed(result, sheet):
@@ -252,7 +295,7 @@ def check_early_deaths(office):
     """Drops the hundreds from a third of the years, and expects just those rows to be reported."""
     records, spoiled = [list(record) for record in office.records], []
     for row, record in enumerate(records, 2):
-        if rng.randrange(3) == 0:
+        if rng.randrange(3) == 0 and str(record[6]).lower() != "unknown":
             if record[2]:
                 record[2] = "00" + str(record[2])[2:]
             else:
@@ -289,7 +332,8 @@ check_early_deaths(office)
 check_mistakes(office)
 
 office = Office(unusual_temple(), 6000)
-rare = ["3 possible", "chose 1 of 3", "chose 2 of 3", "chose 3 of 3", "by additional day", "leap day"]
+rare = ["3 possible", "chose 1 of 3", "chose 2 of 3", "chose 3 of 3", "by additional day", "leap day",
+        "forgotten", "forgotten additional day", "no roj"]
 assert all(office.kinds[kind] > 0 for kind in rare), office.kinds
 shahenshahi, _, _, cyclic, _ = office.calendars
 check_year(office, 2023)

@@ -3,7 +3,7 @@
 It names each day by walking through the calendars, and finds anniversaries by looking those names
 up. A day's name is (year, mah, roj), counted from 0, where mah 12 has the additional days.
 """
-import calendar as civil, datetime, functools, re
+import bisect, calendar as civil, datetime, functools, re
 
 DAY = datetime.timedelta(1)
 
@@ -106,11 +106,72 @@ def parse_when(when):
     return eve, unit, {n for run in ends for n in range(int(run[0]), int(run[-1] or 40_000) + 1)}
 
 
+@functools.cache
+def keepings(calendar, start, end):
+    """Returns the days of each keeping, found by walking on from each day that's named `start`."""
+    found = []
+    for date, name in calendar.named.items():
+        if name[1:] != start:
+            continue
+        days = [date]
+        while (after := calendar.named.get(days[-1] + DAY)) and not (
+                after[1:] == (0, 0) if end == (12, 5) else calendar.named[days[-1]][1:] == end):
+            days.append(days[-1] + DAY)
+        found.append(tuple(days))
+    return found
+
+
+def fixed_keepings(calendar, fixed):
+    return keepings(calendar, *(
+        (12, end["additional"] - 1) if "additional" in end else (end["mah"] - 1, end["roj"] - 1)
+        for end in (fixed["from"], fixed["to"])))
+
+
+def kept(calendar, custom, died, observance, first, last):
+    """Yields (count, days) for each time that an observance comes round, from `first` to `last`."""
+    eve, unit, _ = parse_when(observance["when"])
+    if fixed := observance.get("fixed"):
+        every = fixed_keepings(calendar, fixed)
+        too_soon = bisect.bisect(every, fixed["after_day"], key=lambda days: (days[0] - died).days + 1)
+        at = bisect.bisect_left(every, first, key=lambda days: days[-1])
+        while every[at][0] <= last:
+            yield at - too_soon + 1, every[at]
+            at += 1
+        return
+    for count, date in anniversaries(calendar, custom, died, unit, first, last):
+        if first <= (day := date - DAY * bool(eve)) <= last:
+            yield count, (day,)
+
+
 def prayers(calendar, custom, died, observance, first, last):
-    """Yields (date, label) for one observance, from `first` to `last`."""
+    """Yields (which, days) for one observance, such as "year 2" and all the days of its keeping."""
     eve, unit, counts = parse_when(observance["when"])
     if unit == "day" and (first - died).days >= max(counts):
         return
-    for count, date in anniversaries(calendar, custom, died, unit, first, last):
-        if count in counts and first <= (day := date - DAY * bool(eve)) <= last:
-            yield day, f"{observance['name']} ({eve}{unit} {count})"
+    for count, days in kept(calendar, custom, died, observance, first, last):
+        if count in counts:
+            yield f"{eve}{unit} {count}", days
+
+
+def applies_when_forgotten(observance, has_roj):
+    has_no_end = any(run.endswith("-") for run in observance["when"].split(", "))
+    return has_no_end and (has_roj or "fixed" in observance)
+
+
+def forgotten_prayers(calendar, custom, same_roj, observance, first, last):
+    """The same for a forgotten year. `same_roj` is any date with the death's roj and mah, or None."""
+    eve, unit, _ = parse_when(observance["when"])
+    if applies_when_forgotten(observance, same_roj):
+        died = same_roj if same_roj and unit != "day" else first
+        for _, days in kept(calendar, custom, died, observance, first, last):
+            yield f"{eve}every {unit}", days
+
+
+def label(name, which, keeping, days):
+    """Names the row that has these days of a keeping."""
+    numbers = [keeping.index(day) + 1 for day in (days[0], days[-1])]
+    if len(keeping) == 1:
+        return f"{name} ({which})"
+    if len(days) == 1:
+        return f"{name} ({which}, day {numbers[0]})"
+    return f"{name} ({which}, days {numbers[0]}-{numbers[1]})"
