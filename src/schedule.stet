@@ -37,6 +37,23 @@ pub spec fn is_due(prayer: Prayer, observances: [Observance], families: [Family]
     and observance.timing.is_due(reckoning, prayer.occurrence())
 }
 
+// This is what `timing.keepings_are_whole` means for one person and one observance.
+pub proof fn keepings_are_whole(prayer: Prayer, observances: [Observance], families: [Family]) {
+  claim if is_due(prayer, observances, families) {
+    prayer.keeping.has(prayer.day)
+      and families[prayer.family].departed[prayer.person].died.is_by(prayer.keeping.first)
+      and every day: DayNumber {
+        if prayer.keeping.has(day) { is_due(Prayer { ..prayer, day }, observances, families) }
+      }
+  }
+
+  if is_due(prayer, observances, families) {
+    family = families[prayer.family]
+    reckoning = family.reckoning(family.departed[prayer.person].died)
+    timing.keepings_are_whole(observances[prayer.observance].timing, reckoning, prayer.occurrence())
+  }
+}
+
 pub type Schedule { by_family: Map<Size, List<Prayer>>, by_day: Map<DayNumber, List<Prayer>> }
 
 pub fn Schedule.new(observances: [Observance], families: [Family], period: Period) -> Schedule {
@@ -58,6 +75,12 @@ pub fn Schedule.new(observances: [Observance], families: [Family], period: Perio
       result.list(day).count(each => each == prayer)
         == Int(prayer.day == day and period.has(day) and is_due(prayer, observances, families))
     }
+  }
+
+  prove every prayer: Prayer {
+    if is_due(prayer, observances, families) { prayer.keeping.has(prayer.day) }
+  } by {
+    keepings_are_whole(prayer, observances, families)
   }
 
   var prayers = due_prayers(observances, families, period)

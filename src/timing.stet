@@ -100,10 +100,12 @@ pub spec fn Timing.is_due(self, reckoning: Reckoning, occurrence: Occurrence) ->
     and if @fixed is some(days) {
       days.year_kept(reckoning.calendar, day) is some(year)
         and keeping == days.keeping(reckoning.calendar, year)
-        and every died: DayNumber {
-          if reckoning.died.may_be_on(died) {
-            count is some(number) and number == year - days.year_one(reckoning.calendar, died) + 1
-          }
+        and if reckoning.died.possible_days() is some((first, last)) {
+          count is some(number)
+            and number == year - days.year_one(reckoning.calendar, first) + 1
+            and number == year - days.year_one(reckoning.calendar, last) + 1
+        } else {
+          true
         }
     } else {
       keeping == Keeping { first: day, last: day } and any number: Int {
@@ -114,6 +116,31 @@ pub spec fn Timing.is_due(self, reckoning: Reckoning, occurrence: Occurrence) ->
 
 spec fn Timing.marks(self, reckoning: Reckoning, count: Int, day: DayNumber) -> Bool {
   reckoning.is_anniversary(@unit, count, if @is_eve { day + 1 } else { day })
+}
+
+// A keeping is due on all of its days or on none, and never before the death. No day is due twice.
+pub proof fn keepings_are_whole(timing: Timing, reckoning: Reckoning, due: Occurrence) {
+  claim if timing.is_due(reckoning, due) {
+    due.keeping.has(due.day) and reckoning.died.is_by(due.keeping.first)
+  }
+
+  claim if timing.is_due(reckoning, due) {
+    every other: Occurrence {
+      if due.keeping.has(other.day) {
+        timing.is_due(reckoning, other) == (other == Occurrence { ..due, day: other.day })
+      }
+    }
+  }
+}
+
+// An undecided death has just the keepings that it would have whatever the office decides.
+pub proof fn nothing_is_guessed(timing: Timing, reckoning: Reckoning, due: Occurrence) {
+  claim if reckoning.died is :undecided(first, last) and first <= last {
+    timing.is_due(reckoning, due)
+      == (timing.fixed is not none and every died in first..=last {
+        timing.is_due(Reckoning { ..reckoning, died: :known(died) }, due)
+      })
+  }
 }
 
 pub fn Timing.occurrences(self, reckoning: Reckoning, period: Period) -> List<Occurrence> {
@@ -183,12 +210,46 @@ fn Timing.on_fixed_days(
 
   // A keeping from the year before may run over New Year.
   for year in calendar.date_of(period.first).year - 1..calendar.date_of(period.last).year + 1 {
+    invariant every wanted: Occurrence {
+      found.count(each => each == wanted) == Int(
+        period.has(wanted.day)
+          and @is_due(reckoning, wanted)
+          and days.year_kept(calendar, wanted.day) is some(earlier)
+          and earlier < year
+      )
+    }
+
     count = year - year_one + 1
     if not @picks(count, reckoning.died) { continue }
-    keeping = days.keeping(calendar, year)
-    for day in max(keeping.first, period.first)..min(keeping.last, period.last) + 1 {
-      found.push(Occurrence { day, count: told(count, reckoning.died), keeping })
+    found.append(each_day_of(days.keeping(calendar, year), told(count, reckoning.died), period))
+  }
+
+  found
+}
+
+fn each_day_of(keeping: Keeping, count: Int?, period: Period) -> List<Occurrence> {
+  claim every wanted: Occurrence {
+    result.count(each => each == wanted) == Int(
+      wanted.keeping == keeping
+        and wanted.count == count
+        and keeping.has(wanted.day)
+        and period.has(wanted.day)
+    )
+  }
+
+  var found = List<Occurrence>()
+  for day in max(keeping.first, period.first)..min(keeping.last, period.last) + 1 {
+    invariant every wanted: Occurrence {
+      found.count(each => each == wanted) == Int(
+        wanted.keeping == keeping
+          and wanted.count == count
+          and keeping.has(wanted.day)
+          and period.has(wanted.day)
+          and wanted.day < day
+      )
     }
+
+    found.push(Occurrence { day, count, keeping })
   }
 
   found
