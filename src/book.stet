@@ -163,6 +163,8 @@ fn Book.observance_name(self, prayer: Prayer, days: Period) -> Text {
 
 // The days of a keeping are numbered from 1, unless it has only one.
 fn day_numbers(keeping: Keeping, days: Period) -> Text {
+  claim result.is_empty() == (keeping.first == keeping.last)
+
   if keeping.first == keeping.last { return "" }
   first = days.first - keeping.first + 1
   last = days.last - keeping.first + 1
@@ -174,9 +176,19 @@ fn from_to(days: Period, name: fn(DayNumber) -> Text) -> Text {
   if days.first == days.last { name(days.first) } else { "{name(days.first)} to {name(days.last)}" }
 }
 
-fn card_dates(days: Period) -> Text { from_to(days, day => formatted("%a %d %b %Y", day)) }
+fn card_dates(days: Period) -> Text {
+  spec first = formatted("%a %d %b %Y", days.first)
+  spec last = formatted("%a %d %b %Y", days.last)
+  claim if days.first == days.last { result == first } else { result == "{first} to {last}" }
+
+  from_to(days, day => formatted("%a %d %b %Y", day))
+}
 
 fn card_day_names(days: Period, almanac: Almanac) -> Text {
+  spec first = almanac.day_name(almanac.calendar.date_of(days.first).day)
+  spec last = almanac.day_name(almanac.calendar.date_of(days.last).day)
+  claim if days.first == days.last { result == first } else { result == "{first} to {last}" }
+
   from_to(days, day => almanac.day_name(almanac.calendar.date_of(day).day))
 }
 

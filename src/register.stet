@@ -412,6 +412,16 @@ fn read_death(row: DepartedRow, almanac: Almanac, boundary: DayBoundary) -> DayO
 }
 
 fn read_forgotten_death(row: DepartedRow, almanac: Almanac) -> DayOfDeath {
+  // The row has no date, and the death has just the roj and mah that it gives, if any.
+  claim if row.roj.is_empty() {
+    succeeds == (row.date is none and row.mah.is_empty())
+      and if succeeds { result is :forgotten(none) }
+  } else if almanac.find_day(row.roj, row.mah) returns named {
+    succeeds == (row.date is none) and if succeeds { result == :forgotten(named) }
+  } else {
+    fails
+  }
+
   if row.date is not none {
     fail Mistake { message: "the year can't be unknown in a row that has a date" }
   }

@@ -92,6 +92,41 @@ pub fn Schedule.new(observances: [Observance], families: [Family], period: Perio
   }
 }
 
+// A card's rows cover exactly the days on which the lists have that person for that observance, and
+// give the same count and keeping.
+pub proof fn cards_cover_the_lists(
+  observances: [Observance],
+  families: [Family],
+  period: Period,
+  prayer: Prayer,
+) {
+  claim Schedule(observances, families, period).list(prayer.day).has(prayer)
+    == any row in Schedule(observances, families, period).card(prayer.family) {
+      prayer == Prayer { ..row, day: prayer.day }
+        and period.has(prayer.day)
+        and row.keeping.has(prayer.day)
+    }
+
+  schedule = Schedule(observances, families, period)
+  keepings_are_whole(prayer, observances, families)
+  prove every row in schedule.card(prayer.family) {
+    if prayer == Prayer { ..row, day: prayer.day } and row.keeping.has(prayer.day) {
+      is_due(prayer, observances, families)
+    }
+  } by {
+    prove schedule.card(prayer.family).count(each => each == row) > 0
+    keepings_are_whole(row, observances, families)
+  }
+
+  prove schedule.list(prayer.day).has(prayer)
+    == (schedule.list(prayer.day).count(each => each == prayer) > 0)
+  if period.has(prayer.day) and is_due(prayer, observances, families) {
+    opening = Prayer { ..prayer, day: max(prayer.keeping.first, period.first) }
+    prove schedule.card(prayer.family).count(each => each == opening) == 1
+    prove schedule.card(prayer.family).has(opening)
+  }
+}
+
 // Returns a family's prayers, in order of their days. A keeping's first stands for all of it.
 pub fn Schedule.card(self, family: Size) -> [Prayer] { @by_family.get(family) else [] }
 
