@@ -182,6 +182,59 @@ test "an undecided death has no dates, and a warning wherever it might" with sce
   })
 }
 
+test "Muktad lists each family's ancestors with the rest of those who are asked for"
+    with scenarios {
+  with_office(() => {
+    write_file(
+      "office/departed.csv",
+      samples.departed_header + """
+        F4,Sorab,2025-01-10,12:00,,,,Muktad
+        F1,Shirin,2019-08-13,16:40,,,,usual; Muktad
+        F1,Jal,2020-01-10,12:00,,,,
+        F2,Boman,2020-01-10,12:00,,,,usual; Muktad
+        F1,Pestonji,,,,,unknown,Muktad
+        """,
+    )
+    expect run_command("office list 2026-08-11") == CommandResult {
+      stdout: """
+        Tuesday 11 August 2026
+        Shahenshahi: Ushtavad Gatha, 1395
+        Kadmi: Roj Asman, Mah Fravardin, 1396
+        Fasli: Roj Din, Mah Amardad, 1396
+
+        Observance                  Name      Family       Calendar
+        Baj (year 7)                Shirin    Mistry (F1)  Shahenshahi
+        Muktad (year 7, day 7)      Shirin    Mistry (F1)  Shahenshahi
+        Muktad (every year, day 7)  Pestonji  Mistry (F1)  Shahenshahi
+        Muktad (year 2, day 7)      Sorab     Patel (F4)   Shahenshahi
+
+        """,
+    }
+  })
+}
+
+test "the office is asked about an undecided death even if its Muktad is certain" with scenarios {
+  with_office(() => {
+    write_file(
+      "office/departed.csv",
+      samples.departed_header + """
+        F1,Dinshaw,2020-01-10,,,,,Muktad
+        F1,Homai,2026-08-02,,,,,Muktad
+        """,
+    )
+    result = run_command("office list 2026-08-07")
+    expect result.exit_code == 3 and result.stderr.contains("on which day did Dinshaw")
+    expect result.stdout.ends_with("""
+      1396
+      May be due today, so ask the office: Homai, of Mistry (F1)
+
+      Observance              Name     Family       Calendar
+      Muktad (year 7, day 3)  Dinshaw  Mistry (F1)  Shahenshahi
+
+      """)
+  })
+}
+
 fn written(name: Str) -> Text { read_file("out/{name}") else panic("{name} wasn't written") }
 
 test "write saves a sheet for each family and each day, and the open questions" with scenarios {

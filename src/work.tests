@@ -1,3 +1,4 @@
+import ./register
 import ./samples { civil_day, families_with, sample_temple }
 import ./temple { Temple }
 import ./timing { Period }
@@ -43,6 +44,22 @@ test "an observance that's per family takes its minutes once a day for each fami
       + "<p>3 × Sarosh (2 families)</p><p>2 × Uthamna</p></td>"
   )
   expect html.contains("Expected work at Sample Agiary, Mumbai: 11 prayers, 7h 30m")
+}
+
+test "twelve names from five families take five families' time at Muktad" {
+  temple = sample_temple()
+  listed = List.filled_by(5, n => "F{n},Mistry,Shahenshahi,Full\n").join("")
+  rows = List.filled_by(12, n => "F{n % 5},Jal {n},,,,,unknown,Muktad\n").join("")
+  day = civil_day("2026-08-05")
+  families = register.read_families(
+    temple,
+    "family,name,calendar,custom\n" + listed,
+    samples.departed_header + rows,
+    day,
+  )
+  expect document(Book(temple, families, Period { first: day, last: day }))
+    .text()
+    .contains("<p class='total'>12 prayers, 1h 40m</p><p>12 × Muktad (5 families)</p>")
 }
 
 test "days sit under their weekdays, and those outside the period are marked" {
