@@ -113,9 +113,6 @@ pub proof fn cards_cover_the_lists(
     if prayer == Prayer { ..row, day: prayer.day } and row.keeping.has(prayer.day) {
       is_due(prayer, observances, families)
     }
-  } by {
-    prove schedule.card(prayer.family).count(each => each == row) > 0
-    keepings_are_whole(row, observances, families)
   }
 
   prove schedule.list(prayer.day).has(prayer)
@@ -123,7 +120,6 @@ pub proof fn cards_cover_the_lists(
   if period.has(prayer.day) and is_due(prayer, observances, families) {
     opening = Prayer { ..prayer, day: max(prayer.keeping.first, period.first) }
     prove schedule.card(prayer.family).count(each => each == opening) == 1
-    prove schedule.card(prayer.family).has(opening)
   }
 }
 
