@@ -61,7 +61,11 @@ YearCell is FromText {
   misfit = "must be a whole number"
 
   fn read(text: Str) -> YearCell? {
-    if text.equals_no_case_ascii("unknown") { :unknown } else { :number(try text.to_int()) }
+    if text.equals_no_case_ascii("unknown") {
+      :unknown
+    } else {
+      :number(try rows.whole_number(text))
+    }
   }
 }
 

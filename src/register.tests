@@ -41,6 +41,8 @@ test year_in {
   ",,,Tir,unknown"              => "a mah needs a roj"
   "2025-08-15,12:00,,,unknown"  => "the year can't be unknown in a row that has a date"
   ",,Behram,Tir,forgotten"      => "year: must be a whole number"
+  ",,Behram,Tir,1341.0"         => "Roj Behram, Mah Tir, 1341"
+  ",,Behram,Tir,1341.5"         => "year: must be a whole number"
   ",,Behram,Tir,20020"          => "year: must be -10020 to 20019"
   ",,Behram,Tir,-10021"         => "year: must be -10020 to 20019"
 }
