@@ -26,7 +26,11 @@ fn Reckoning.death(self) -> Date? {
   }
 }
 
-fn Reckoning.day_one(self, death: Date) -> Int { @calendar.new_year(death.year) + death.day }
+fn Reckoning.day_one(self, death: Date) -> Int {
+  claim if @died is :known(day) and death == @calendar.date_of(day) { result == day }
+
+  @calendar.new_year(death.year) + death.day
+}
 
 // Says whether `day` is, for instance, the sixth month's anniversary. The day of the death is
 // day 1. This is the rule as a priest would check it, by reading the calendar on that day.

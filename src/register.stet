@@ -70,6 +70,10 @@ YearCell is FromText {
 }
 
 fn DepartedRow.known_year(self) -> Year? {
+  claim every year: Year {
+    (result == year) == (@year is some(:number(written)) and written == year)
+  }
+
   if @year is some(:number(number)) { Year.of(number) } else { none }
 }
 
@@ -407,6 +411,19 @@ spec fn DepartedRow.is_before_1500(self, almanac: Almanac) -> Bool {
 fn read_death(row: DepartedRow, almanac: Almanac, boundary: DayBoundary) -> DayOfDeath {
   // A year is forgotten only if the row says so, and never because it's blank.
   claim if succeeds { (result is :forgotten(_)) == (row.year is some(:unknown)) }
+
+  // What's claimed of each kind of row holds here too.
+  claim if row.year is some(:unknown) {
+    if read_forgotten_death(row, almanac) returns died {
+      succeeds and result == died
+    } else {
+      fails
+    }
+  } else if read_dated_death(row, almanac, boundary) returns died {
+    succeeds and result == died
+  } else {
+    fails
+  }
 
   if row.year is some(:unknown) {
     read_forgotten_death(row, almanac)
