@@ -2,22 +2,22 @@
 
 ## Open questions about the spec
 
-- **Does a namesake with neither date nor roj repeat one who has a roj or a date?** Such a death
-  "may have" any roj, so the ticket could be read that way. It's taken as someone else, since names
-  recur in a family and the office would have no way to enter both.
-- **Should a forgotten year with nothing to keep be a mistake?** If the row names no observance and
-  none of the usual ones applies, it's accepted, and the person is on no card or list.
+- **What becomes of a keeping, such as Muktad, that has the row's `until` before its last day?** It's
+  left out altogether, even the days up to `until`. To cut it short would break rule 10, and to
+  finish it would break rule 13. So a family that wants that year's Muktad needs an `until` on its
+  last day or later. If the priests would rather read the first days, rule 10 has to change.
 
 ## Rules that must always hold
 
 1. Converting a date to a family's calendar and back gives the same day.
 2. Each observance that a family asked for is on its card once, and on the priests' list once for
-   each of its days. Nothing else is on either.
+   each of its days. Nothing else is on either. A row with an `until` asks for just those that are
+   over by the end of that day.
 3. An anniversary keeps the roj (day name) of the death, and a yearly one its mah (month) too, in
    the family's own calendar. Only the family's custom moves one, where that day doesn't exist. An
    observance with fixed days keeps those instead, in the same calendar.
-4. No month's or year's remembrance is skipped or kept twice, even for a death on a Gatha day or a
-   leap day, and none is kept before the death.
+4. No month's or year's remembrance that's asked for is skipped or kept twice, even for a death on a
+   Gatha day or a leap day, and none is kept before the death.
 5. When an unknown time of death could change the date, the office is asked. The program never
    guesses, so an undecided death only has the keepings that every possible day agrees on.
 6. A record with a mistake in it is never passed over in silence.
@@ -30,6 +30,9 @@
 11. A card's rows cover exactly the days on which the lists have that person for that observance.
 12. An office that uses no fixed days, `per`, `usual`, unknown years or direction marks gets the
     same output as it did before those were added.
+13. Nobody is listed, warned of on a list, or counted as work after their row's `until`.
+14. A row whose year is unknown is a mistake if none of its observances applies. Apart from that, an
+    office with no `until` dates gets the same output as it did before those were added.
 
 ## Other rules
 
@@ -41,6 +44,11 @@
   them only in a leap year.
 - Someone whose death is undecided may be listed for a keeping, and be in the same list's warnings
   for another observance.
+- A list has no warning for a keeping that the row's `until` leaves out, even before that date.
+- An `until` may fall among an undecided death's possible days, and the office may then choose a
+  later one. That makes the `until` a mistake.
+- A row may end before any of its prayers comes round. That isn't "nothing to keep".
+- A row's `until` is checked last, so a row that has another mistake too is reported for that one.
 - A `when` has no end if any of its parts has none, as in `years 1, 5-`.
 - A forgotten year may have the leap day for its roj in any calendar that names one.
 - Direction marks are left out of all that's printed to the terminal, but the files that `write`
@@ -63,6 +71,7 @@
 - A `year` outside -10020 to 20019 isn't read as a year, so its row's mistake gives that range.
 - The same name in the same family, with the same possible day of death, is a mistake. Two families
   may remember the same person, who is then listed for each.
+- A namesake with neither date nor roj doesn't repeat one who has either.
 - Of two rows that repeat each other, the later is reported, whichever has the forgotten year.
 - Spaces and tabs around a cell are dropped. Any other control character is a mistake even at the
   end of a name.
@@ -75,7 +84,8 @@
   a mistake if two of a row's lines, or of the header's, each have enough commas for a whole row. In
   a row of families.csv, where an address may have that many, both have to name a calendar too.
 - Blank rows, even above the header and however many cells they have, are ignored. So are extra
-  columns, whatever their names. An unknown field in temple.json is a mistake.
+  columns, whatever their names, but departed.csv can't have two that are called `until`. An unknown
+  field in temple.json is a mistake.
 - Every family gets a card and every day a list, even an empty one. Lists follow the order of the
   observances in temple.json, then of the families, then of the records. A card goes by each row's
   first date, and within a day as a list does. Questions and warnings follow the families, then the
