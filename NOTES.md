@@ -71,7 +71,6 @@
 - A `year` outside -10020 to 20019 isn't read as a year, so its row's mistake gives that range.
 - The same name in the same family, with the same possible day of death, is a mistake. Two families
   may remember the same person, who is then listed for each.
-- A namesake with neither date nor roj doesn't repeat one who has either.
 - Of two rows that repeat each other, the later is reported, whichever has the forgotten year.
 - Spaces and tabs around a cell are dropped. Any other control character is a mistake even at the
   end of a name.

@@ -98,9 +98,11 @@ A death whose `year` is `unknown` counts as long ago. A blank year never means t
 
 - The person gets just the observances whose `when` has no end, each time that they come round, as
   in "Baj (every year)". If the roj and mah are blank too, only those with fixed days apply.
-- Usual observances that don't apply are skipped. One that the row names is a mistake.
+- Usual observances that don't apply are skipped. One that the row names is a mistake, and so is a
+  row that's left with nothing to keep.
 - The row repeats a namesake in its family whose death has, or may have, the roj and mah that it
-  gives. So do two namesakes with neither date nor roj.
+  gives. So do two namesakes with neither date nor roj, but such a row doesn't repeat one that has
+  either.
 
 ## What's proved and what's tested
 

@@ -315,6 +315,7 @@ fn read_departed(
   }
 
   observances = read_observances(record.observances, died, temple, family.custom)
+  check_has_something_to_keep(died, observances, temple)
   Departed { name: record.name, row: row.number, died, observances }
 }
 
@@ -362,9 +363,8 @@ fn read_observances(cell: Str, died: DayOfDeath, temple: Temple, custom: Custom)
     position = temple.find_observance(name.trim())
     observance = temple.observances[position]
     if not observance.timing.applies_to(died) {
-      missing = if died is :forgotten(none) { "date" } else { "year" }
       fail Mistake {
-        message: "{observance.name} can't be kept for a death whose {missing} is unknown",
+        message: "{observance.name} can't be kept for a death whose {unknown_part(died)} is unknown",
       }
     }
 
@@ -372,6 +372,20 @@ fn read_observances(cell: Str, died: DayOfDeath, temple: Temple, custom: Custom)
   }
 
   asked
+}
+
+// The office would otherwise believe that an ancestor is being read who's on no list.
+fn check_has_something_to_keep(died: DayOfDeath, asked: Set<Size>, temple: Temple) {
+  if died is :forgotten(_) and not asked.any(at => temple.observances[at].timing.applies_to(died)) {
+    fail Mistake {
+      message: "there's nothing to keep, since none of the usual observances applies to a death "
+        + "whose {unknown_part(died)} is unknown",
+    }
+  }
+}
+
+fn unknown_part(died: DayOfDeath) -> Str {
+  if died is :forgotten(none) { "date" } else { "year" }
 }
 
 // Says whether the row's roj and mah, and its year if it has one, are those of this day.

@@ -2,7 +2,7 @@ import ./samples { civil_day, departed_csv, families_csv, families_with, sample_
 
 // Returns what's made of a row's date, time, roj, mah and year. The family's day begins at sunrise.
 fn death_in(cells: Str) -> Text {
-  families = families_with("F1,Jal,{cells},") catch e {
+  families = families_with("F1,Jal,{cells},Muktad") catch e {
     return e.message.trim_prefix("departed.csv, row 2: ")
   }
 
@@ -61,6 +61,29 @@ test mistake_in {
   "Behram,Tir,unknown,usual; sarosh"      => "Sarosh can't be kept for a death whose year is unknown"
   ",,unknown,usual; Muktad"               => ""
   ",,unknown,Muktad; Baj"                 => "Baj can't be kept for a death whose date is unknown"
+  ",,unknown,usual; Baj"                  => "Baj can't be kept for a death whose date is unknown"
+  ",,unknown,Varsi"                       => "Varsi can't be kept for a death whose date is unknown"
+  "Behram,Tir,unknown,"                   => ""
+}
+
+test "a forgotten date has nothing to keep if no usual observance has fixed days" {
+  expect mistake_in(each(",,unknown,", ",,unknown,usual"))
+    == "there's nothing to keep, since none of the usual observances applies to a death "
+      + "whose date is unknown"
+}
+
+test "it's the family's own custom that leaves a forgotten year with something to keep, or not" {
+  short = `["Chaharum", "Masiso", "Chhamsi", "Varsi", "Baj"]`
+  ending = Temple.parse(samples.temple_json.replace(short, each("[]", `["Chaharum", "Varsi"]`)))
+  expect families_with("F4,Jal,,,Behram,Tir,unknown,", ending) fails Mistake {
+    message: "departed.csv, row 2: there's nothing to keep, since none of the usual observances "
+      + "applies to a death whose year is unknown",
+  }
+
+  expect families_with("F1,Jal,,,Behram,Tir,unknown,\nF4,Jal,,,Behram,Tir,1341,", ending) succeeds
+
+  with_muktad = Temple.parse(samples.temple_json.replace(short, `["Varsi", "Muktad"]`))
+  expect families_with("F4,Jal,,,,,unknown,", with_muktad) succeeds
 }
 
 // The sun rises at 06:43 on 31 March and at 06:34 on 1 April, so this time has both sunrises in it.
@@ -222,11 +245,16 @@ test "a repeat is found on any possible day, even of a row that's itself a repea
 // Says whether two namesakes in one family are a repeat, which mustn't depend on their order.
 fn are_repeats(one: Str, other: Str) -> Bool {
   said = [(one, other), (other, one)].map(((first, second)) => {
-    mistakes_in(families_csv, "{samples.departed_header}F1,Jal,{first},\nF1,JAL,{second},")
+    mistakes_in(
+      families_csv,
+      "{samples.departed_header}F1,Jal,{first},Muktad\nF1,JAL,{second},Muktad",
+    )
   })
 
   expect said[0] == said[1] and said[0] is "" | "departed.csv, row 3: JAL is already in row 2"
-  expect families_with("F1,Jal,{one},\nF4,Jal,{other},\nF1,Dina,{other},") succeeds
+  expect families_with(
+    "F1,Jal,{one},Muktad\nF4,Jal,{other},Muktad\nF1,Dina,{other},Muktad"
+  ) succeeds
   said[0] != ""
 }
 
@@ -324,6 +352,7 @@ table Line         | cells: Str                                | outcome: Outcom
   forgotten_date   | "F2,NAME,,,,,unknown,usual; Muktad"       | :entered
   dated_unknown    | "F1,NAME,2025-01-01,12:00,,,unknown,"     | :refused
   ended_observance | "F1,NAME,,,Behram,Tir,unknown,Varsi"      | :refused
+  nothing_to_keep  | "F1,NAME,,,,,unknown,"                    | :refused
   recurring        | "F1,Same,2025-01-01,12:00,,,,"            | :entered_once
 }
 

@@ -55,6 +55,7 @@ class Office:
 
     def __init__(self, temple, departed):
         self.temple, self.kinds = temple, collections.Counter()
+        self.with_nothing_to_keep = {}  # What these rows asked for, before they were given more.
         self.choices_of_three = itertools.cycle([None, 0, 1, 2])
         self.calendars = [Calendar(entry) for entry in temple["calendars"]]
         customs = [Custom(entry, temple) for entry in temple["customs"]]
@@ -113,6 +114,9 @@ class Office:
         names = [each["name"] for each in allowed] + ["usual"]
         asked = rng.sample(names, rng.choice([0, 0, 0, 2, len(names)]))
         usual = custom.observances if "usual" in asked or not asked else []
+        if not any(each["name"] in asked + usual for each in allowed):
+            self.with_nothing_to_keep[row] = ";".join(asked)
+            asked = ["usual", rng.choice(allowed)["name"]]
         person = Person(row, f"D'Souza & <{row}>, બહેદીન", days, same_roj, asked + usual)
         family.departed.append(person)
         return [family.id, person.name, *cells, ";".join(asked)]
@@ -310,6 +314,19 @@ def check_early_deaths(office):
                 [f"departed.csv, row {row}: the death is before 1500, so check its year" for row in spoiled])
 
 
+def check_nothing_to_keep(office):
+    """Leaves some forgotten years with no observance that applies, and expects just those to be reported."""
+    records = [list(record) for record in office.records]
+    for row, asked in office.with_nothing_to_keep.items():
+        records[row - 2][7] = asked
+
+    write_departed(records)
+    result = run("check")
+    assert (result.returncode, result.stdout) == (1, "")
+    expect_same("nothing to keep", [line.split(", since")[0] for line in result.stderr.splitlines()],
+                [f"departed.csv, row {row}: there's nothing to keep" for row in office.with_nothing_to_keep])
+
+
 def check_mistakes(office):
     """Spoils a third of the rows, and expects each of those to be reported once."""
     records, spoiled = [list(record) for record in office.records], []
@@ -329,6 +346,7 @@ def check_mistakes(office):
 office = Office(sample_temple(), DEPARTED)
 check_year(office, 2024)  # Its February and its Fasli year both have a leap day.
 check_early_deaths(office)
+check_nothing_to_keep(office)
 check_mistakes(office)
 
 office = Office(unusual_temple(), 6000)
