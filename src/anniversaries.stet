@@ -1,4 +1,5 @@
 // Counts days, months and years from a death, in the family's calendar.
+import time { DayNumber }
 import ./calendar { Calendar, Date, DayOrMorrow, days_in_months, leap_day }
 import ./death { DayOfDeath }
 
@@ -10,8 +11,17 @@ pub data Substitutes { monthly_roj_for_additional_days: RojNumber, missing_leap_
 pub type RojNumber = Int where 1 <= it <= 30
 pub type LeapDayChoice = day_before | day_after
 
-// All that decides when one person's anniversaries fall. An undecided death has none.
-pub data Reckoning { calendar: read Calendar, substitutes: Substitutes, died: DayOfDeath }
+// All that decides when one person's anniversaries fall, and when their prayers end. An undecided
+// death has no anniversaries.
+pub data Reckoning {
+  calendar: read Calendar,
+  substitutes: Substitutes,
+  died: DayOfDeath,
+  until: DayNumber? = none,
+}
+
+// Says whether the family's prayers have ended before this day.
+pub fn Reckoning.ends_before(self, day: Int) -> Bool { @until is some(last) and last < day }
 
 // Returns the date that anniversaries are counted from, if there is one. A forgotten year is taken
 // to be the calendar's first, which is before any civil day.

@@ -1,4 +1,4 @@
-import ./samples { civil_day, families_with, long_muktad, temple_json_with }
+import ./samples { civil_day, families_with, long_muktad, sample_temple, temple_json_with }
 
 // Returns the rows of a family's card. F1 keeps the Shahenshahi calendar, and F3 the Fasli.
 fn card(records: Str, first: Str, last: Str, observance: Str = long_muktad) -> Text {
@@ -97,4 +97,40 @@ test "a forgotten year is long ago, even on the first and the last civil day" {
   lamp = `{"name": "Lamp", "when": "days 9000000-", "minutes": 1}`
   day = each("0000-01-01", "9999-12-31")
   expect card("F1,Jal,,,Ram,Tir,unknown,Lamp", day, day, lamp).ends_with("Lamp (every day) | Jal")
+}
+
+// Returns the card for 2026 of a row of F1's that has an `until`, with each row's dates and prayer.
+fn card_until(cells: Str, until: Str) -> Text {
+  temple = sample_temple()
+  families = families_with("F1,Jal,{cells},{until}", temple, samples.until_header)
+  book =
+    Book(temple, families, Period { first: civil_day("2026-01-01"), last: civil_day("2026-12-31") })
+  book.card(0).rows.map(row => "{row[0]} {row[2]}").join(", ")
+}
+
+test card_until {
+  "2019-08-13,16:40,,,,Baj", "2026-08-11"                 => "Tue 11 Aug 2026 Baj (year 7)"
+  "2019-08-13,16:40,,,,Baj", "2026-08-10"                 => ""
+  "2025-12-30,04:15,,,,Varsi Siroza; Varsi", "2026-12-28" => "Mon 28 Dec 2026 Varsi Siroza (eve of year 1)"
+  "2025-12-30,04:15,,,,Varsi Siroza; Varsi", "2026-12-27" => ""
+  "2026-01-05,12:00,,,,Sarosh", "2026-01-06"              => "Mon 05 Jan 2026 Sarosh (day 1), Tue 06 Jan 2026 Sarosh (day 2)"
+  ",,Behram,Tir,unknown,", "2026-12-02"                   => "Wed 02 Dec 2026 Baj (every year)"
+  ",,Behram,Tir,unknown,", "2026-12-01"                   => ""
+}
+
+test "a keeping is whole if it's over by the until, and otherwise isn't begun" {
+  death = each("2020-01-10,12:00,,,", "2020-01-10,,,,", ",,,,unknown")
+  expect card_until("{death},Muktad", "2026-08-14")
+    .starts_with("Wed 05 Aug 2026 to Fri 14 Aug 2026")
+  expect card_until("{death},Muktad", each("2026-08-04", "2026-08-05", "2026-08-13")) == ""
+}
+
+test "a keeping that outlasts the until is left out even of a year that ends before the until" {
+  temple = Temple.parse(temple_json_with(long_muktad))
+  (until, rows) = each(("2026-08-20", 0), ("2026-08-21", 1))
+  row = "F1,Jal,2025-12-30,12:00,,,,Long Muktad,{until}"
+  families = families_with(row, temple, samples.until_header)
+  last = civil_day("2026-08-14")
+  book = Book(temple, families, Period { first: civil_day("2025-08-15"), last })
+  expect book.card(0).rows.size == rows and book.list(last).rows.size == rows
 }

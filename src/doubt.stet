@@ -34,6 +34,7 @@ spec fn would_be_due(
     calendar: family.almanac.calendar,
     substitutes: family.custom.substitutes,
     died: person.died,
+    until: person.until,
   }
 
   any at in 0..observances.size {
@@ -130,8 +131,8 @@ fn days_due(
     result.has(day) == (period.has(day) and would_be_due(person, family, died, day, observances))
   }
 
-  undecided = family.reckoning(person.died)
-  decided = family.reckoning(:known(died))
+  undecided = family.reckoning(person)
+  decided = Reckoning { ..undecided, died: :known(died) }
   var days = Set<DayNumber>()
   for at, observance in observances {
     invariant every day: DayNumber {

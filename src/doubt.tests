@@ -8,9 +8,9 @@ fn year_2026() -> Period {
 }
 
 // Returns the days of 2026 whose lists have a warning, once for each warning.
-fn warned_on(row: Str) -> Text {
+fn warned_on(row: Str, header: Str = samples.departed_header) -> Text {
   temple = sample_temple()
-  families = families_with(row)
+  families = families_with(row, temple, header)
   book = Book(temple, families, year_2026())
   var dates = List<Text>()
   for day in book.period.first..=book.period.last {
@@ -31,6 +31,23 @@ test warned_on {
   "F1,Jal,1926-06-10,,,,,Chaharum"                 => ""
   "F1,Jal,1926-06-10,12:00,,,,"                    => ""
   "F1,Jal,1926-06-10,,,,,\nF2,Jal,1926-06-10,,,,," => "2026-05-15 2026-05-15 2026-05-16 2026-05-16"
+}
+
+fn warned_until(cells: Str, until: Str) -> Text {
+  warned_on("F1,Jal,{cells},{until}", samples.until_header)
+}
+
+// Jal's Muktad of 5 to 14 August depends on the office's decision.
+test warned_until {
+  "1926-06-10,,,,,", "2026-05-16"                 => "2026-05-15 2026-05-16"
+  "1926-06-10,,,,,", "2026-05-15"                 => "2026-05-15"
+  "1926-06-10,,,,,", "2026-05-14"                 => ""
+  "2026-01-05,,,,,Sarosh", "2026-01-04"           => "2026-01-04"
+  "2026-08-02,,,,,Muktad; Chaharum", "2026-08-13" => "2026-08-04 2026-08-05"
+}
+
+test "a keeping that's over by the until has a warning on each of its days" {
+  expect warned_until("2026-08-02,,,,,Muktad", "2026-08-14").words().count() == 10
 }
 
 test "a list's warning names each person and family, and a card's only its own" {

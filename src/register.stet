@@ -19,8 +19,13 @@ pub data Family {
 
 pub fn Family.label(self) -> Text { "{@name} ({@id})" }
 
-pub fn Family.reckoning(self, died: DayOfDeath) -> Reckoning {
-  Reckoning { calendar: @almanac.calendar, substitutes: @custom.substitutes, died }
+pub fn Family.reckoning(self, person: Departed) -> Reckoning {
+  Reckoning {
+    calendar: @almanac.calendar,
+    substitutes: @custom.substitutes,
+    died: person.died,
+    until: person.until,
+  }
 }
 
 pub data Departed {
@@ -28,6 +33,7 @@ pub data Departed {
   row: Size,  // The row of departed.csv, as a spreadsheet numbers it.
   died: DayOfDeath,
   observances: Set<Size>,  // Positions in the temple's list.
+  until: DayNumber?,       // The last day on which they may be listed.
 }
 
 data FamilyRow { family: Name, name: Name, calendar: Text, custom: Text }
@@ -42,9 +48,14 @@ data DepartedRow {
   mah: Text,
   year: YearOfDeath?,
   observances: Text,
+  until: Text = "",
 }
 
 DepartedRow is csv.Csv
+
+fn departed_rows(text: Str) -> List<Row<DepartedRow>> {
+  rows.read<DepartedRow>("departed.csv", text, optional: ["until"])
+}
 
 type YearCell = unknown | number(Int)
 type YearOfDeath = YearCell where is_year(it), "must be -10020 to 20019"
@@ -105,13 +116,11 @@ pub fn read_families(
   claim if succeeds {
     every number: Size {
       departed_from(result, number)
-        == rows.read<DepartedRow>("departed.csv", departed_csv).count(row => row.number == number)
+        == departed_rows(departed_csv).count(row => row.number == number)
     }
   }
 
-  claim if succeeds {
-    are_as_written(result, rows.read<DepartedRow>("departed.csv", departed_csv), temple)
-  }
+  claim if succeeds { are_as_written(result, departed_rows(departed_csv), temple) }
 
   // Nobody's prayers are counted from before the prayer day in which 1500 began.
   claim if succeeds { are_since_1500(result) }
@@ -125,8 +134,8 @@ pub fn read_families(
   family_rows = rows.read<FamilyRow>("families.csv", families_csv)
   report("families.csv", enter_families(edit families, edit ids, family_rows, temple))
 
-  departed_rows = rows.read<DepartedRow>("departed.csv", departed_csv)
-  report("departed.csv", enter_departed(edit families, ids, departed_rows, temple, today))
+  records = departed_rows(departed_csv)
+  report("departed.csv", enter_departed(edit families, ids, records, temple, today))
   families
 }
 
@@ -316,7 +325,8 @@ fn read_departed(
 
   observances = read_observances(record.observances, died, temple, family.custom)
   check_has_something_to_keep(died, observances, temple)
-  Departed { name: record.name, row: row.number, died, observances }
+  until = read_until(record.until)
+  Departed { name: record.name, row: row.number, died, observances, until }
 }
 
 // Records a row's death among its namesakes'. Returns the first row that may have the same death,
@@ -386,6 +396,13 @@ fn check_has_something_to_keep(died: DayOfDeath, asked: Set<Size>, temple: Templ
 
 fn unknown_part(died: DayOfDeath) -> Str {
   if died is :forgotten(none) { "date" } else { "year" }
+}
+
+fn read_until(cell: Str) -> DayNumber? {
+  if cell.is_empty() { return none }
+  date = time.Date.parse(cell)
+    else fail Mistake { message: "until: must be a date, such as 2026-09-30, or blank" }
+  date.day_number()
 }
 
 // Says whether the row's roj and mah, and its year if it has one, are those of this day.

@@ -86,6 +86,50 @@ test "it's the family's own custom that leaves a forgotten year with something t
   expect families_with("F4,Jal,,,,,unknown,", with_muktad) succeeds
 }
 
+// Returns what's made of the `until` of a row that has this date, time, roj, mah and year.
+fn until_in(cells: Str, until: Str) -> Text {
+  families = families_with("F1,Jal,{cells},,{until}", header: samples.until_header) catch e {
+    return e.message.trim_prefix("departed.csv, row 2: ")
+  }
+
+  last = families[0].departed[0].until else return "no end"
+  "{time.Date.from_day_number(last)}"
+}
+
+test until_in {
+  "2025-12-30,12:00,,,", ""             => "no end"
+  "2025-12-30,12:00,,,", " "            => "no end"
+  "2025-12-30,12:00,,,", " 2026-09-30 " => "2026-09-30"
+  "2025-12-30,12:00,,,", "9999-12-31"   => "9999-12-31"
+}
+
+test "an until has to be a date" {
+  until = each("30/09/2026", "2026-02-29", "2026", "2026-09-30 12:00", "unknown")
+  expect until_in("2025-12-30,12:00,,,", until)
+    == "until: must be a date, such as 2026-09-30, or blank"
+}
+
+test "the until column is found like any other, and only in departed.csv" {
+  header = " Until ,{samples.departed_header}"
+  expect families_with("2026-09-30,F1,Jal,2025-01-01,,,,,", header: header)[0].departed[0].until
+    == civil_day("2026-09-30")
+  expect mistakes_in(families_csv, "until,{header}")
+    == "departed.csv: more than one column is called 'until'"
+  expect mistakes_in("family,name,calendar,custom,until\nF1,Mistry,Kadmi,Full,May", header) == ""
+}
+
+test "a row is a repeat whatever the until of either" {
+  ended = "F1,Jal,2020-01-01,12:00,,,,,2021-01-01\n"
+  going_on = "F1,Jal,2020-01-01,12:00,,,,,\n"
+  lines = each(ended + going_on, going_on + ended, ended + ended)
+  expect families_with(lines, header: samples.until_header) fails Mistake {
+    message: "departed.csv, row 3: Jal is already in row 2",
+  }
+
+  expect mistakes_in(families_csv, samples.until_header + ended.replace("2021", "21") + going_on)
+    .ends_with("blank\ndeparted.csv, row 3: Jal is already in row 2")
+}
+
 // The sun rises at 06:43 on 31 March and at 06:34 on 1 April, so this time has both sunrises in it.
 fn three_day_death(decision: Str) -> Text { death_in("2025-03-31,06:40-06:35,{decision}") }
 

@@ -30,14 +30,15 @@ pub fn Row.check_is_single(self, is_like_row: fn(Str) -> Bool) {
   }
 }
 
-// Goes on past a row that can't be read, and only fails for a mistake in the header.
-pub fn read<T: csv.Csv + Owned>(file: Str, text: Str) -> List<Row<T>> {
+// Goes on past a row that can't be read, and only fails for a mistake in the header. That has to
+// have each of T's columns, apart from the `optional` ones.
+pub fn read<T: csv.Csv + Owned>(file: Str, text: Str, optional: [Str] = []) -> List<Row<T>> {
   var reader = csv.named_line_reader(',')
   reader.reread_after_error = true  // A stray quote then costs only its own line.
   reader.max_row_bytes = Size.largest()
 
   // This reader can't rename columns, so it's given our header, and takes the file's for a row.
-  _ = reader.add_line(plain_header(file, text, csv.column_names<T>()))
+  _ = reader.add_line(plain_header(file, text, csv.column_names<T>(), optional))
 
   var rows = List<Row<T>>(), is_header = true, lines_read = 0, breaks_in_cells = 0
   lines = text.lines()
@@ -57,7 +58,7 @@ pub fn read<T: csv.Csv + Owned>(file: Str, text: Str) -> List<Row<T>> {
     if not is_blank(reader, step) {
       if not is_header {
         number = reader.line - 1 - breaks_in_cells
-        content = content_of<T>(reader, step)
+        content = content_of<T>(reader, step, optional)
         rows.push(Row { number, content, wide_lines: wide_lines(reader) })
       } else if wide_lines(reader).size > 1 {
         fail Mistake { message: "{file}: a quote joins the header to a row, {quote_advice}" }
@@ -78,11 +79,12 @@ fn wide_lines(reader: csv.LineReader) -> List<Text> {
 }
 
 // Returns the file's header in lower case, with no names for the columns that aren't wanted.
-fn plain_header(file: Str, text: Str, wanted: [Text]) -> Text {
+fn plain_header(file: Str, text: Str, wanted: [Text], optional: [Str]) -> Text {
   header = first_row(text) catch error { fail Mistake { message: "{file}: {error}" } }
   columns = header.map(name => name.trim().lower_ascii())
   for column in wanted {
     match columns.count(name => name == column) {
+      0 if optional.has(column) => {}
       0 => fail Mistake { message: "{file}: there's no column called '{column}'" }
       1 => {}
       else => fail Mistake { message: "{file}: more than one column is called '{column}'" }
@@ -108,12 +110,17 @@ fn is_blank(reader: csv.LineReader, step: csv.LineResult) -> Bool {
   first_row(reader.raw_lines().utf8_lossy()).is_empty() catch _ { false }
 }
 
-fn content_of<T: csv.Csv + Owned>(reader: csv.LineReader, step: csv.LineResult) -> Content<T> {
+fn content_of<T: csv.Csv + Owned>(
+  reader: csv.LineReader,
+  step: csv.LineResult,
+  optional: [Str],
+) -> Content<T> {
   if step is :invalid(kind) {
     return :unreadable("{csv.ParseError { line: reader.error_line() - 1, kind }}")
   }
 
-  record = reader.decode<T>(csv.RecordOptions { trim_cells: true }) catch error {
+  options = csv.RecordOptions { trim_cells: true, allow_missing: optional }
+  record = reader.decode<T>(options) catch error {
     return :unreadable("{error.column}: {error.message}")
   }
 

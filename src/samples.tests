@@ -7,6 +7,7 @@ pub const temple_json: Str = embed "../sample/temple.json"
 pub const families_csv: Str = embed "../sample/families.csv"
 pub const departed_csv: Str = embed "../sample/departed.csv"
 pub const departed_header = "family,name,date,time,roj,mah,year,observances\n"
+pub const until_header = "family,name,date,time,roj,mah,year,observances,until\n"
 
 pub fn sample_temple() -> Temple { Temple.parse(temple_json) }
 
@@ -15,9 +16,13 @@ pub fn civil_day(text: Str) -> DayNumber {
 }
 
 // Returns the sample's families, with these rows in place of its departed.csv.
-pub fn families_with(rows: Str, temple: Temple = sample_temple()) -> List<Family> {
+pub fn families_with(
+  rows: Str,
+  temple: Temple = sample_temple(),
+  header: Str = departed_header,
+) -> List<Family> {
   today = civil_day("2027-01-09")
-  register.read_families(temple, families_csv, departed_header + rows, today)
+  register.read_families(temple, families_csv, header + rows, today)
 }
 
 // Returns the sample's temple.json with more observances, which come after its own.

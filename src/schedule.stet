@@ -22,7 +22,8 @@ spec fn Prayer.occurrence(self) -> Occurrence {
   Occurrence { day: @day, count: @count, keeping: @keeping }
 }
 
-// A family asked for the prayer, and what's known of the death puts it on its day.
+// A family asked for the prayer, and what's known of the death puts it on its day. Its keeping is
+// over by the row's `until`.
 pub spec fn is_due(prayer: Prayer, observances: [Observance], families: [Family]) -> Bool {
   observance = observances.get(prayer.observance) else return false
   family = families.get(prayer.family) else return false
@@ -31,6 +32,7 @@ pub spec fn is_due(prayer: Prayer, observances: [Observance], families: [Family]
     calendar: family.almanac.calendar,
     substitutes: family.custom.substitutes,
     died: person.died,
+    until: person.until,
   }
 
   person.observances.has(prayer.observance)
@@ -49,7 +51,7 @@ pub proof fn keepings_are_whole(prayer: Prayer, observances: [Observance], famil
 
   if is_due(prayer, observances, families) {
     family = families[prayer.family]
-    reckoning = family.reckoning(family.departed[prayer.person].died)
+    reckoning = family.reckoning(family.departed[prayer.person])
     timing.keepings_are_whole(observances[prayer.observance].timing, reckoning, prayer.occurrence())
   }
 }
@@ -185,7 +187,7 @@ fn family_prayers(
     }
 
     if not departed.observances.has(observance) { continue }
-    reckoning = record.reckoning(departed.died)
+    reckoning = record.reckoning(departed)
     occurrences = observances[observance].timing.occurrences(reckoning, period)
     prayers.append(as_prayers(occurrences, observance, family, person))
   }

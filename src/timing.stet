@@ -97,6 +97,7 @@ pub spec fn Timing.is_due(self, reckoning: Reckoning, occurrence: Occurrence) ->
   }
 
   is_picked
+    and keeping.last <= (reckoning.until else keeping.last)
     and if @fixed is some(days) {
       days.year_kept(reckoning.calendar, day) is some(year)
         and keeping == days.keeping(reckoning.calendar, year)
@@ -183,7 +184,7 @@ fn Timing.on_anniversaries(self, reckoning: Reckoning, period: Period) -> List<O
     if not @picks(count, reckoning.died) { continue }
     anniversary = reckoning.anniversary(@unit, count) else continue
     day = anniversary - days_early
-    if period.has(day) {
+    if period.has(day) and not reckoning.ends_before(day) {
       keeping = Keeping { first: day, last: day }
       found.push(Occurrence { day, count: told(count, reckoning.died), keeping })
     }
@@ -221,7 +222,11 @@ fn Timing.on_fixed_days(
 
     count = year - year_one + 1
     if not @picks(count, reckoning.died) { continue }
-    found.append(each_day_of(days.keeping(calendar, year), told(count, reckoning.died), period))
+
+    // A keeping is never cut short, so one that would outlast the family's prayers isn't begun.
+    keeping = days.keeping(calendar, year)
+    if reckoning.ends_before(keeping.last) { continue }
+    found.append(each_day_of(keeping, told(count, reckoning.died), period))
   }
 
   found

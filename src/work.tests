@@ -62,6 +62,21 @@ test "twelve names from five families take five families' time at Muktad" {
     .contains("<p class='total'>12 prayers, 1h 40m</p><p>12 × Muktad (5 families)</p>")
 }
 
+test "a row that has ended is no work, and the rest of its family still is" {
+  temple = sample_temple()
+  rows = """
+    F1,Shirin,2019-08-13,16:40,,,,usual; Muktad,2026-08-10
+    F1,Banu,2019-08-13,,,,,,2026-08-10
+    F1,Jal,2020-01-10,12:00,,,,Muktad,
+    F4,Sorab,2020-01-10,12:00,,,,Muktad,2026-08-10
+    """
+  families = families_with(rows, temple, samples.until_header)
+  day = civil_day("2026-08-11")
+  expect document(Book(temple, families, Period { first: day, last: day }))
+    .text()
+    .contains("<h2>11</h2><p class='total'>1 prayer, 0h 20m</p><p>1 × Muktad (1 family)</p></td>")
+}
+
 test "days sit under their weekdays, and those outside the period are marked" {
   html = work_html("", "2026-01-02", "2026-01-31")
   expect html.contains(
