@@ -325,7 +325,7 @@ fn read_departed(
 
   observances = read_observances(record.observances, died, temple, family.custom)
   check_has_something_to_keep(died, observances, temple)
-  until = read_until(record.until)
+  until = read_until(record.until, died)
   Departed { name: record.name, row: row.number, died, observances, until }
 }
 
@@ -398,10 +398,15 @@ fn unknown_part(died: DayOfDeath) -> Str {
   if died is :forgotten(none) { "date" } else { "year" }
 }
 
-fn read_until(cell: Str) -> DayNumber? {
+fn read_until(cell: Str, died: DayOfDeath) -> DayNumber? {
   if cell.is_empty() { return none }
   date = time.Date.parse(cell)
     else fail Mistake { message: "until: must be a date, such as 2026-09-30, or blank" }
+  if date < earliest_date { fail Mistake { message: "until: {date} is before 1500" } }
+  if died.possible_days() is some((first, _)) and date.day_number() < first {
+    fail Mistake { message: "until: {date} is before the day of the death" }
+  }
+
   date.day_number()
 }
 
@@ -547,15 +552,15 @@ fn read_dated_death(row: DepartedRow, almanac: Almanac, boundary: DayBoundary) -
   }
 }
 
-// An earlier death is a slip in its year. Founders who died centuries ago are still remembered.
-const earliest_death = time.Date { year: 1500, month: 1, day: 1 }
+// An earlier date is a slip in its year. Founders who died centuries ago are still remembered.
+const earliest_date = time.Date { year: 1500, month: 1, day: 1 }
 
 // With no civil date, this compares in the family's calendar, whose years go back before the
 // year 0.
 fn DepartedRow.is_too_early(self, almanac: Almanac) -> Bool {
-  if @date is some(date) { return date.day_number() < earliest_death.day_number() }
+  if @date is some(date) { return date.day_number() < earliest_date.day_number() }
   year = @known_year() else return false
-  earliest = almanac.calendar.date_of(earliest_death.day_number())
+  earliest = almanac.calendar.date_of(earliest_date.day_number())
   if @roj.is_empty() or year > earliest.year { return false }
   year < earliest.year or almanac.find_day(@roj, @mah) < earliest.day
 }

@@ -97,10 +97,22 @@ fn until_in(cells: Str, until: Str) -> Text {
 }
 
 test until_in {
-  "2025-12-30,12:00,,,", ""             => "no end"
-  "2025-12-30,12:00,,,", " "            => "no end"
-  "2025-12-30,12:00,,,", " 2026-09-30 " => "2026-09-30"
-  "2025-12-30,12:00,,,", "9999-12-31"   => "9999-12-31"
+  "2025-12-30,12:00,,,", ""                      => "no end"
+  "2025-12-30,12:00,,,", " "                     => "no end"
+  "2025-12-30,12:00,,,", " 2026-09-30 "          => "2026-09-30"
+  "2025-12-30,12:00,,,", "9999-12-31"            => "9999-12-31"
+  "2025-12-30,12:00,,,", "2025-12-30"            => "2025-12-30"
+  "2025-12-30,12:00,,,", "2025-12-29"            => "until: 2025-12-29 is before the day of the death"
+  "2025-12-30,04:15,,,", "2025-12-29"            => "2025-12-29"
+  "2025-12-30,04:15,,,", "2025-12-28"            => "until: 2025-12-28 is before the day of the death"
+  "2025-08-15,,,,", "2025-08-14"                 => "2025-08-14"
+  "2025-08-15,,,,", "2025-08-13"                 => "until: 2025-08-13 is before the day of the death"
+  "2025-08-15,,Hormazd,Fravardin,", "2025-08-14" => "until: 2025-08-14 is before the day of the death"
+  ",,Hormazd,Fravardin,1395", "2025-08-14"       => "until: 2025-08-14 is before the day of the death"
+  "1500-01-01,03:00,,,", "1499-12-31"            => "until: 1499-12-31 is before 1500"
+  ",,Behram,Tir,unknown", "1396-09-30"           => "until: 1396-09-30 is before 1500"
+  ",,Behram,Tir,unknown", "1500-01-01"           => "1500-01-01"
+  ",,,,unknown", "2000-01-01"                    => "there's nothing to keep, since none of the usual observances applies to a death whose date is unknown"
 }
 
 test "an until has to be a date" {
