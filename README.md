@@ -84,6 +84,7 @@ note on one line.
 | `time` | `04:15` on the 24-hour clock, a range such as `23:00-05:00` that starts on `date`, or blank or `unknown`. |
 | `roj`, `mah`, `year` | The date in the family's calendar, if there's no civil date. An additional day needs no mah. With no `date`, the year may be `unknown`. |
 | `observances` | Names separated by `;`, or blank for the custom's usual ones. `usual` stands for those, as in `usual; Muktad`, unless an observance has that name. |
+| `until` | The civil date on which the row's prayers end, such as 2026-09-30, or blank for no end. A file needn't have this column. |
 
 A death before 1 January 1500 is a mistake. The row's `date` counts if it has one, so 1500-01-01 at
 03:00 is accepted. Otherwise the civil day of its `roj`, `mah` and `year` counts.
@@ -103,6 +104,16 @@ A death whose `year` is `unknown` counts as long ago. A blank year never means t
 - The row repeats a namesake in its family whose death has, or may have, the roj and mah that it
   gives. So do two namesakes with neither date nor roj, but such a row doesn't repeat one that has
   either.
+
+After a row's `until`, its person is on no card, list or work calendar, and in no list's warnings.
+The date that counts is the one that a list is printed under, so a prayer on that very day is kept.
+
+- **A keeping is never cut short.** If `until` is before the last day of Muktad, that year's Muktad
+  is left out altogether.
+- It ends only its own row. That row is still checked, counted and found as a repeat. If its death
+  is undecided, the office is still asked, and the card keeps its warning.
+- An `until` is a mistake if it isn't a date, is before 1500, or is before every possible prayer day
+  of the death.
 
 ## What's proved and what's tested
 

@@ -18,7 +18,10 @@ fn with_office(scene: fn()) {
   )
 }
 
-fn add_departed(row: Str) { write_file("office/departed.csv", departed_csv + row) }
+// Adds rows to the sample's, and gives each a blank `until`.
+fn add_departed(rows: Str) {
+  write_file("office/departed.csv", departed_csv + rows.lines().map(row => "{row},\n").join(""))
+}
 
 test "a civil date is converted to each calendar" with scenarios {
   with_office(() => {
@@ -232,6 +235,122 @@ test "the office is asked about an undecided death even if its Muktad is certain
       Muktad (year 7, day 3)  Dinshaw  Mistry (F1)  Shahenshahi
 
       """)
+  })
+}
+
+fn write_ending_rows(rows: Str) {
+  write_file("office/departed.csv", samples.until_header + rows)
+}
+
+test "the sample's Shirin is on the lists up to her until, and not after it" with scenarios {
+  with_office(() => {
+    expect run_command("office list 2026-09-02").stdout.contains("Shirin")
+    expect not run_command("office list 2026-10-02").stdout.contains("Shirin")
+  })
+}
+
+test "a card ends each row on its own until" with scenarios {
+  with_office(() => {
+    write_ending_rows("""
+      F1,Shirin,2019-08-13,16:40,,,,Baj; Monthly Farokhshi,2026-03-31
+      F1,Jal,2020-01-10,12:00,,,,,
+      F1,Sorab,2010-05-10,12:00,,,,,2025-12-31
+      """)
+    expect run_command("office card F1 --year 2026") == CommandResult {
+      stdout: """
+        Mistry (F1)
+        Sample Agiary, Mumbai
+        Shahenshahi calendar, 1 January 2026 to 31 December 2026
+
+        Date             Day                           Observance                    In memory of
+        Thu 08 Jan 2026  Roj Asman, Mah Amardad        Baj (year 6)                  Jal
+        Fri 30 Jan 2026  Roj Fravardin, Mah Shehrevar  Monthly Farokhshi (month 78)  Shirin
+        Sun 01 Mar 2026  Roj Fravardin, Mah Meher      Monthly Farokhshi (month 79)  Shirin
+        Tue 31 Mar 2026  Roj Fravardin, Mah Avan       Monthly Farokhshi (month 80)  Shirin
+
+        """,
+    }
+  })
+}
+
+test "a forgotten year ends on its until too" with scenarios {
+  with_office(() => {
+    write_ending_rows("""
+      F1,Dinshaw,,,Behram,Tir,unknown,usual; Muktad,2026-09-30
+      F1,Pestonji,,,,,unknown,Muktad,2026-06-30
+      F1,Jal,2020-01-10,12:00,,,,usual; Muktad,2027-06-30
+      """)
+    muktad = "Wed 05 Aug 2026 to Fri 14 Aug 2026  Roj Ashtad, Mah Aspandard to Vahishtoisht Gatha"
+    card = run_command("office card F1 --year 2026")
+    expect card.exit_code == 0 and card.stdout.ends_with("""
+      In memory of
+      Thu 08 Jan 2026                     Roj Asman, Mah Amardad                           Baj (year 6)                    Jal
+      {muktad}  Muktad (every year, days 1-10)  Dinshaw
+      {muktad}  Muktad (year 7, days 1-10)      Jal
+
+      """)
+  })
+}
+
+test "the same person goes on in another family" with scenarios {
+  with_office(() => {
+    write_ending_rows("""
+      F1,Shirin,2019-08-13,16:40,,,,,2026-08-10
+      F4,Shirin,2019-08-13,16:40,,,,,2026-08-11
+      """)
+    list = run_command("office list 2026-08-11")
+    expect list.exit_code == 0
+    expect list.stdout.ends_with("Calendar\nBaj (year 7)  Shirin  Patel (F4)  Shahenshahi\n")
+  })
+}
+
+test "an undecided death that has ended is on no list, but is still asked about" with scenarios {
+  with_office(() => {
+    write_ending_rows("""
+      F1,Homai,2025-11-08,,,,,,2026-10-31
+      F1,Banu,2025-11-08,,,,,,2026-11-08
+      F4,Keki,2020-11-09,12:00,,,,,
+      """)
+    list = run_command("office list 2026-11-08")
+    expect list.exit_code == 3 and list.stderr.contains("on which day did Homai")
+    expect list.stdout.ends_with("""
+      1396
+      May be due today, so ask the office: Banu, of Mistry (F1)
+
+      Observance    Name  Family      Calendar
+      Baj (year 6)  Keki  Patel (F4)  Shahenshahi
+
+      """)
+
+    card = run_command("office card F1 --year 2027")
+    expect card.exit_code == 3 and card.stdout.contains("The dates for Homai will follow")
+  })
+}
+
+test "a row that has ended is still counted and checked" with scenarios {
+  with_office(() => {
+    write_ending_rows("""
+      F1,Rustom,2025-12-30,04:15,,,,,2025-12-29
+      F1,Sorab,1950-05-10,12:00,,,,,1980-01-01
+      F1,Sorab,,,,,unknown,Muktad,
+      """)
+    expect run_command("office check")
+      == CommandResult { stdout: "4 families, 3 departed, 0 awaiting a decision\n" }
+
+    write_ending_rows("""
+      F1,Rustom,2025-12-30,12:00,,,,,2025-12-29
+      F1,Sorab,1950-05-10,12:00,,,,Bhaj,1980-01-01
+      F1,Pestonji,,,,,unknown,,
+      """)
+    expect run_command("office check") == CommandResult {
+      exit_code: 1,
+      stderr: """
+        departed.csv, row 2: until: 2025-12-29 is before the day of the death
+        departed.csv, row 3: there's no observance called 'Bhaj'
+        departed.csv, row 4: there's nothing to keep, since none of the usual observances applies to a death whose date is unknown
+
+        """,
+    }
   })
 }
 
