@@ -6,12 +6,12 @@ To try another size, pass the number of departed.
 import collections, csv, datetime, html, itertools, json, os, pathlib, random, re, subprocess, sys, time
 
 sys.dont_write_bytecode = True
-from model import DAY, Calendar, Custom, applies_when_forgotten, forgotten_prayers, label, prayers
+from model import DAY, Calendar, Custom, applies_when_forgotten, ending_by, forgotten_prayers, label, prayers
 
 DEPARTED = int(sys.argv[1]) if len(sys.argv) > 1 else 30_000
 Family = collections.namedtuple("Family", "id surname label calendar custom departed")
 # A forgotten death has no possible days. If its roj is known, `same_roj` is some date that has it.
-Person = collections.namedtuple("Person", "row name days same_roj observances")
+Person = collections.namedtuple("Person", "row name days same_roj observances until")
 Sheet = collections.namedtuple("Sheet", "title details warnings rows")
 rng = random.Random(1)
 
@@ -117,9 +117,21 @@ class Office:
         if not any(each["name"] in asked + usual for each in allowed):
             self.with_nothing_to_keep[row] = ";".join(asked)
             asked = ["usual", rng.choice(allowed)["name"]]
-        person = Person(row, f"D'Souza & <{row}>, બહેદીન", days, same_roj, asked + usual)
+        until = self.draw_until(calendar, days) if rng.randrange(5) == 0 else None
+        person = Person(row, f"D'Souza & <{row}>, બહેદીન", days, same_roj, asked + usual, until)
         family.departed.append(person)
-        return [family.id, person.name, *cells, ";".join(asked)]
+        return [family.id, person.name, *cells, ";".join(asked), until or ""]
+
+    def draw_until(self, calendar, days):
+        """Favors the days around Muktad and around an anniversary, in the years that are written."""
+        anywhere = datetime.date(2022, 12, 1) + rng.randrange(1200) * DAY
+        year = calendar.named[anywhere][0]
+        choices = [anywhere, calendar.civil[year, 0, 0] + rng.randrange(-13, 9) * DAY]
+        if not days:
+            return rng.choice(choices)
+        anniversary = calendar.civil.get((year, *calendar.named[days[0]][1:]), anywhere)
+        choices += [day + rng.randrange(-2, 3) * DAY for day in (anniversary, days[0])]
+        return max(days[0], rng.choice(choices))
 
     def questions(self):
         return "".join(
@@ -173,8 +185,10 @@ class Office:
 def prayers_for(person, family, observance, first, last):
     """Returns the prayers that are certain, and those that depend on the office's decision."""
     if not person.days:
-        return list(forgotten_prayers(family.calendar, family.custom, person.same_roj, observance, first, last)), []
-    choices = [set(prayers(family.calendar, family.custom, died, observance, first, last)) for died in person.days]
+        found = forgotten_prayers(family.calendar, family.custom, person.same_roj, observance, first, last)
+        return ending_by(person.until, found), []
+    choices = [set(ending_by(person.until, prayers(family.calendar, family.custom, died, observance, first, last)))
+               for died in person.days]
     certain = set.intersection(*choices) if len(choices) == 1 or "fixed" in observance else set()
     return certain, set.union(*choices) - certain
 
@@ -197,7 +211,7 @@ def write_csv(name, header, rows):
 
 
 def write_departed(records):
-    write_csv("departed.csv", "family name date time roj mah year observances", records)
+    write_csv("departed.csv", "family name date time roj mah year observances until", records)
 
 
 def run(*arguments):
@@ -332,7 +346,7 @@ def check_mistakes(office):
     records, spoiled = [list(record) for record in office.records], []
     for row, record in enumerate(records, 2):
         if rng.randrange(3) == 0:
-            column = rng.choice([0, 2, 4, 5, 6, 7, 8])  # Column 8 is one too many.
+            column = rng.choice([0, 2, 4, 5, 6, 7, 8, 9])  # Column 9 is one too many.
             record[column:column + 1] = ["?"]
             spoiled.append(row)
 

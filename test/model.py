@@ -167,6 +167,11 @@ def forgotten_prayers(calendar, custom, same_roj, observance, first, last):
             yield f"{eve}every {unit}", days
 
 
+def ending_by(until, found):
+    """Nobody is listed after their `until`, and a keeping has all its days or none."""
+    return [(which, days) for which, days in found if not until or all(day <= until for day in days)]
+
+
 def label(name, which, keeping, days):
     """Names the row that has these days of a keeping."""
     numbers = [keeping.index(day) + 1 for day in (days[0], days[-1])]
