@@ -42,6 +42,31 @@ pub fn Book.new(temple: Temple, families: [Family], period: Period) -> Book {
   }
 }
 
+spec fn is_ended(families: [Family], family: Size, person: Size, day: Int) -> Bool {
+  families.get(family)?.departed.get(person)?.until is some(until) and until < day
+}
+
+// After their row's `until`, nobody is on a list or in its warnings, and no card promises a prayer.
+pub proof fn nobody_outlasts_their_until(
+  temple: Temple,
+  families: [Family],
+  period: Period,
+  day: DayNumber,
+  family: Size,
+) {
+  claim every prayer in Book(temple, families, period).schedule.list(day) {
+    not is_ended(families, prayer.family, prayer.person, day)
+  }
+
+  claim every who in Book(temple, families, period).in_doubt_on(day) {
+    not is_ended(families, who.family, who.person, day)
+  }
+
+  claim every row in Book(temple, families, period).schedule.card(family) {
+    not is_ended(families, family, row.person, row.keeping.last)
+  }
+}
+
 pub fn Book.card(self, position: Size) -> Sheet {
   claim result.title == @families[position].label()
 

@@ -173,3 +173,8 @@ pub spec fn DayOfDeath.may_be_on(self, day: Int) -> Bool {
 pub spec fn DayOfDeath.is_by(self, day: Int) -> Bool {
   if @possible_days() is some((_, last)) { last <= day } else { true }
 }
+
+// Says whether the death may have been on this day or before it.
+pub spec fn DayOfDeath.may_be_by(self, day: Int) -> Bool {
+  if @possible_days() is some((first, _)) { first <= day } else { true }
+}

@@ -229,7 +229,8 @@ spec fn departed_from(families: [Family], number: Int) -> Int {
   families.sum(family => family.departed.count(person => person.row == number))
 }
 
-// Each of the departed is in the family that their row names, with its name, day and observances.
+// Each of the departed is in the family that their row names, with its name, day, observances and
+// `until`. A forgotten year has something to keep.
 spec fn are_as_written(families: [Family], file: [Row<DepartedRow>], temple: Temple) -> Bool {
   every family in families {
     every person in family.departed {
@@ -255,6 +256,8 @@ spec fn describes(
     and (read_death(record, almanac, custom.day_boundary) returns died and died == person.died)
     and (read_observances(record.observances, person.died, temple, custom) returns asked
       and identical(asked, person.observances))
+    and (read_until(record.until, person.died) returns until and until == person.until)
+    and has_something_to_keep(person.died, person.observances, temple)
 }
 
 fn enter_departed(
@@ -384,8 +387,16 @@ fn read_observances(cell: Str, died: DayOfDeath, temple: Temple, custom: Custom)
   asked
 }
 
+spec fn has_something_to_keep(died: DayOfDeath, asked: Set<Size>, temple: Temple) -> Bool {
+  died is not :forgotten(_) or any at in asked {
+    temple.observances.get(at) is some(observance) and observance.timing.applies_to(died)
+  }
+}
+
 // The office would otherwise believe that an ancestor is being read who's on no list.
 fn check_has_something_to_keep(died: DayOfDeath, asked: Set<Size>, temple: Temple) {
+  claim succeeds == has_something_to_keep(died, asked, temple)
+
   if died is :forgotten(_) and not asked.any(at => temple.observances[at].timing.applies_to(died)) {
     fail Mistake {
       message: "there's nothing to keep, since none of the usual observances applies to a death "
@@ -399,6 +410,19 @@ fn unknown_part(died: DayOfDeath) -> Str {
 }
 
 fn read_until(cell: Str, died: DayOfDeath) -> DayNumber? {
+  // Only a blank cell has no end. A date is refused just if it's before 1500, or before every day
+  // on which the death may have been.
+  claim if cell.is_empty() {
+    succeeds and result is none
+  } else if time.Date.parse(cell) is some(date) {
+    day = date.day_number()
+    succeeds == (day >= start_of_1500() and died.may_be_by(day)) and if succeeds { result == day }
+  } else {
+    fails
+  }
+
+  claim if fails Mistake(mistake) { mistake.message.contains("until") }
+
   if cell.is_empty() { return none }
   date = time.Date.parse(cell)
     else fail Mistake { message: "until: must be a date, such as 2026-09-30, or blank" }

@@ -144,6 +144,18 @@ pub proof fn nothing_is_guessed(timing: Timing, reckoning: Reckoning, due: Occur
   }
 }
 
+// An `until` takes away the keepings that have a day after it, and changes nothing else.
+pub proof fn until_takes_only_what_outlasts_it(
+  timing: Timing,
+  reckoning: Reckoning,
+  due: Occurrence,
+) {
+  claim if reckoning.until is some(until) {
+    timing.is_due(reckoning, due)
+      == (timing.is_due(Reckoning { ..reckoning, until: none }, due) and due.keeping.last <= until)
+  }
+}
+
 pub fn Timing.occurrences(self, reckoning: Reckoning, period: Period) -> List<Occurrence> {
   // Whatever is due in the period is listed once, and nothing else is listed.
   claim every wanted: Occurrence {
