@@ -136,8 +136,14 @@ is followed by where its proof stops.
   and mah are only tested.
 - **Forgotten years.** A death is taken as long ago only if its year is read as `unknown`. It then
   has no date, and just the roj and mah that its row gives. It gets only the observances that have
-  no end, and each of those whenever its days come round. Reading the word, the wording "every year"
-  and refusing a named observance that doesn't apply are only tested.
+  no end, and each of those whenever its days come round, up to any `until`. At least one of its
+  observances applies. Reading the word, the wordings "every year" and "nothing to keep", and
+  refusing a named observance that doesn't apply are only tested.
+- **Ends.** A departed has their own row's `until`, and no end only if that's blank. A date there is
+  refused just if it's before 1500 or before every possible day of the death. After it, the person
+  is on no list and in no list's warnings, and no row of a card has a later day. It takes away just
+  the prayers and whole keepings that have a day after it. Finding the column, and counting an ended
+  row and finding its repeats, are only tested.
 - **Deaths before 1500.** No departed has a day of death before the prayer day of 31 December 1499,
   which includes the first hours of 1500. A row that's dated before 1500 is always refused, and the
   limit refuses no row that's complete, has a possible day and is dated later. That the words "before
@@ -152,8 +158,9 @@ is followed by where its proof stops.
   observance's `when`, and which counts it includes, is only tested.
 - **Keepings.** A keeping has just the days from `from` through `to`, and year 1 is the first that
   begins after `after_day`. A person is due once on each of its days or on none, and never before
-  their death. An undecided death has just the keepings to which every possible day gives the same
-  year number. Reading the fixed days, and the numbers of the days in a row, are only tested.
+  their death. Up to any `until`, an undecided death has just the keepings to which every possible
+  day gives the same year number. Reading the fixed days, and the numbers of the days in a row, are
+  only tested.
 - **Years.** A card is made, or a file changed, only for a span of days within 1500 to 2199. A
   year is accepted exactly when all its days are within those, and its span is then those days. The
   message, the exit code and that a refusal prints nothing else are only tested.
@@ -182,5 +189,5 @@ failed check stops it.
 `test/large.py` compares the cards, lists, work and questions, in order, with an independent model
 in `test/model.py`. It does so for 30,000 departed under the sample's rules, and for 6,000 under
 others that include a leap cycle, in civil and `--calendar` years. The records have ranges of times,
-dates by roj, forgotten years and the office's decisions. A year for 100,000 takes two or three
-seconds, and under four if they all have Muktad.
+dates by roj, forgotten years, `until` dates and the office's decisions. A year for 100,000 takes
+two or three seconds, and under four if they all have Muktad.
