@@ -136,9 +136,9 @@ is followed by where its proof stops.
   and mah are only tested.
 - **Forgotten years.** A death is taken as long ago only if its year is read as `unknown`. It then
   has no date, and just the roj and mah that its row gives. It gets only the observances that have
-  no end, and each of those whenever its days come round, up to any `until`. At least one of its
-  observances applies. Reading the word, the wordings "every year" and "nothing to keep", and
-  refusing a named observance that doesn't apply are only tested.
+  no end, and each of those whenever its days come round, up to any `until`. It's refused unless
+  one of its observances is found to apply. Finding that is only tested, and so are reading the
+  word, the wording of rows and mistakes, and refusing a named observance that doesn't apply.
 - **Ends.** A departed has their own row's `until`, and no end only if that's blank. A date there is
   refused just if it's before 1500 or before every possible day of the death. After it, the person
   is on no list and in no list's warnings, and no row of a card has a later day. It takes away just
