@@ -2,8 +2,8 @@
 
 ## Open questions about the spec
 
-- **What becomes of a keeping, such as Muktad, that has the row's `until` before its last day?** It's
-  left out altogether, even the days up to `until`. To cut it short would break rule 10, and to
+- **What becomes of a keeping, such as Muktad, that has the row's `until` before its last day?**
+  It's left out altogether, even the days up to `until`. To cut it short would break rule 10, and to
   finish it would break rule 13. So a family that wants that year's Muktad needs an `until` on its
   last day or later. If the priests would rather read the first days, rule 10 has to change.
 
