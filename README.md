@@ -117,74 +117,69 @@ The date that counts is the one that a list is printed under, so a prayer on tha
 
 ## What's proved and what's tested
 
-Each of these is proved for every input on which the program doesn't crash or run out of memory, and
-is followed by where its proof stops.
+The rules below are proved for every input, unless the program crashes or runs out of memory. It
+stops if an index or a sum goes out of range. The proofs cover the work between reading the files
+and printing the answers. These jobs, at either end, are **only tested**:
+
+- **Reading.** That's all of temple.json, including what a `when` means and which years are leap
+  years. It's also splitting a CSV file into rows and cells, noticing stray quotes, finding the
+  columns, and reading a date, a time, the word `unknown` or a row's observances.
+- **Names.** That's which names are allowed, which count as the same, and finding the calendar,
+  custom, roj or mah that a name stands for.
+- **Printing.** That's the wording of dates, day numbers and mistakes, the order of the rows, the
+  layout and the exit codes. It's also that each command prints or saves the right pages, and all of
+  them, along with its questions and mistakes.
+
+The proved rules, with any gaps of their own:
 
 - **Dates.** Converting a civil day to any calendar and back gives the same day, and so does the
-  reverse. The names of the days, and which years a leap rule picks, are only tested.
-- **Rows.** Each row that isn't blank becomes exactly one family, one departed or one reported
-  mistake, and any mistake stops the reading from succeeding. A family has its row's id, name,
-  calendar and custom. A departed has their row's name and day of death, and is in the family that
-  it names. Splitting a file into numbered rows and cells is only tested, and so is noticing that
-  stray quotes have joined rows. So are finding a calendar or a custom by its name, reading a row's
-  observances, refusing a repeat or a future death, and that a good row is accepted.
-- **The day of a death.** Unless its year is `unknown`, it's taken as known only if it's the one day
-  that the row's date, time, roj, mah and year allow, so the office's roj is always one of the
-  possible days. Otherwise it's undecided among exactly the days that they allow. A blank or unknown
-  time allows every minute of the date, and a range every minute until the clock next shows its
-  second time. Reading a clock time, looking up the day's boundary and matching the names of the roj
-  and mah are only tested.
-- **Forgotten years.** A death is taken as long ago only if its year is read as `unknown`. It then
-  has no date, and just the roj and mah that its row gives. It gets only the observances that have
-  no end, and each of those whenever its days come round, up to any `until`. It's refused unless
-  one of its observances is found to apply. Finding that is only tested, and so are reading the
-  word, the wording of rows and mistakes, and refusing a named observance that doesn't apply.
-- **Ends.** A departed has their own row's `until`, and no end only if that's blank. A date there is
-  refused just if it's before 1500 or before every possible day of the death. After it, the person
-  is on no list and in no list's warnings, and no row of a card has a later day. It takes away just
-  the prayers and whole keepings that have a day after it. Finding the column, and counting an ended
-  row and finding its repeats, are only tested.
-- **Deaths before 1500.** No departed has a day of death before the prayer day of 31 December 1499,
-  which includes the first hours of 1500. A row that's dated before 1500 is always refused, and the
-  limit refuses no row that's complete, has a possible day and is dated later. That the words "before
-  1500" reach the report is only tested.
+  reverse.
+- **Rows.** Each row that isn't blank becomes exactly one family, one departed or one mistake, and
+  any mistake stops the reading from succeeding. A family has its row's id, name, calendar and
+  custom. A departed has their row's name, family, day of death and `until`. Refusing a repeat or a
+  future death is only tested, and so is accepting every good row.
+- **The day of a death.** Unless the year is `unknown`, the day counts as known only if the row
+  allows just one day, and is otherwise undecided among exactly the days that the row allows. A
+  blank or unknown time allows every minute of the date, and a range every minute until the clock
+  next shows its second time. In a row with no date, the roj, mah and year alone decide. Looking up
+  the time at which a day begins is only tested.
+- **Forgotten years.** A death counts as long ago only if its year is `unknown`. It has just the roj
+  and mah that its row gives. The person gets only observances that have no end, each time that they
+  come round. The row is refused unless one is found to apply. Finding which apply is only tested,
+  and so is refusing one that the row names but that doesn't apply.
+- **The `until` date.** After it, the person is on no card or list, and in no list's warnings. It
+  takes away just the later prayers, and the whole of any keeping that would run past it. A date
+  there is refused just if it's before 1500 or before every possible day of the death. All this
+  needs the column to be found: **if its heading is misspelt or has an invisible character, no row
+  ends, and there's no warning.**
+- **Deaths before 1500.** A row that's dated before 1500 is always refused, and that limit refuses
+  no good row with a later date. The earliest prayer day is that of 31 December 1499, which includes
+  the first hours of 1500.
 - **Questions.** There's one for each undecided death, which gives its row, person and family and
-  offers each possible day. `check`, `write` and `list` don't end as done while there is one. That
-  they reach the terminal and `questions.txt`, the exit code itself, and the same for `card`, are
-  only tested.
+  offers each possible day. `check`, `write` and `list` don't end as done while there is one. For
+  `card`, that's only tested.
 - **Anniversaries.** A monthly one has the roj of the death, and a yearly one has its roj and mah,
-  or else the custom's substitute where there's no such day. None is before the death, and
-  successive ones are 30 to 36 days apart for months, and 365 or 366 for years. Reading an
-  observance's `when`, and which counts it includes, is only tested.
+  or the custom's substitute where there's no such day. None is before the death. One month's is 30
+  to 36 days after the last, and one year's is 365 or 366.
 - **Keepings.** A keeping has just the days from `from` through `to`, and year 1 is the first that
   begins after `after_day`. A person is due once on each of its days or on none, and never before
-  their death. Up to any `until`, an undecided death has just the keepings to which every possible
-  day gives the same year number. Reading the fixed days, and the numbers of the days in a row, are
-  only tested.
-- **Years.** A card is made, or a file changed, only for a span of days within 1500 to 2199. A
-  year is accepted exactly when all its days are within those, and its span is then those days. The
-  message, the exit code and that a refusal prints nothing else are only tested.
+  their death. An undecided death has just the keepings to which every possible day gives the same
+  year number.
+- **Years.** `write` and `card` accept a year exactly when all its days are within 1500 to 2199, and
+  it then has just its own days. No card is made, and no file is changed, for any other year.
 - **Cards and lists.** Each requested observance that's due in the year is once on its family's card
-  and once on the list for each of its days, and nothing else is. A card's rows cover exactly the
-  days on which the lists have that person for that observance. Each row has that prayer's own
-  observance and person, with its first and last days on a card and its family on a list. The order
-  of the rows, how dates are worded, and laying the rows out as HTML or text are only tested. So is
-  that `write` saves every card and list of the year that was asked for, and that `card` and `list`
-  print the right one.
-- **Warnings.** A card has one for each of its undecided deaths. A day's list has one for each
-  person whom any of the office's choices would give another prayer that day, however old the death,
-  and for nobody else. Each names its person. Laying them out is only tested.
-- **Work.** What's counted for a list has that list's number of each observance, the families that
-  have it, and their minutes, which count once for each family if the observance says so. Putting
-  that on the right day of the calendar, the monthly totals and the number of undecided are only
-  tested.
+  and once on the list for each of its days, and nothing else is on either. So a card's rows cover
+  exactly the days that the lists have. Each row has the right observance and person, with its dates
+  on a card and its family on a list.
+- **Warnings.** A card names each of its undecided deaths. A day's list names just the people who
+  could gain a prayer that day from the office's decision, however old the death.
+- **Work.** A list's work is its number of each observance, the families that have it, and their
+  minutes, which count once for each family if the observance says so. Putting that on the right day
+  of the calendar, the monthly totals and the number of undecided are only tested.
 - **The output folder.** `write` succeeds only if it has checked the folder after making its last
-  page. That the check refuses other people's files is only tested, and so is replacing the folder
-  whole, even after a crash.
-
-Reading temple.json is only tested, and so is which names are allowed, and which count as the same.
-Indexes and arithmetic that the compiler can't prove safe are checked as the program runs, and a
-failed check stops it.
+  page. That the check refuses other files is only tested, and so is replacing the folder whole,
+  even after a crash. The check goes by names, so anything that you've typed into `questions.txt` or
+  one of the pages is lost, as is a file that's saved in the instant after the check.
 
 `test/large.py` compares the cards, lists, work and questions, in order, with an independent model
 in `test/model.py`. It does so for 30,000 departed under the sample's rules, and for 6,000 under
