@@ -66,3 +66,70 @@ These follow README.md or NOTES.md, but each was tried and could hurt someone, w
   that were killed. The pages were always of one year.
 
 The pages' content was read, but their printed layout wasn't seen.
+
+## 9 January 2027, a second review, of commit c10edc1
+
+The code is as it was in the review above, so that one's bug and questions still stand. This one
+looked elsewhere, and found one small bug. All the inputs use the sample's temple.json and
+families.csv, unless they say otherwise.
+
+### Bug: two observances on two lines of a cell are read as a third
+
+- **Input.** In a spreadsheet, the office types Varsi and Siroza on two lines of one cell, with no
+  `;`. Then it runs `tmp/main office card F1 --year 2026`.
+
+      family,name,date,time,roj,mah,year,observances,until
+      F1,A,2025-12-30,10:00,,,,"Varsi
+      Siroza",
+
+- **Right answer.** A mistake in row 2, as there is for these two in the other order, or for Varsi
+  and Baj. If the cell is one name, README.md says that a name can't have a line break in it. If
+  it's two, they lack their `;`, and no mistake may be passed over (NOTES.md, rule 6).
+- **What it did.** It exits 0, and the card has only "Varsi Siroza (eve of year 1)", on 29 December.
+  The Siroza on 28 January and the Varsi on 30 December are missing. A tab between the words does
+  the same, and so do Chhamsi and Siroza. A line break or control character at the end of a row's
+  family, roj or mah is accepted too, which does no harm.
+
+### For the owner to decide
+
+Each was tried, and gives no warning. NOTES.md describes the first four.
+
+1. **Should a death within minutes of the day boundary be a question?** The sample's sunrise goes in
+   steps of ten days, from 06:52 to 06:43 on 21 March, and counts as exact. So a death at 06:48 on
+   20 March 2026 is put in the day before, though the sun would have been up for some minutes, and
+   every anniversary is then a day early. A time for each date would narrow this.
+2. **Should month 1 ever come before the Chaharum?** `F4,A,2025-08-14,10:00,,,,,` died on the last
+   Gatha. The card has the Masiso on the very next day, and the Chaharum two days after that.
+3. **Should a time in a row with no date be a mistake?** `F1,A,,23:00-09:00,Behram,Tir,1341,,` isn't
+   asked about, though that range crosses dawn. Any text passes there, even a date that was typed
+   one column too far to the right.
+4. **Should `day 1,095` be refused?** It gives prayers on days 1 and 95, and none on day 1095.
+5. **Should an `until` column in families.csv be a mistake?** It's a natural place to say that a
+   family has moved away, but it's ignored as an extra column, and the prayers go on.
+6. **Should a header that has run into the rows be a mistake?** If the sample's departed.csv has
+   U+2028 or U+0085 for its line endings, it's all taken for the header. `check` says "0 departed",
+   F1's card says "No prayers are scheduled.", and both exit 0. Without the `until` column it's
+   refused. Few programs write such endings.
+7. **Should `write` keep the permissions of what it replaces?** With a umask of 022, pages that were
+   made private (600) become readable by all (644), and a group's folder (2770) becomes one that the
+   group can't change (750). A private folder (700) stays private.
+
+### What was tried, with nothing else found
+
+- 30,000 random valid CSV files, mixing shuffled and extra columns, quoting, headings and notes of
+  several lines, blank rows, byte-order marks and both line endings. Every person and row number was
+  right. Each file was then damaged in one or two places. None crashed, and just one lost a row in
+  silence, in the way that question 3 of the first review describes.
+- Rules 12 and 14, against builds of 4d1b4ed and 50408a6. For 600 random offices each, some with
+  mistakes, `write` gave the same files, messages and exit codes.
+- The saved pages of 595 random offices, in civil and calendar years. Their rows matched `card`, and
+  `list` on four days of each. Markup in names was escaped. The work calendar's weekdays, minutes,
+  monthly totals and numbers of undecided matched a recount of the lists.
+- Odd forms of `when`, dates, times and years, terminal escapes in a mistake, other time zones, the
+  years 0 and 9999, and a death today or tomorrow.
+- Output: a full disk on standard output, a limit on file size during `write`, and odd folder names.
+  `write .` is refused even in an empty folder, with "the path or the operation is invalid".
+- Size: 100,000 families, each with one departed who has every observance, took seven seconds and
+  at most 1.3 GB, whether all were decided or none.
+
+The printed layout still hasn't been seen, since no browser was at hand.
