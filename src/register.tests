@@ -241,6 +241,14 @@ test asked_for {
   "Usual; usual; Chhamsi" => "Chaharum Masiso Chhamsi Varsi Baj"
 }
 
+test "two observances with a line break or a tab between them aren't read as a third" {
+  gap = each("\n", "\r\n", "\t")
+  expect families_with("F1,Rustom,2025-12-30,10:00,,,,\"Varsi{gap}Siroza\"") fails Mistake {
+    message: "departed.csv, row 2: observances: a name can't have a tab or a line break in it, "
+      + "so put ; between two names",
+  }
+}
+
 test "an observance that's called Usual keeps its name" {
   temple = Temple.parse(samples.temple_json.replace("Dahum", "Usual"))
   expect asked_for("usual; Baj", temple) == "Usual Baj"
