@@ -1,20 +1,9 @@
 import json
 import ./register
-import ./samples { civil_day, departed_csv, families_csv, temple_json }
+import ./samples {
+  characters, civil_day, departed_csv, families_csv, is_control_or_line_break, temple_json,
+}
 import ./temple { Temple }
-
-fn characters(first: u32, last: u32) -> List<Char> {
-  var found = List<Char>()
-  for code in first..=last {
-    if Char.of(code) is some(c) { found.push(c) }
-  }
-
-  found
-}
-
-fn is_control_or_line_break(c: Char) -> Bool {
-  unicode.category(c) is :control | :line_separator | :paragraph_separator
-}
 
 test "a name may have any character but those that Unicode calls controls or line breaks" {
   for c in characters(0, 0xffff) {

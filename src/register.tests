@@ -603,3 +603,34 @@ test "names that look alike are the same name, wherever they're compared" (gaps:
   // A gap that can be seen still counts.
   expect families_with("F1,JalSam,2025-01-01,,,,,\nF1,{jal},2025-01-01,,,,,") succeeds
 }
+
+type Padding = List<Gap> where it.size <= 2
+
+fn padded(text: Str, left: Padding, right: Padding) -> Text {
+  left.map(each => each.typed).join("") + text + right.map(each => each.typed).join("")
+}
+
+test "whatever control character parts two observances, both are kept or there's a mistake" (
+  left: Padding,
+  right: Padding,
+) {
+  temple = sample_temple()
+  for control in samples.controls {
+    gap = padded("{control}", left, right)
+    for (one, other) in [("Varsi", "Siroza"), ("Chhamsi", "Siroza"), ("Baj", "usual")] {
+      found = asked_for("{one}{gap}{other}; Dahum", temple) catch _ { continue }
+      expect found == asked_for("{one}; {other}; Dahum", temple)
+    }
+  }
+}
+
+test "any line break or tab is fine beside a ; or at either end of the observances" (
+  left: Padding,
+  right: Padding,
+) {
+  temple = sample_temple()
+  for control in samples.controls.filter(c => c.is_space()) {
+    gap = padded("{control}", left, right)
+    expect asked_for("{gap}Varsi Siroza{gap};{gap}Baj{gap}", temple) == "Varsi Siroza Baj"
+  }
+}

@@ -1,5 +1,6 @@
 // The sample office, and helpers that several modules' tests share.
 import time { DayNumber }
+import unicode
 import ./register { Family }
 import ./temple { Temple }
 
@@ -14,6 +15,21 @@ pub fn sample_temple() -> Temple { Temple.parse(temple_json) }
 pub fn civil_day(text: Str) -> DayNumber {
   (time.Date.read(text) else panic("not a date: {text}")).day_number()
 }
+
+pub fn characters(first: u32, last: u32) -> List<Char> {
+  var found = List<Char>()
+  for code in first..=last {
+    if Char.of(code) is some(c) { found.push(c) }
+  }
+
+  found
+}
+
+pub fn is_control_or_line_break(c: Char) -> Bool {
+  unicode.category(c) is :control | :line_separator | :paragraph_separator
+}
+
+pub const controls: List<Char> = characters(0, 0xffff).filter(is_control_or_line_break)
 
 // Returns the sample's families, with these rows in place of its departed.csv.
 pub fn families_with(
