@@ -73,7 +73,8 @@
   may remember the same person, who is then listed for each.
 - Of two rows that repeat each other, the later is reported, whichever has the forgotten year.
 - Spaces and tabs around a cell are dropped. Any other control character is a mistake even at the
-  end of a name.
+  end of a name. But a cell that only looks up a family, calendar, custom, roj or mah has room for
+  just one, so a line break or a tab counts as a space there.
 - An observance that's named twice in one record is kept once.
 - One mistake in the records stops `check`, `write`, `card` and `list`. All the rows that have one
   are reported, but departed.csv isn't checked until families.csv is right.

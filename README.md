@@ -83,7 +83,7 @@ note on one line.
 | `date` | The civil date of the death, such as 2025-12-30. |
 | `time` | `04:15` on the 24-hour clock, a range such as `23:00-05:00` that starts on `date`, or blank or `unknown`. |
 | `roj`, `mah`, `year` | The date in the family's calendar, if there's no civil date. An additional day needs no mah. With no `date`, the year may be `unknown`. |
-| `observances` | Names separated by `;`, or blank for the custom's usual ones. `usual` stands for those, as in `usual; Muktad`, unless an observance has that name. |
+| `observances` | Names separated by `;`, or blank for the custom's usual ones. `usual` stands for those, as in `usual; Muktad`, unless an observance has that name. A line break or a tab is fine beside a `;`, but is a mistake between two words. |
 | `until` | The civil date on which the row's prayers end, such as 2026-09-30, or blank for no end. A file needn't have this column. |
 
 A death before 1 January 1500 is a mistake. The row's `date` counts if it has one, so 1500-01-01 at

@@ -12,8 +12,16 @@ pub fn checking<T: Owned>(place: Str, work: fn() -> T fails Mistake) -> T {
 pub type Name = Text where is_name(it), "can't be blank, or have a tab or a line break in it"
 
 fn is_name(text: Str) -> Bool {
-  has_separator = text.contains("\u{2028}") or text.contains("\u{2029}")  // Of lines or paragraphs.
-  not comparable(text).is_empty() and not text.has_controls() and not has_separator
+  not comparable(text).is_empty() and not text.chars.any(is_control)
+}
+
+// This includes tabs and line breaks, and the separators of lines and of paragraphs.
+pub fn is_control(c: Char) -> Bool { Int(c) is 0..=0x1f | 0x7f..=0x9f | 0x2028 | 0x2029 }
+
+// Says whether there's a control character between words, which `comparable` may take for a space.
+pub fn is_broken(name: Str) -> Bool {
+  parts = unicode.split_where(name, is_control)
+  parts.size > 1 and parts.count(part => not comparable(part).is_empty()) > 1
 }
 
 // This is the same for names that differ only in case, in extra spaces or in invisible characters.

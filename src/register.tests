@@ -610,7 +610,7 @@ fn padded(text: Str, left: Padding, right: Padding) -> Text {
   left.map(each => each.typed).join("") + text + right.map(each => each.typed).join("")
 }
 
-test "whatever control character parts two observances, both are kept or there's a mistake" (
+test "two observances are never read as one, whatever control character parts them" (
   left: Padding,
   right: Padding,
 ) {
@@ -618,8 +618,7 @@ test "whatever control character parts two observances, both are kept or there's
   for control in samples.controls {
     gap = padded("{control}", left, right)
     for (one, other) in [("Varsi", "Siroza"), ("Chhamsi", "Siroza"), ("Baj", "usual")] {
-      found = asked_for("{one}{gap}{other}; Dahum", temple) catch _ { continue }
-      expect found == asked_for("{one}; {other}; Dahum", temple)
+      expect asked_for("Dahum; {one}{gap}{other}", temple) fails Mistake { .. }
     }
   }
 }
