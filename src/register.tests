@@ -130,6 +130,26 @@ test "the until column is found like any other, and only in departed.csv" {
   expect mistakes_in("family,name,calendar,custom,until\nF1,Mistry,Kadmi,Full,May", header) == ""
 }
 
+// Returns the `until` of a row that has one under this heading, or else what's said of the file.
+fn until_under(heading: Str) -> Text {
+  header = "{samples.departed_header.trim()},{heading}\n"
+  families = families_with("F1,Shirin,2019-08-13,16:40,,,,,2026-09-30", header: header) catch e {
+    return e.message
+  }
+
+  last = families[0].departed[0].until else return "no end"
+  "{time.Date.from_day_number(last)}"
+}
+
+test until_under {
+  "until\u{a0}"   => "2026-09-30"
+  "until\u{200b}" => "2026-09-30"
+  "\u{200e}until" => "2026-09-30"
+  "untill"        => "departed.csv: there's no column called 'until', so rename or remove 'untill'"
+  "Until Date"    => "departed.csv: there's no column called 'until', so rename or remove 'Until Date'"
+  "untl"          => "no end"
+}
+
 test "a row is a repeat whatever the until of either" {
   ended = "F1,Jal,2020-01-01,12:00,,,,,2021-01-01\n"
   going_on = "F1,Jal,2020-01-01,12:00,,,,,\n"
