@@ -653,3 +653,66 @@ test "any line break or tab is fine beside a ; or at either end of the observanc
     expect asked_for("{gap}Varsi Siroza{gap};{gap}Baj{gap}", temple) == "Varsi Siroza Baj"
   }
 }
+
+table Invisible | typed: Str {
+  nothing       | ""
+  zero_width    | "\u{200b}"
+  direction     | "\u{200e}"
+  soft_hyphen   | "\u{ad}"
+  order_mark    | "\u{feff}"
+}
+
+// A way to type a word that leaves it the same name.
+data Disguise { left: Padding, right: Padding, inside: Invisible, has_capitals: Bool }
+
+fn Disguise.of(self, word: Str) -> Text {
+  start = if @has_capitals { word[..2].upper_ascii() } else { copy word[..2] }
+  padded("{start}{@inside.typed}{word[2..]}", @left, @right)
+}
+
+fn Disguise.of_headings(self, file: Str) -> Text {
+  (header, rest) = file.cut('\n')
+  "{header.split(',').map(heading => @of(heading)).join(",")}\n{rest else ""}"
+}
+
+test "headings that look alike give the same records, in both files" (
+  in_families: Disguise,
+  in_departed: Disguise,
+) {
+  temple = sample_temple()
+  today = civil_day("2027-01-09")
+  families = in_families.of_headings(families_csv)
+  found = read_families(temple, families, in_departed.of_headings(departed_csv), today)
+  wanted = read_families(temple, families_csv, departed_csv, today)
+  expect found.map(family => (family.label(), family.departed))
+    == wanted.map(family => (family.label(), family.departed))
+}
+
+table Affix | typed: Str {
+  nothing   | ""
+  letter    | "l"
+  word      | "paid "
+  bracket   | " (date)"
+  gujarati  | "સુધી"
+}
+
+test "a heading with until in it ends the rows or is quoted, unless there's a real one" (
+  disguise: Disguise,
+  prefix: Affix,
+  suffix: Affix,
+) {
+  heading = "{prefix.typed}{disguise.of("until")}{suffix.typed}"
+  if prefix is :nothing and suffix is :nothing {
+    expect until_under(heading) == "2026-09-30"
+    return
+  }
+
+  said = mistakes_in(families_csv, "{samples.departed_header.trim()},untill,notes,{heading}")
+  expect said.contains("'untill'") and said.contains("'{heading.trim()}'")
+  expect until_under(heading).contains("'{heading.trim()}'")
+
+  row = "2021-01-01,F1,Jal,2020-01-01,12:00,,,,,2026-09-30"
+  families = families_with(row, header: "{heading},{samples.until_header}")
+  expect families[0].departed[0].until == civil_day("2026-09-30")
+  expect mistakes_in("family,name,calendar,custom,{heading}", samples.departed_header) == ""
+}
