@@ -83,9 +83,9 @@
 - A cell may have line breaks, but two stray quotes can also make one cell of several rows. So it's
   a mistake if two of a row's lines, or of the header's, each have enough commas for a whole row. In
   a row of families.csv, where an address may have that many, both have to name a calendar too.
-- Blank rows, even above the header and however many cells they have, are ignored. So are extra
-  columns, whatever their names, but departed.csv can't have two that are called `until`. An unknown
-  field in temple.json is a mistake.
+- Blank rows, even above the header and however many cells they have, are ignored. Extra columns
+  may share a heading, but departed.csv can't have two that are called `until`. An unknown field in
+  temple.json is a mistake.
 - Every family gets a card and every day a list, even an empty one. Lists follow the order of the
   observances in temple.json, then of the families, then of the records. A card goes by each row's
   first date, and within a day as a list does. Questions and warnings follow the families, then the

@@ -70,7 +70,8 @@ An observance such as Muktad or Farvardegan has `fixed` days, in each family's o
 - A list has a row each day, such as "Muktad (year 2, day 3)". A card has one for the keeping, such
   as "Muktad (year 2, days 1-10)", or for the part of it that's in the card's year.
 
-**families.csv** gives each `family` an id, a `name`, a `calendar` and a `custom`.
+**families.csv** gives each `family` an id, a `name`, a `calendar` and a `custom`. Here and in
+departed.csv, headings are matched as names are, and extra columns are ignored.
 
 **departed.csv** has a row for each person that a family remembers. Save both files as UTF-8. In a
 spreadsheet, format the columns as text, so that it doesn't rewrite dates and times. A note of
@@ -114,6 +115,12 @@ The date that counts is the one that a list is printed under, so a prayer on tha
   is undecided, the office is still asked, and the card keeps its warning.
 - An `until` is a mistake if it isn't a date, is before 1500, or is before every possible prayer day
   of the death.
+- If departed.csv has no `until` column, any heading with "until" in it, such as `untill` or
+  `until date`, is a mistake. Beside a real `until` column, `paid until` is just an extra one.
+  **Any other misspelling, such as `untl`, is an extra column too, so no row ends and there's no
+  warning.**
+- An `until` column means nothing in families.csv. To end a family's prayers, give each of its rows
+  in departed.csv an `until`.
 
 ## What's proved and what's tested
 
@@ -149,9 +156,8 @@ The proved rules, with any gaps of their own:
   and so is refusing one that the row names but that doesn't apply.
 - **The `until` date.** After it, the person is on no card or list, and in no list's warnings. It
   takes away just the later prayers, and the whole of any keeping that would run past it. A date
-  there is refused just if it's before 1500 or before every possible day of the death. All this
-  needs the column to be found: **if its heading is misspelt or has an invisible character, no row
-  ends, and there's no warning.**
+  there is refused just if it's before 1500 or before every possible day of the death. Finding the
+  column is only tested, and so is refusing a heading that's nearly `until`.
 - **Deaths before 1500.** A row that's dated before 1500 is always refused, and that limit refuses
   no good row with a later date. The earliest prayer day is that of 31 December 1499, which includes
   the first hours of 1500.

@@ -81,10 +81,10 @@ fn wide_lines(reader: csv.LineReader) -> List<Text> {
 // Returns the file's header in lower case, with no names for the columns that aren't wanted.
 fn plain_header(file: Str, text: Str, wanted: [Text], optional: [Str]) -> Text {
   header = first_row(text) catch error { fail Mistake { message: "{file}: {error}" } }
-  columns = header.map(name => name.trim().lower_ascii())
+  columns = header.map(heading => names.comparable(heading))
   for column in wanted {
     match columns.count(name => name == column) {
-      0 if optional.has(column) => {}
+      0 if optional.has(column) => check_is_left_out(file, column, header)
       0 => fail Mistake { message: "{file}: there's no column called '{column}'" }
       1 => {}
       else => fail Mistake { message: "{file}: more than one column is called '{column}'" }
@@ -92,6 +92,16 @@ fn plain_header(file: Str, text: Str, wanted: [Text], optional: [Str]) -> Text {
   }
 
   columns.map(name => if wanted.has(name) { name } else { "" }).join(",")
+}
+
+// A slip in an optional column's heading would make it an extra column, which nobody reads.
+fn check_is_left_out(file: Str, column: Str, header: [Text]) {
+  near = header.filter(heading => names.comparable(heading).contains(column))
+  if near.is_empty() { return }
+  listed = near.map(heading => "'{heading.trim()}'").join(" and ")
+  fail Mistake {
+    message: "{file}: there's no column called '{column}', so rename or remove {listed}",
+  }
 }
 
 // Returns the cells of the first row that isn't blank, if there is one.
