@@ -509,6 +509,29 @@ test "two ditto marks don't hide the rows from one to the other" {
       + "If the quotes are right, put the cell's text on one line."
 }
 
+const quote_advice =
+  "so look for a stray quote. If the quotes are right, put the cell's text on one line."
+
+test "ditto marks don't hide a row that's a comma short" {
+  departed = """
+    family,name,date,time,roj,mah,year,observances,until,notes
+    F1,A,2020-01-01,10:00,,,,,,"
+    F1,B,2020-02-01,10:00,,,,,"
+    """
+  expect mistakes_in(families_csv, departed)
+    == "departed.csv, row 2: a quote joins several rows into one, {quote_advice}"
+}
+
+test "ditto marks don't give a family whose calendar is misspelt the next one's" {
+  families = """
+    family,name,address,calendar,custom
+    F1,Mistry,",Shenshai,Full
+    F2,Irani,",Kadmi,Full
+    """
+  expect mistakes_in(families, samples.departed_header)
+    == "families.csv, row 2: a quote joins several rows into one, {quote_advice}"
+}
+
 // Calls `check` with quotes put in at each two places below the header.
 fn with_two_quotes(text: Str, check: fn(Str)) {
   for first in text.cut('\n').0.size + 1..=text.size {
