@@ -620,6 +620,72 @@ test "wherever a real note is, it's accepted, or the office is told what will me
   expect mistakes_with_note(lines.join(" "), place) == ""
 }
 
+// What a file that's edited by hand may have in an extra column.
+table Jotting  | typed: Str {
+  blank        | ""
+  ditto        | "\""
+  spaced_ditto | "\"  "
+  tabbed_ditto | "\"\t"
+  two_lines    | "\"Son Jal,\nColaba\""
+}
+
+type Slip = no_slip | comma_short | comma_over | misspelt
+data HandLine { middle: Jotting, last: Jotting, slip: Slip }
+type HandLines = List<HandLine> where 2 <= it.size <= 4
+
+// Returns a file with two extra columns. In `row`, # stands for its number.
+fn edited_by_hand(header: Str, row: Str, lines: [HandLine], ending: Str) -> Text {
+  var text = ""
+  for at, line in lines {
+    cells = if at == 0 { copy header } else { row.replace("#", "{at}") }
+    spoiled = match line.slip {
+      :no_slip => cells
+      :comma_short => cells.replace(",@", "@")
+      :comma_over => cells.replace(",@", ",,@")
+      :misspelt => cells.replace("Kadmi", "Qadimi")
+    }
+
+    text.add("{spoiled.replace("@", line.middle.typed)},{line.last.typed}{ending}")
+  }
+
+  text
+}
+
+test "wherever ditto marks are, and whatever else is amiss, everyone is read or there's a mistake" (
+  files: List<HandLines>,
+  is_from_windows: Bool,
+) {
+  temple = sample_temple()
+  today = civil_day("2027-01-09")
+  ending = if is_from_windows { "\r\n" } else { "\n" }
+  for lines in files {
+    everyone = List.filled_by(lines.size - 1, at => "N{at + 1}")
+    families = edited_by_hand("family,name,calendar,custom,@", "F#,N#,Kadmi,Full,@", lines, ending)
+    found = read_families(temple, families, samples.departed_header, today) catch _ { continue }
+    expect found.map(family => family.name) == everyone
+  }
+
+  for lines in files {
+    everyone = List.filled_by(lines.size - 1, at => "N{at + 1}")
+    header = "{samples.departed_header.trim()},@"
+    departed = edited_by_hand(header, "F1,N#,2020-01-01,10:00,,,,,@", lines, ending)
+    found = read_families(temple, families_csv, departed, today) catch _ { continue }
+    expect found[0].departed.map(person => person.name) == everyone
+  }
+}
+
+test "in either file or its header, a note of several lines can't begin as a ditto mark would" {
+  place = each(NotePlace.all)
+  spaces = each("", "  ", "\t", "\u{a0}")
+  for note in ["\nColaba", "\r\nColaba", "\rColaba", ", Jal\nColaba", ",\n"] {
+    expect mistakes_with_note(spaces + note, place).ends_with(quote_advice)
+  }
+
+  for note in [", Jal", "Jal,\nColaba", "Jal\n\n, Colaba\n", "\",\nColaba"] {
+    expect mistakes_with_note(spaces + note, place) == ""
+  }
+}
+
 // Ways to type the gap between two words, which all look alike on a page.
 table Gap        | typed: Str {
   space          | " "

@@ -39,6 +39,10 @@ test "a stray quote in the header doesn't hide the rows below it" {
       + "If the quotes are right, put the cell's text on one line."
 }
 
+test "ditto marks in the header are reported, and not the columns that they swallow" {
+  expect split("name,\",age\na,\",1").starts_with("f.csv: a quote joins the header to a row")
+}
+
 test "a quote that's never closed doesn't hide a long file" {
   rows = read<Pair>("f.csv", "name,age\n\"a,1\n" + "{"b".repeat(1000)},1\n".repeat(2000))
   expect rows.size == 2001 and rows[2000].number == 2002
