@@ -83,6 +83,8 @@
 - A cell may have line breaks, but two stray quotes can also make one cell of several rows. So it's
   a mistake if two of a row's lines, or of the header's, each have enough commas for a whole row. In
   a row of families.csv, where an address may have that many, both have to name a calendar too.
+- Tabs and no-break spaces count as spaces after a quote that may be a ditto mark, and a lone CR in
+  its cell ends a line. A row whose cells are all blank is ignored, even if one has several lines.
 - Blank rows, even above the header and however many cells they have, are ignored. Extra columns
   may share a heading, but departed.csv can't have two that are called `until`. An unknown field in
   temple.json is a mistake.

@@ -74,9 +74,7 @@ An observance such as Muktad or Farvardegan has `fixed` days, in each family's o
 departed.csv, headings are matched as names are, and extra columns are ignored.
 
 **departed.csv** has a row for each person that a family remembers. Save both files as UTF-8. In a
-spreadsheet, format the columns as text, so that it doesn't rewrite dates and times. A note of
-several lines is refused if it has so many commas that it looks like several rows, so put such a
-note on one line.
+spreadsheet, format the columns as text, so that it doesn't rewrite dates and times.
 
 | Column | What goes in it |
 |-|-|
@@ -121,6 +119,13 @@ The date that counts is the one that a list is printed under, so a prayer on tha
   warning.**
 - An `until` column means nothing in families.csv. To end a family's prayers, give each of its rows
   in departed.csv an `until`.
+
+Don't use ditto marks in either file, since two quotes make one cell of all that's between them. A
+cell of several lines, even in a header, is refused if its opening quote is followed, apart from
+spaces, by a comma or the line's end. It's also refused if it has so many commas that it looks like
+several rows. If a real note is refused, put it on one line. Other notes of several lines are
+accepted, so **a stray quote with text after it, as in `"same`, can still hide a row** if a later
+line has a quote that closes it and one of the two rows has another slip.
 
 ## What's proved and what's tested
 

@@ -22,13 +22,22 @@ pub fn Row.record(self) -> read T {
 const quote_advice =
   "so look for a stray quote. If the quotes are right, put the cell's text on one line."
 
+const joined_rows = "a quote joins several rows into one, {quote_advice}"
+const joined_header = "a quote joins the header to a row, {quote_advice}"
+
 // Two stray quotes, such as ditto marks, make one valid cell of all that's between them. So a row
 // is refused if more than one of its lines could be a row by itself.
 pub fn Row.check_is_single(self, is_like_row: fn(Str) -> Bool) {
-  if @wide_lines.count(line => is_like_row(line)) > 1 {
-    fail Mistake { message: "a quote joins several rows into one, {quote_advice}" }
-  }
+  if @wide_lines.count(line => is_like_row(line)) > 1 { fail Mistake { message: joined_rows } }
 }
+
+// Says whether the cell has several lines, and its opening quote could be a cell by itself.
+fn opens_with_ditto(cell: Str) -> Bool {
+  line_end = cell.find_in(line_breaks) else return false
+  cell[..line_end].cut(',').0.is_blank()
+}
+
+const line_breaks = ascii_set("\r\n")
 
 // Goes on past a row that can't be read, and only fails for a mistake in the header. That has to
 // have each of T's columns, apart from the `optional` ones.
@@ -61,7 +70,7 @@ pub fn read<T: csv.Csv + Owned>(file: Str, text: Str, optional: [Str] = []) -> L
         content = content_of<T>(reader, step, optional)
         rows.push(Row { number, content, wide_lines: wide_lines(reader) })
       } else if wide_lines(reader).size > 1 {
-        fail Mistake { message: "{file}: a quote joins the header to a row, {quote_advice}" }
+        fail Mistake { message: "{file}: {joined_header}" }
       }
 
       is_header = false
@@ -81,6 +90,8 @@ fn wide_lines(reader: csv.LineReader) -> List<Text> {
 // Returns the file's header in lower case, with no names for the columns that aren't wanted.
 fn plain_header(file: Str, text: Str, wanted: [Text], optional: [Str]) -> Text {
   header = first_row(text) catch error { fail Mistake { message: "{file}: {error}" } }
+  if header.any(opens_with_ditto) { fail Mistake { message: "{file}: {joined_header}" } }
+
   columns = header.map(heading => names.comparable(heading))
   for column in wanted {
     match columns.count(name => name == column) {
@@ -120,11 +131,18 @@ fn is_blank(reader: csv.LineReader, step: csv.LineResult) -> Bool {
   first_row(reader.raw_lines().utf8_lossy()).is_empty() catch _ { false }
 }
 
+// The reader doesn't give the cells of a row that has too few or too many.
+fn has_ditto(reader: csv.LineReader, step: csv.LineResult) -> Bool {
+  if step is :row { return reader.row.any(opens_with_ditto) }
+  first_row(reader.raw_lines().utf8_lossy()).any(opens_with_ditto) catch _ { false }
+}
+
 fn content_of<T: csv.Csv + Owned>(
   reader: csv.LineReader,
   step: csv.LineResult,
   optional: [Str],
 ) -> Content<T> {
+  if has_ditto(reader, step) { return :unreadable(joined_rows) }
   if step is :invalid(kind) {
     return :unreadable("{csv.ParseError { line: reader.error_line() - 1, kind }}")
   }

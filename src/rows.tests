@@ -43,6 +43,11 @@ test "ditto marks in the header are reported, and not the columns that they swal
   expect split("name,\",age\na,\",1").starts_with("f.csv: a quote joins the header to a row")
 }
 
+test "ditto marks in different columns are reported, and not the number of cells" {
+  rows = read<Pair>("f.csv", "name,age,note\na,1,\"\nb,\",x\nc,1,")
+  expect rows.size == 2 and rows[0].content is :unreadable(why) and why == joined_rows
+}
+
 test "a quote that's never closed doesn't hide a long file" {
   rows = read<Pair>("f.csv", "name,age\n\"a,1\n" + "{"b".repeat(1000)},1\n".repeat(2000))
   expect rows.size == 2001 and rows[2000].number == 2002
