@@ -292,6 +292,56 @@ test "a forgotten year ends on its until too" with scenarios {
   })
 }
 
+test "a card says that it leaves out a Muktad that's booked in part" with scenarios {
+  with_office(() => {
+    write_ending_rows("F1,R,2020-01-01,10:00,,,,Muktad,2026-08-13")
+    line = "Muktad for R is left out, since it runs past the last date booked, 13 August 2026."
+    expect run_command("office card F1 --year 2026") == CommandResult {
+      stdout: """
+        Mistry (F1)
+        Sample Agiary, Mumbai
+        Shahenshahi calendar, 1 January 2026 to 31 December 2026
+        {line}
+
+        No prayers are scheduled.
+
+        """,
+    }
+
+    expect run_command("office write out --year 2026").exit_code == 0
+    expect written("cards.html").count(line) == 1
+    expect not written("lists.html").contains("Muktad")
+    expect not written("work.html").contains("Muktad")
+  })
+}
+
+test "a card names each keeping that's left out, after its undecided deaths" with scenarios {
+  with_office(() => {
+    write_ending_rows("""
+      F1,Sorab,2020-01-01,10:00,,,,Muktad,2026-08-13
+      F1,Jal,2020-01-01,10:00,,,,Muktad,2026-08-14
+      F1,Keki,2020-01-01,10:00,,,,Muktad,2026-08-04
+      F1,Homai,2020-01-10,,,,,Muktad,2026-08-10
+      F1,Banu,,,,,unknown,Muktad,2026-08-05
+      F1,Meher,2020-01-01,10:00,,,,Muktad,2025-08-10
+      F1,Dara,2026-08-03,10:00,,,,Muktad,2026-08-10
+      """)
+    card = run_command("office card F1 --year 2026")
+    expect card.exit_code == 3 and card.stderr.contains("on which day did Homai")
+    expect card.stdout.ends_with("""
+      31 December 2026
+      The dates for Homai will follow once the office has decided the day of the death.
+      Muktad for Sorab is left out, since it runs past the last date booked, 13 August 2026.
+      Muktad for Homai is left out, since it runs past the last date booked, 10 August 2026.
+      Muktad for Banu is left out, since it runs past the last date booked, 5 August 2026.
+
+      Date                                Day                                              Observance                  In memory of
+      Wed 05 Aug 2026 to Fri 14 Aug 2026  Roj Ashtad, Mah Aspandard to Vahishtoisht Gatha  Muktad (year 7, days 1-10)  Jal
+
+      """)
+  })
+}
+
 test "the same person goes on in another family" with scenarios {
   with_office(() => {
     write_ending_rows("""
