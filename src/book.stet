@@ -3,13 +3,14 @@ import markup
 import time { DayNumber }
 import zone
 import ./almanac { Almanac }
+import ./anniversaries { Reckoning }
 import ./doubt { InDoubt }
 import ./fixed { Keeping }
 import ./register { Family }
 import ./schedule { Prayer, Schedule }
 import ./sheet { Sheet }
 import ./temple { Temple }
-import ./timing { Period }
+import ./timing { Occurrence, Period }
 
 pub type Book {
   pub readonly temple: read Temple,
@@ -89,6 +90,23 @@ pub fn Book.card(self, position: Size) -> Sheet {
     result.warnings[at].starts_with("The dates for {person.name} ")
   }
 
+  // Whatever a family has booked a day of in this period is either due, or said to be left out.
+  claim every person in @families[position].departed {
+    every at, observance in @temple.observances {
+      every booked: Occurrence {
+        reckoning = @families[position].reckoning(person)
+        if person.until is some(until)
+            and person.observances.has(at)
+            and observance.timing.is_due(Reckoning { ..reckoning, until: none }, booked)
+            and @period.has(booked.day)
+            and booked.day <= until {
+          observance.timing.is_due(reckoning, booked)
+            or result.warnings.has(left_out_line(observance.name, person.name, until))
+        }
+      }
+    }
+  }
+
   family = @families[position]
   almanac = family.almanac
   undecided = family.departed.filter(person => person.died is :undecided(..))
@@ -109,6 +127,11 @@ pub fn Book.card(self, position: Size) -> Sheet {
       ]
     }),
   }
+}
+
+fn left_out_line(observance: Str, person: Str, until: DayNumber) -> Text {
+  last_date = formatted("%-d %B %Y", until)
+  "{observance} for {person} is left out, since it runs past the last date booked, {last_date}."
 }
 
 pub fn Book.list(self, day: DayNumber) -> Sheet {
