@@ -2,10 +2,7 @@
 
 ## Open questions about the spec
 
-- **What becomes of a keeping, such as Muktad, that has the row's `until` before its last day?**
-  It's left out altogether, even the days up to `until`. To cut it short would break rule 10, and to
-  finish it would break rule 13. So a family that wants that year's Muktad needs an `until` on its
-  last day or later. If the priests would rather read the first days, rule 10 has to change.
+None.
 
 ## Rules that must always hold
 
@@ -33,6 +30,7 @@
 13. Nobody is listed, warned of on a list, or counted as work after their row's `until`.
 14. A row whose year is unknown is a mistake if none of its observances applies. Apart from that, an
     office with no `until` dates gets the same output as it did before those were added.
+15. A card never drops a keeping that's booked in part within its year without saying so.
 
 ## Other rules
 
@@ -91,7 +89,7 @@
 - Every family gets a card and every day a list, even an empty one. Lists follow the order of the
   observances in temple.json, then of the families, then of the records. A card goes by each row's
   first date, and within a day as a list does. Questions and warnings follow the families, then the
-  records.
+  records. One record's keepings that are left out follow the order of temple.json.
 - `write` replaces its folder only if that holds nothing but files with the names that it writes.
   It looks again once the pages are made, but a file that's saved there between that and the swap is
   lost. The folder above it has to exist.

@@ -104,11 +104,14 @@ A death whose `year` is `unknown` counts as long ago. A blank year never means t
   gives. So do two namesakes with neither date nor roj, but such a row doesn't repeat one that has
   either.
 
-After a row's `until`, its person is on no card, list or work calendar, and in no list's warnings.
-The date that counts is the one that a list is printed under, so a prayer on that very day is kept.
+After a row's `until`, its person has no prayer on a card, list or work calendar, and is in no
+list's warnings. The date that counts is the one that a list is printed under, so a prayer on that
+very day is kept.
 
 - **A keeping is never cut short.** If `until` is before the last day of Muktad, that year's Muktad
-  is left out altogether.
+  is left out altogether. If a day of it in the card's year was booked, the card says so after any
+  warnings about undecided deaths: "Muktad for R is left out, since it runs past the last date
+  booked, 13 August 2026." That doesn't change the exit code.
 - It ends only its own row. That row is still checked, counted and found as a repeat. If its death
   is undecided, the office is still asked, and the card keeps its warning.
 - An `until` is a mistake if it isn't a date, is before 1500, or is before every possible prayer day
@@ -182,8 +185,10 @@ The proved rules, with any gaps of their own:
   and once on the list for each of its days, and nothing else is on either. So a card's rows cover
   exactly the days that the lists have. Each row has the right observance and person, with its dates
   on a card and its family on a list.
-- **Warnings.** A card names each of its undecided deaths. A day's list names just the people who
-  could gain a prayer that day from the office's decision, however old the death.
+- **Warnings.** A card names each of its undecided deaths. After those, it has one line for each
+  keeping that the `until` takes away though a day of it in the card's year was booked, and no other
+  warnings. The wording and the order of those lines are only tested. A day's list names just the
+  people who could gain a prayer that day from the office's decision, however old the death.
 - **Work.** A list's work is its number of each observance, the families that have it, and their
   minutes, which count once for each family if the observance says so. Putting that on the right day
   of the calendar, the monthly totals and the number of undecided are only tested.

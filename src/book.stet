@@ -6,6 +6,7 @@ import ./almanac { Almanac }
 import ./anniversaries { Reckoning }
 import ./doubt { InDoubt }
 import ./fixed { Keeping }
+import ./omissions { Omission }
 import ./register { Family }
 import ./schedule { Prayer, Schedule }
 import ./sheet { Sheet }
@@ -85,9 +86,19 @@ pub fn Book.card(self, position: Size) -> Sheet {
 
   // There's a warning for each of its undecided deaths, which names the person.
   spec waiting = @families[position].departed.filter(person => person.died is :undecided(..))
-  claim result.warnings.size == waiting.size
   claim every at, person in waiting {
     result.warnings[at].starts_with("The dates for {person.name} ")
+  }
+
+  // The only other warnings come after those, one for each keeping that's left out.
+  spec left_out = omissions.of_family(@temple.observances, @families[position], @period)
+  claim result.warnings.size == waiting.size + left_out.size
+  claim every at, omission in left_out {
+    result.warnings[waiting.size + at] == left_out_line(
+      @temple.observances[omission.observance].name,
+      @families[position].departed[omission.person].name,
+      omission.until,
+    )
   }
 
   // Whatever a family has booked a day of in this period is either due, or said to be left out.
@@ -110,12 +121,48 @@ pub fn Book.card(self, position: Size) -> Sheet {
   family = @families[position]
   almanac = family.almanac
   undecided = family.departed.filter(person => person.died is :undecided(..))
+  omitted = omissions.of_family(@temple.observances, family, @period).map(omission => {
+    observance = @temple.observances[omission.observance]
+    left_out_line(observance.name, family.departed[omission.person].name, omission.until)
+  })
+
+  prove every omission: Omission {
+    if omissions.is_omitted(omission, @temple.observances, family, @period) {
+      left_out.has(omission)
+    }
+  }
+
+  prove every who, person in family.departed {
+    every at, observance in @temple.observances {
+      if person.until is some(until)
+          and left_out.has(Omission { person: who, observance: at, until }) {
+        omitted.has(left_out_line(observance.name, person.name, until))
+      }
+    }
+  }
+
+  prove every who, person in family.departed {
+    every at, observance in @temple.observances {
+      every booked: Occurrence {
+        reckoning = family.reckoning(person)
+        if person.until is some(until)
+            and person.observances.has(at)
+            and observance.timing.is_due(Reckoning { ..reckoning, until: none }, booked)
+            and @period.has(booked.day)
+            and booked.day <= until {
+          observance.timing.is_due(reckoning, booked)
+            or left_out.has(Omission { person: who, observance: at, until })
+        }
+      }
+    }
+  }
+
   Sheet {
     title: family.label(),
     details: [@temple.name, "{almanac.name} calendar, {@span()}"],
     warnings: undecided.map(person => {
       "The dates for {person.name} will follow once the office has decided the day of the death."
-    }),
+    }) + omitted,
     columns: ["Date", "Day", "Observance", "In memory of"],
     rows: @schedule.card(position).map(prayer => {
       days = @period.part_of(prayer.keeping)

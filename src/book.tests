@@ -134,3 +134,30 @@ test "a keeping that outlasts the until is left out even of a year that ends bef
   book = Book(temple, families, Period { first: civil_day("2025-08-15"), last })
   expect book.card(0).rows.size == rows and book.list(last).rows.size == rows
 }
+
+// Returns the keepings that a card says are left out, in a Shahenshahi year. The Muktad of 1395
+// is 5 to 14 August 2026, and its Long Muktad is 4 to 21 August.
+fn left_out(year: Int, until: Str) -> Text {
+  temple = Temple.parse(temple_json_with(long_muktad))
+  row = "F1,Jal,2025-12-30,12:00,,,,Long Muktad; Muktad; Farvardegan; Sarosh,{until}"
+  families = families_with(row, temple, samples.until_header)
+  first = temple.almanac("Shahenshahi").calendar.new_year(year)
+  book = Book(temple, families, Period { first, last: first + 364 })
+  book.card(0).warnings.map(line => copy line.cut_text(" for Jal").0).join(", ")
+}
+
+test left_out {
+  1395, ""           => ""
+  1395, "2025-12-31" => ""
+  1395, "2026-08-03" => ""
+  1395, "2026-08-04" => "Long Muktad"
+  1395, "2026-08-05" => "Muktad, Long Muktad"
+  1395, "2026-08-14" => "Long Muktad"
+  1395, "2026-08-20" => "Long Muktad"
+  1395, "2026-08-21" => ""
+  1395, "2027-08-10" => ""
+  1396, "2026-08-14" => ""
+  1396, "2026-08-15" => "Long Muktad"
+  1396, "2027-08-10" => "Muktad, Long Muktad"
+  1397, "2028-08-10" => "Muktad"
+}

@@ -6,7 +6,8 @@ To try another size, pass the number of departed.
 import collections, csv, datetime, html, itertools, json, os, pathlib, random, re, subprocess, sys, time
 
 sys.dont_write_bytecode = True
-from model import DAY, Calendar, Custom, applies_when_forgotten, ending_by, forgotten_prayers, label, prayers
+from model import (DAY, Calendar, Custom, applies_when_forgotten, booked_in_part, ending_by, forgotten_prayers,
+                   label, prayers)
 
 DEPARTED = int(sys.argv[1]) if len(sys.argv) > 1 else 30_000
 Family = collections.namedtuple("Family", "id surname label calendar custom departed")
@@ -148,7 +149,7 @@ class Office:
             lists[day] = Sheet(f"{day:%A} {long_date(day)}", details, [], [])
 
         for family in self.families:
-            calendar, due, warnings = family.calendar, [], []
+            calendar, due, warnings, left_out = family.calendar, [], [], []
             for person in family.departed:
                 in_doubt = set()
                 for position, observance in enumerate(self.temple["observances"]):
@@ -156,6 +157,11 @@ class Office:
                         continue
                     certain, doubtful = prayers_for(person, family, observance, first, last)
                     in_doubt |= {day for _, keeping in doubtful for day in keeping if day in lists}
+                    if person.until:
+                        endless, _ = prayers_for(person._replace(until=None), family, observance, first, last)
+                        left_out += [f"{observance['name']} for {person.name} is left out, since it runs past "
+                                     f"the last date booked, {long_date(person.until)}."
+                                     for _ in booked_in_part(person.until, endless, first, last)]
                     for which, keeping in certain:
                         days = [day for day in keeping if day in lists]
                         due.append((days, position, label(observance["name"], which, keeping, days), person.name))
@@ -174,7 +180,7 @@ class Office:
             details = [self.temple["name"], f"{calendar.name} calendar, {long_date(first)} to {long_date(last)}"]
             rows = [(from_to(days, "{:%a %d %b %Y}".format), from_to(days, calendar.day_name), kept, name)
                     for days, _, kept, name in due]
-            cards.append(Sheet(family.label, details, warnings, rows))
+            cards.append(Sheet(family.label, details, warnings + left_out, rows))
 
         order = {each["name"]: position for position, each in enumerate(self.temple["observances"])}
         for sheet in lists.values():
@@ -303,9 +309,11 @@ def check_year(office, year, calendar=None):
 
     for day in first, last:
         check_printed(run("list", day), lists[day])
-    for family, card in rng.sample(list(zip(office.families, cards)), 5):
+    pairs = list(zip(office.families, cards))
+    with_left_out = [(family, card) for family, card in pairs if any("left out" in line for line in card.warnings)]
+    for family, card in rng.sample(pairs, 5) + rng.sample(with_left_out, 3):
         result = run("card", family.id, *options)
-        assert result.returncode == 3 * bool(card.warnings), family.id
+        assert result.returncode == 3 * any(len(person.days) > 1 for person in family.departed), family.id
         check_printed(result, card)
 
 

@@ -172,6 +172,12 @@ def ending_by(until, found):
     return [(which, days) for which, days in found if not until or all(day <= until for day in days)]
 
 
+def booked_in_part(until, found, first, last):
+    """Returns the keepings that end after `until`, and have a day from `first` to `last` on or before it."""
+    return [days for _, days in found
+            if days[-1] > until and any(first <= day <= last and day <= until for day in days)]
+
+
 def label(name, which, keeping, days):
     """Names the row that has these days of a keeping."""
     numbers = [keeping.index(day) + 1 for day in (days[0], days[-1])]

@@ -1,0 +1,73 @@
+// Finds the keepings that a family has booked only in part. A keeping is never cut short, so the
+// schedule doesn't have them, and the family's card says so.
+import time { DayNumber }
+import ./anniversaries { Reckoning }
+import ./register { Family }
+import ./temple { Observance }
+import ./timing { Occurrence, Period, Timing }
+
+// The first two are positions: in the family's departed, and in the temple's observances. The
+// keeping has `until` among its days, so one person can't have two of one observance.
+pub data Omission { person: Size, observance: Size, until: DayNumber }
+
+// Without the row's `until`, there'd be a keeping that ends after it, but has a day in the period
+// on or before it.
+pub spec fn is_omitted(
+  omission: Omission,
+  observances: [Observance],
+  family: Family,
+  period: Period,
+) -> Bool {
+  observance = observances.get(omission.observance) else return false
+  person = family.departed.get(omission.person) else return false
+  endless = Reckoning {
+    calendar: family.almanac.calendar,
+    substitutes: family.custom.substitutes,
+    died: person.died,
+  }
+
+  person.observances.has(omission.observance)
+    and person.until == omission.until
+    and any booked: Occurrence {
+      observance.timing.is_due(endless, booked)
+        and period.has(booked.day)
+        and booked.day <= omission.until < booked.keeping.last
+    }
+}
+
+// Returns them in the order of the records, and then of the temple's observances.
+pub fn of_family(observances: [Observance], family: Family, period: Period) -> List<Omission> {
+  // Each is there once, and nothing else is.
+  claim every omission: Omission {
+    result.count(each => each == omission) == Int(is_omitted(omission, observances, family, period))
+  }
+
+  var found = List<Omission>()
+  for person, departed in family.departed {
+    invariant every omission: Omission {
+      found.count(each => each == omission)
+        == Int(omission.person < person and is_omitted(omission, observances, family, period))
+    }
+
+    until = departed.until else continue
+    if until < period.first { continue }
+    booked = Period { first: period.first, last: min(until, period.last) }
+    endless = Reckoning { ..family.reckoning(departed), until: none }
+    for observance in 0..observances.size {
+      invariant every omission: Omission {
+        found.count(each => each == omission) == Int(
+          (omission.person, omission.observance) < (person, observance)
+            and is_omitted(omission, observances, family, period)
+        )
+      }
+
+      if not departed.observances.has(observance) { continue }
+      days = observances[observance].timing.occurrences(endless, booked)
+      if days.any(day => until < day.keeping.last) {
+        found.push(Omission { person, observance, until })
+      }
+    }
+  }
+
+  found
+}
