@@ -405,6 +405,14 @@ test "a spreadsheet's file is read, but not without one of its columns" {
   expect mistakes_in("", departed_csv) == "families.csv: there's no column called 'family'"
 }
 
+test "a file that has other line endings isn't taken for its header" {
+  ending = each("\u{2028}", "\u{2029}", "\u{85}")
+  departed = "{samples.until_header.trim()},notes\nF1,Rustom,2025-12-30,10:00,,,,,,\n"
+  expect mistakes_in(families_csv, departed.replace("\n", ending))
+    == "departed.csv: the header has a control character or an unusual line break in it, "
+      + "so check the file's line endings, which have to be LF or CRLF"
+}
+
 // The kinds of line that a generated departed.csv has. NAME stands for one that no other line has.
 table Line         | cells: Str                                | outcome: Outcome {
   timed            | "F1,NAME,2025-01-01,12:00,,,,"            | :entered
