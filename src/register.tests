@@ -413,6 +413,28 @@ test "a file that has other line endings isn't taken for its header" {
       + "so check the file's line endings, which have to be LF or CRLF"
 }
 
+// Returns the file with the quotes that some programs put around each cell.
+fn all_quoted(file: Str) -> Text {
+  file.lines().map(line => "\"{line.replace(",", "\",\"")}\"\n").join("")
+}
+
+test "whatever control character ends a file's lines, the office is told to look at them" {
+  is_quoted = each(false, true)
+  last_heading = each("", ",notes", ",until date")
+  above = each("", " ,\n")
+  files = [families_csv, departed_csv].map(sample => {
+    file = sample.replace("\n", "{last_heading}\n")
+    if is_quoted { all_quoted(file) } else { file }
+  })
+
+  for c in samples.controls.filter(c => c is not '\t' | '\n' | '\r') {
+    said = mistakes_in(above + files[0].replace("\n", "{c}"), departed_csv)
+    expect said.starts_with("families.csv: ") and said.contains("line endings")
+    expect mistakes_in(families_csv, above + files[1].replace("\n", "{c}"))
+      == said.replace("families", "departed")
+  }
+}
+
 // The kinds of line that a generated departed.csv has. NAME stands for one that no other line has.
 table Line         | cells: Str                                | outcome: Outcome {
   timed            | "F1,NAME,2025-01-01,12:00,,,,"            | :entered

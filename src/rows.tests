@@ -1,3 +1,5 @@
+import ./samples
+
 data Pair { name: Text, age: Int }
 Pair is csv.Csv
 
@@ -31,6 +33,22 @@ test split {
 
 test "a header that repeats a column is refused" {
   expect split("name,age,Name\na,1,b").starts_with("f.csv: ")
+}
+
+test "a header may have a tab or an ordinary line break, but no other control character" {
+  for c in samples.controls {
+    for header in ["\"name{c}\",age,note", "name,age,\"a\nb{c}c\""] {
+      said = split("{header}\na,1,x")
+      expect (c, said == "2:a") == (c, c is '\t' | '\n' | '\r')
+      expect said == "2:a" or said.contains("line endings")
+    }
+  }
+}
+
+test "a control character above or below the header isn't blamed on it" {
+  expect split("\u{c}\nname,age,note\na,1,\u{2028}") == "3:a"
+  expect split("name,age,\"note\na,1,\u{2028}") == "f.csv: a quote isn't closed, on line 1"
+  expect split("name,age\ra,1\r").starts_with("f.csv: a CR isn't followed by an LF")
 }
 
 test "a stray quote in the header doesn't hide the rows below it" {
