@@ -77,7 +77,10 @@ None.
 - One mistake in the records stops `check`, `write`, `card` and `list`. All the rows that have one
   are reported, but departed.csv isn't checked until families.csv is right.
 - A row with a stray quote or the wrong number of cells is one mistake, and the rows below it are
-  still checked. A mistake in a file's header is reported alone.
+  still checked. A mistake in a file's header is reported alone. Its line endings come first, then
+  ditto marks, then its columns.
+- A lone CR counts as an ordinary line break in a quoted heading. A file whose lines end in one is
+  refused with a message of its own.
 - A cell may have line breaks, but two stray quotes can also make one cell of several rows. So it's
   a mistake if two of a row's lines, or of the header's, each have enough commas for a whole row. In
   a row of families.csv, where an address may have that many, both have to name a calendar too.

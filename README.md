@@ -73,8 +73,10 @@ An observance such as Muktad or Farvardegan has `fixed` days, in each family's o
 **families.csv** gives each `family` an id, a `name`, a `calendar` and a `custom`. Here and in
 departed.csv, headings are matched as names are, and extra columns are ignored.
 
-**departed.csv** has a row for each person that a family remembers. Save both files as UTF-8. In a
-spreadsheet, format the columns as text, so that it doesn't rewrite dates and times.
+**departed.csv** has a row for each person that a family remembers. Save both files as UTF-8, with
+LF or CRLF for their line endings. Other endings would make one header of the whole file, so a
+header can't have any control character but a tab or an ordinary line break. In a spreadsheet,
+format the columns as text, so that it doesn't rewrite dates and times.
 
 | Column | What goes in it |
 |-|-|

@@ -89,9 +89,7 @@ fn wide_lines(reader: csv.LineReader) -> List<Text> {
 
 // Returns the file's header in lower case, with no names for the columns that aren't wanted.
 fn plain_header(file: Str, text: Str, wanted: [Text], optional: [Str]) -> Text {
-  header = first_row(text) catch error { fail Mistake { message: "{file}: {error}" } }
-  if header.any(opens_with_ditto) { fail Mistake { message: "{file}: {joined_header}" } }
-
+  header = headings(file, text)
   columns = header.map(heading => names.comparable(heading))
   for column in wanted {
     match columns.count(name => name == column) {
@@ -103,6 +101,32 @@ fn plain_header(file: Str, text: Str, wanted: [Text], optional: [Str]) -> Text {
   }
 
   columns.map(name => if wanted.has(name) { name } else { "" }).join(",")
+}
+
+// Returns the header's cells as they were typed, unless it seems to have run into the rows.
+fn headings(file: Str, text: Str) -> List<Text> {
+  header = first_row(text) catch error {
+    // Once the rows have run together, even their good quotes are out of place.
+    for line in text.lines().first_items(error.line) {
+      if not line.is_blank() { check_line_endings(file, line) }
+    }
+
+    fail Mistake { message: "{file}: {error}" }
+  }
+
+  for heading in header { check_line_endings(file, heading) }
+  if header.any(opens_with_ditto) { fail Mistake { message: "{file}: {joined_header}" } }
+  header
+}
+
+// If some other character ends a file's lines, all its rows pass for more headings.
+fn check_line_endings(file: Str, header: Str) {
+  if header.chars.any(c => names.is_control(c) and c is not '\t' | '\n' | '\r') {
+    fail Mistake {
+      message: "{file}: the header has a control character or an unusual line break in it, "
+        + "so check the file's line endings, which have to be LF or CRLF",
+    }
+  }
 }
 
 // A slip in an optional column's heading would make it an extra column, which nobody reads.
