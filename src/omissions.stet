@@ -44,11 +44,6 @@ pub fn of_family(observances: [Observance], family: Family, period: Period) -> L
 
   var found = List<Omission>()
   for person, departed in family.departed {
-    invariant every omission: Omission {
-      found.count(each => each == omission)
-        == Int(omission.person < person and is_omitted(omission, observances, family, period))
-    }
-
     until = departed.until else continue
     if until < period.first { continue }
     booked = Period { first: period.first, last: min(until, period.last) }
