@@ -4,7 +4,7 @@ import time { DayNumber }
 import ./anniversaries { Reckoning }
 import ./register { Family }
 import ./temple { Observance }
-import ./timing { Occurrence, Period, Timing }
+import ./timing { Occurrence, Period }
 
 // The first two are positions: in the family's departed, and in the temple's observances. The
 // keeping has `until` among its days, so one person can't have two of one observance.
@@ -46,7 +46,10 @@ pub fn of_family(observances: [Observance], family: Family, period: Period) -> L
   for person, departed in family.departed {
     until = departed.until else continue
     if until < period.first { continue }
-    booked = Period { first: period.first, last: min(until, period.last) }
+
+    // A keeping's days run together, so one that's booked in part has the last day that's booked.
+    last_booked = min(until, period.last)
+    last_day = Period { first: last_booked, last: last_booked }
     endless = Reckoning { ..family.reckoning(departed), until: none }
     for observance in 0..observances.size {
       invariant every omission: Omission {
@@ -57,8 +60,16 @@ pub fn of_family(observances: [Observance], family: Family, period: Period) -> L
       }
 
       if not departed.observances.has(observance) { continue }
-      days = observances[observance].timing.occurrences(endless, booked)
-      if days.any(day => until < day.keeping.last) {
+      kept = observances[observance].timing
+      prove every booked: Occurrence {
+        if kept.is_due(endless, booked) and booked.day <= last_booked < booked.keeping.last {
+          kept.is_due(endless, Occurrence { ..booked, day: last_booked })
+        }
+      } by {
+        timing.keepings_are_whole(kept, endless, booked)
+      }
+
+      if kept.occurrences(endless, last_day).any(due => until < due.keeping.last) {
         found.push(Omission { person, observance, until })
       }
     }
