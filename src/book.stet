@@ -126,6 +126,7 @@ pub fn Book.card(self, position: Size) -> Sheet {
     left_out_line(observance.name, family.departed[omission.person].name, omission.until)
   })
 
+  // A booked day that isn't due is an omission, and each of those has its line.
   prove every omission: Omission {
     if omissions.is_omitted(omission, @temple.observances, family, @period) {
       left_out.has(omission)

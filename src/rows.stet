@@ -31,7 +31,8 @@ pub fn Row.check_is_single(self, is_like_row: fn(Str) -> Bool) {
   if @wide_lines.count(line => is_like_row(line)) > 1 { fail Mistake { message: joined_rows } }
 }
 
-// Says whether the cell has several lines, and its opening quote could be a cell by itself.
+// Says whether the cell has several lines, and its opening quote could be a cell by itself. That's
+// refused too, since a row that has another slip may not look like one.
 fn opens_with_ditto(cell: Str) -> Bool {
   line_end = cell.find_in(line_breaks) else return false
   cell[..line_end].cut(',').0.is_blank()
@@ -87,13 +88,14 @@ fn wide_lines(reader: csv.LineReader) -> List<Text> {
   lines.filter(line => line.split(',').count() >= reader.names.size)
 }
 
-// Returns the file's header in lower case, with no names for the columns that aren't wanted.
+// Returns the file's header as `wanted` spells it, with no names for the columns that aren't
+// wanted.
 fn plain_header(file: Str, text: Str, wanted: [Text], optional: [Str]) -> Text {
   header = headings(file, text)
   columns = header.map(heading => names.comparable(heading))
   for column in wanted {
     match columns.count(name => name == column) {
-      0 if optional.has(column) => check_is_left_out(file, column, header)
+      0 if optional.has(column) => check_no_heading_has(file, column, header)
       0 => fail Mistake { message: "{file}: there's no column called '{column}'" }
       1 => {}
       else => fail Mistake { message: "{file}: more than one column is called '{column}'" }
@@ -130,7 +132,7 @@ fn check_line_endings(file: Str, header: Str) {
 }
 
 // A slip in an optional column's heading would make it an extra column, which nobody reads.
-fn check_is_left_out(file: Str, column: Str, header: [Text]) {
+fn check_no_heading_has(file: Str, column: Str, header: [Text]) {
   near = header.filter(heading => names.comparable(heading).contains(column))
   if near.is_empty() { return }
   listed = near.map(heading => "'{heading.trim()}'").join(" and ")
