@@ -31,6 +31,10 @@ None.
 14. A row whose year is unknown is a mistake if none of its observances applies. Apart from that, an
     office with no `until` dates gets the same output as it did before those were added.
 15. A card never drops a keeping that's booked in part within its year without saying so.
+16. An office gets the same output as it did before these five were looked for, if it has none of
+    them: a control character between the words of a row's observance, a heading that's nearly a
+    column's, a cell of several lines that opens with a ditto mark, a keeping that's booked in part,
+    and a control character in a header. Rules 12 and 14 don't hold for an office that has one.
 
 ## Other rules
 

@@ -19,6 +19,9 @@ Build it with `stet build`, which writes `tmp/main`. Then try it on the sample o
 `questions.txt` if the office has something to decide. The year is a civil one unless you name a
 calendar. The other commands print to the terminal.
 
+`write` replaces the whole folder, and doesn't keep the permissions of what it replaces. If you've
+made the pages private, or let a group change the folder, do that again after each run.
+
 `write` and `card` refuse a year, civil or a calendar's, unless all its days are in the civil years
 1500 to 2199. That catches 1396 without `--calendar`, and 2026 with it. `list`, `to-roj` and
 `to-civil` take any day in the civil years 0 to 9999.
