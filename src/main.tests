@@ -292,6 +292,33 @@ test "a forgotten year ends on its until too" with scenarios {
   })
 }
 
+test "odd headings, an extra paid until and harmless line breaks are all read rightly"
+    with scenarios {
+  with_office(() => {
+    write_file("office/families.csv", families_csv.replace(",name", ",\u{200e}name"))
+    write_file(
+      "office/departed.csv",
+      """
+        family,name,date,time,roj,mah,year,observances,until\u{a0},paid until,notes
+        F1,Rustom,2025-12-30,10:00,,,,"Varsi;
+        Siroza",,2026-01-01,"Son Jal,
+        Colaba"
+        F1,Shirin,2025-12-30,10:00,,,,Varsi; Siroza,2026-06-30,,
+        """,
+    )
+    card = run_command("office card F1 --year 2026")
+    expect card.exit_code == 0 and card.stdout.ends_with("""
+      31 December 2026
+
+      Date             Day                       Observance       In memory of
+      Wed 28 Jan 2026  Roj Srosh, Mah Shehrevar  Siroza (day 30)  Rustom
+      Wed 28 Jan 2026  Roj Srosh, Mah Shehrevar  Siroza (day 30)  Shirin
+      Wed 30 Dec 2026  Roj Rashne, Mah Amardad   Varsi (year 1)   Rustom
+
+      """)
+  })
+}
+
 test "a card says that it leaves out a Muktad that's booked in part" with scenarios {
   with_office(() => {
     write_ending_rows("F1,R,2020-01-01,10:00,,,,Muktad,2026-08-13")
