@@ -133,7 +133,7 @@ cell of several lines, even in a header, is refused if its opening quote is foll
 spaces, by a comma or the line's end. It's also refused if it has so many commas that it looks like
 several rows. If a real note is refused, put it on one line. Other notes of several lines are
 accepted, so **a stray quote with text after it, as in `"same`, can still hide a row** if a later
-line has a quote that closes it and one of the two rows has another slip.
+line has a quote that closes it and one of the two rows is odd in some other way too.
 
 ## What's proved and what's tested
 
@@ -167,10 +167,10 @@ The proved rules, with any gaps of their own:
   and mah that its row gives. The person gets only observances that have no end, each time that they
   come round. The row is refused unless one is found to apply. Finding which apply is only tested,
   and so is refusing one that the row names but that doesn't apply.
-- **The `until` date.** After it, the person is on no card or list, and in no list's warnings. It
-  takes away just the later prayers, and the whole of any keeping that would run past it. A date
-  there is refused just if it's before 1500 or before every possible day of the death. Finding the
-  column is only tested, and so is refusing a heading that's nearly `until`.
+- **The `until` date.** After it, the person has no prayer on a card or list, and is in no list's
+  warnings. It takes away just the later prayers, and the whole of any keeping that would run past
+  it. A date there is refused just if it's before 1500 or before every possible day of the death.
+  Finding the column is only tested, and so is refusing a heading that's nearly `until`.
 - **Deaths before 1500.** A row that's dated before 1500 is always refused, and that limit refuses
   no good row with a later date. The earliest prayer day is that of 31 December 1499, which includes
   the first hours of 1500.
