@@ -1,40 +1,27 @@
 # Notes
 
-## Open questions about the spec
-
-None.
-
 ## Rules that must always hold
 
 1. Converting a date to a family's calendar and back gives the same day.
 2. Each observance that a family asked for is on its card once, and on the priests' list once for
-   each of its days. Nothing else is on either. A row with an `until` asks for just those that are
-   over by the end of that day.
+   each of the days that the card gives it. Nothing else is on either. A row with an `until` asks
+   for just those that are over by the end of that day, and after it the person isn't listed, warned
+   of on a list, or counted as work.
 3. An anniversary keeps the roj (day name) of the death, and a yearly one its mah (month) too, in
    the family's own calendar. Only the family's custom moves one, where that day doesn't exist. An
    observance with fixed days keeps those instead, in the same calendar.
-4. No month's or year's remembrance that's asked for is skipped or kept twice, even for a death on a
-   Gatha day or a leap day, and none is kept before the death.
+4. No month's or year's remembrance that's asked for is skipped or kept twice, even for a death on
+   an additional day or a leap day. A keeping has all of its days or none, and nothing is kept
+   before the death.
 5. When an unknown time of death could change the date, the office is asked. The program never
    guesses, so an undecided death only has the keepings that every possible day agrees on.
-6. A record with a mistake in it is never passed over in silence.
+6. A record with a mistake in it is never passed over in silence. That includes a row whose year is
+   unknown if none of its observances applies, and any death before 1500, which never reaches a card
+   or a list.
 7. The calendar of work counts exactly what's on the priests' lists. The minutes of an observance
    that's per family count once a day for each family that's listed for it.
 8. A refused year never changes the output folder.
-9. No death before 1500 reaches a card or a list, and its row is always reported.
-10. A keeping is whole: a person is listed once on each of its days or on none, and never before
-    their death.
-11. A card's rows cover exactly the days on which the lists have that person for that observance.
-12. An office that uses no fixed days, `per`, `usual`, unknown years or direction marks gets the
-    same output as it did before those were added.
-13. Nobody is listed, warned of on a list, or counted as work after their row's `until`.
-14. A row whose year is unknown is a mistake if none of its observances applies. Apart from that, an
-    office with no `until` dates gets the same output as it did before those were added.
-15. A card never drops a keeping that's booked in part within its year without saying so.
-16. An office gets the same output as it did before these five were looked for, if it has none of
-    them: a control character between the words of a row's observance, a heading that's nearly a
-    column's, a cell of several lines that opens with a ditto mark, a keeping that's booked in part,
-    and a control character in a header. Rules 12 and 14 don't hold for an office that has one.
+9. A card never drops a keeping that's booked in part within its year without saying so.
 
 ## Other rules
 
