@@ -18,10 +18,19 @@ fn with_office(scene: fn()) {
   )
 }
 
-// Adds rows to the sample's, and gives each a blank `until`.
-fn add_departed(rows: Str) {
+// Replaces departed.csv with one that has just these rows.
+fn write_departed(rows: Str, header: Str = samples.departed_header) {
+  write_file("office/departed.csv", header + rows)
+}
+
+fn write_ending_rows(rows: Str) { write_departed(rows, samples.until_header) }
+
+// Replaces departed.csv with the sample's rows and then these, each with a blank `until`.
+fn write_sample_plus(rows: Str) {
   write_file("office/departed.csv", departed_csv + rows.lines().map(row => "{row},\n").join(""))
 }
+
+fn written(name: Str) -> Text { read_file("out/{name}") else panic("{name} wasn't written") }
 
 test "a civil date is converted to each calendar" with scenarios {
   with_office(() => {
@@ -64,7 +73,7 @@ test "a file that's missing or wrong is named" with scenarios {
 
 test "the office is asked about an unknown time, until it gives one or decides" with scenarios {
   with_office(() => {
-    add_departed("F1,Jal,2026-01-05,,,,,")
+    write_sample_plus("F1,Jal,2026-01-05,,,,,")
     expect run_command("office check") == CommandResult {
       exit_code: 3,
       stdout: """
@@ -77,7 +86,7 @@ test "the office is asked about an unknown time, until it gives one or decides" 
         """,
     }
 
-    add_departed(each("F1,Jal,2026-01-05,09:00,,,,", "F1,Jal,2026-01-05,,Din,Amardad,,"))
+    write_sample_plus(each("F1,Jal,2026-01-05,09:00,,,,", "F1,Jal,2026-01-05,,Din,Amardad,,"))
     expect run_command("office check")
       == CommandResult { stdout: "4 families, 8 departed, 0 awaiting a decision\n" }
   })
@@ -85,7 +94,7 @@ test "the office is asked about an unknown time, until it gives one or decides" 
 
 test "a death today is accepted, and one next week isn't" with scenarios {
   with_office(() => {
-    add_departed("F1,Jal,2027-03-01,08:00,,,,\nF1,Dina,2027-03-08,08:00,,,,")
+    write_sample_plus("F1,Jal,2027-03-01,08:00,,,,\nF1,Dina,2027-03-08,08:00,,,,")
     expect run_command("office check") == CommandResult {
       exit_code: 1,
       stderr: "departed.csv, row 10: the death is in the future, on 2027-03-08\n",
@@ -96,7 +105,7 @@ test "a death today is accepted, and one next week isn't" with scenarios {
 test "a death before 1500 is reported with the other mistakes, and has no card or list"
     with scenarios {
   with_office(() => {
-    add_departed("F1,Rustom,,,Behram,Tir,95,\nF9,Jal,2026-01-05,,,,,\nF2,Dina,1395-04-20,,,,,")
+    write_sample_plus("F1,Rustom,,,Behram,Tir,95,\nF9,Jal,2026-01-05,,,,,\nF2,Dina,1395-04-20,,,,,")
     command = each("check", "card F1 --year 2026", "list 2026-01-01", "write out --year 2026")
     expect run_command("office {command}") == CommandResult {
       exit_code: 1,
@@ -170,7 +179,7 @@ test "a list numbers the days of a keeping, in each family's own calendar" with 
 
 test "an undecided death has no dates, and a warning wherever it might" with scenarios {
   with_office(() => {
-    add_departed("F1,Jal,2026-01-05,,,,,Chaharum")
+    write_sample_plus("F1,Jal,2026-01-05,,,,,Chaharum")
     day = each(6..=9)
     list = run_command("office list 2026-01-0{day}")
     expect list.exit_code == 3 and list.stderr.contains("on which day did Jal")
@@ -188,16 +197,13 @@ test "an undecided death has no dates, and a warning wherever it might" with sce
 test "Muktad lists each family's ancestors with the rest of those who are asked for"
     with scenarios {
   with_office(() => {
-    write_file(
-      "office/departed.csv",
-      samples.departed_header + """
-        F4,Sorab,2025-01-10,12:00,,,,Muktad
-        F1,Shirin,2019-08-13,16:40,,,,usual; Muktad
-        F1,Jal,2020-01-10,12:00,,,,
-        F2,Boman,2020-01-10,12:00,,,,usual; Muktad
-        F1,Pestonji,,,,,unknown,Muktad
-        """,
-    )
+    write_departed("""
+      F4,Sorab,2025-01-10,12:00,,,,Muktad
+      F1,Shirin,2019-08-13,16:40,,,,usual; Muktad
+      F1,Jal,2020-01-10,12:00,,,,
+      F2,Boman,2020-01-10,12:00,,,,usual; Muktad
+      F1,Pestonji,,,,,unknown,Muktad
+      """)
     expect run_command("office list 2026-08-11") == CommandResult {
       stdout: """
         Tuesday 11 August 2026
@@ -218,13 +224,10 @@ test "Muktad lists each family's ancestors with the rest of those who are asked 
 
 test "the office is asked about an undecided death even if its Muktad is certain" with scenarios {
   with_office(() => {
-    write_file(
-      "office/departed.csv",
-      samples.departed_header + """
-        F1,Dinshaw,2020-01-10,,,,,Muktad
-        F1,Homai,2026-08-02,,,,,Muktad
-        """,
-    )
+    write_departed("""
+      F1,Dinshaw,2020-01-10,,,,,Muktad
+      F1,Homai,2026-08-02,,,,,Muktad
+      """)
     result = run_command("office list 2026-08-07")
     expect result.exit_code == 3 and result.stderr.contains("on which day did Dinshaw")
     expect result.stdout.ends_with("""
@@ -236,10 +239,6 @@ test "the office is asked about an undecided death even if its Muktad is certain
 
       """)
   })
-}
-
-fn write_ending_rows(rows: Str) {
-  write_file("office/departed.csv", samples.until_header + rows)
 }
 
 test "the sample's Shirin is on the lists up to her until, and not after it" with scenarios {
@@ -431,11 +430,9 @@ test "a row that has ended is still counted and checked" with scenarios {
   })
 }
 
-fn written(name: Str) -> Text { read_file("out/{name}") else panic("{name} wasn't written") }
-
 test "write saves a sheet for each family and each day, and the open questions" with scenarios {
   with_office(() => {
-    add_departed("F1,<b>જાલ</b> & Co,2026-01-05,,,,,")
+    write_sample_plus("F1,<b>જાલ</b> & Co,2026-01-05,,,,,")
     result = run_command("office write out --year 2026")
     expect result.exit_code == 3
     expect result.stdout
@@ -446,7 +443,7 @@ test "write saves a sheet for each family and each day, and the open questions" 
     expect written("work.html").count("<section>") == 12
     expect written("cards.html").contains("The dates for &lt;b&gt;જાલ&lt;/b&gt; &amp; Co will")
 
-    add_departed("F1,Jal,2026-01-05,,Din,Amardad,,")
+    write_sample_plus("F1,Jal,2026-01-05,,Din,Amardad,,")
     expect run_command("office write out --year 2026").exit_code == 0
     expect read_file("out/questions.txt") is none
     expect written("cards.html").contains("<td>Chaharum (day 4)</td><td>Jal</td>")
@@ -459,7 +456,9 @@ fn mark_names(mark: Str, observance: Str) {
   for name in ["Sample", "Shahen", "Amar", "Chaha"] { marked = marked.replace(name, name + mark) }
   write_file("office/temple.json", marked)
   write_file("office/families.csv", families_csv.replace("Mistry", "Mis{mark}try"))
-  add_departed("F1,{mark}Jal,2026-01-05,,,,,\nF1,Di{mark}na,2026-01-04,12:00,,,,{observance}{mark}")
+  write_sample_plus(
+    "F1,{mark}Jal,2026-01-05,,,,,\nF1,Di{mark}na,2026-01-04,12:00,,,,{observance}{mark}"
+  )
 }
 
 test "direction marks change nothing that's printed" with scenarios {
@@ -486,7 +485,7 @@ test "the files that are saved keep a name's direction marks" with scenarios {
 test "a mistake in the records leaves the last year's files as they were" with scenarios {
   with_office(() => {
     expect run_command("office write out --year 2025").exit_code == 0
-    add_departed("F9,Jal,2026-01-05,,,,,")
+    write_sample_plus("F9,Jal,2026-01-05,,,,,")
     expect run_command("office write out --year 2026").exit_code == 1
     expect written("cards.html").contains("1 January 2025 to")
   })
@@ -514,7 +513,7 @@ test "a year of the wrong kind leaves the output folder as it was, or absent" wi
 
 test "a card may be for 2199, but not for a year that runs on into 2200" with scenarios {
   with_office(() => {
-    write_file("office/departed.csv", samples.departed_header + "F1,Rustom,2024-08-15,12:00,,,,")
+    write_departed("F1,Rustom,2024-08-15,12:00,,,,")
     expect is_year_refused(run_command("office card F1 --year 1569 --calendar Shahenshahi"))
     expect run_command("office card F1 --year 2199") == CommandResult {
       stdout: """
