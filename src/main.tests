@@ -32,6 +32,8 @@ fn write_sample_plus(rows: Str) {
 
 fn written(name: Str) -> Text { read_file("out/{name}") else panic("{name} wasn't written") }
 
+// Converting dates.
+
 test "a civil date is converted to each calendar" with scenarios {
   with_office(() => {
     expect run_command("office to-roj 2026-08-14") == CommandResult {
@@ -57,6 +59,21 @@ test "a calendar's date is converted to a civil date, if it has one" with scenar
     expect run_command("{leap_day} 20019").stderr.contains("outside the civil years")
   })
 }
+
+test "a list and the conversions still reach from the year 0 to 9999" with scenarios {
+  with_office(() => {
+    date = each("0000-01-01", "1499-12-31", "2200-01-01", "9999-12-31")
+    expect run_command("office list {date}").exit_code == 0
+    expect run_command("office to-roj {date}").exit_code == 0
+
+    year = each(95, 2026)
+    expect run_command(
+      "office to-civil --calendar Kadmi --year {year} --mah Tir --roj Ram"
+    ).exit_code == 0
+  })
+}
+
+// Checking the records.
 
 test "a file that's missing or wrong is named" with scenarios {
   with_office(() => {
@@ -121,6 +138,62 @@ test "a death before 1500 is reported with the other mistakes, and has no card o
   })
 }
 
+test "a row that has ended is still counted and checked" with scenarios {
+  with_office(() => {
+    write_ending_rows("""
+      F1,Rustom,2025-12-30,04:15,,,,,2025-12-29
+      F1,Sorab,1950-05-10,12:00,,,,,1980-01-01
+      F1,Sorab,,,,,unknown,Muktad,
+      """)
+    expect run_command("office check")
+      == CommandResult { stdout: "4 families, 3 departed, 0 awaiting a decision\n" }
+
+    write_ending_rows("""
+      F1,Rustom,2025-12-30,12:00,,,,,2025-12-29
+      F1,Sorab,1950-05-10,12:00,,,,Bhaj,1980-01-01
+      F1,Pestonji,,,,,unknown,,
+      """)
+    expect run_command("office check") == CommandResult {
+      exit_code: 1,
+      stderr: """
+        departed.csv, row 2: until: 2025-12-29 is before the day of the death
+        departed.csv, row 3: there's no observance called 'Bhaj'
+        departed.csv, row 4: there's nothing to keep, since none of the usual observances applies to a death whose date is unknown
+
+        """,
+    }
+  })
+}
+
+test "odd headings, an extra paid until and harmless line breaks are all read rightly"
+    with scenarios {
+  with_office(() => {
+    write_file("office/families.csv", families_csv.replace(",name", ",\u{200e}name"))
+    write_file(
+      "office/departed.csv",
+      """
+        family,name,date,time,roj,mah,year,observances,until\u{a0},paid until,notes
+        F1,Rustom,2025-12-30,10:00,,,,"Varsi;
+        Siroza",,2026-01-01,"Son Jal,
+        Colaba"
+        F1,Shirin,2025-12-30,10:00,,,,Varsi; Siroza,2026-06-30,,
+        """,
+    )
+    card = run_command("office card F1 --year 2026")
+    expect card.exit_code == 0 and card.stdout.ends_with("""
+      31 December 2026
+
+      Date             Day                       Observance       In memory of
+      Wed 28 Jan 2026  Roj Srosh, Mah Shehrevar  Siroza (day 30)  Rustom
+      Wed 28 Jan 2026  Roj Srosh, Mah Shehrevar  Siroza (day 30)  Shirin
+      Wed 30 Dec 2026  Roj Rashne, Mah Amardad   Varsi (year 1)   Rustom
+
+      """)
+  })
+}
+
+// Cards.
+
 test "a card covers a civil year, or one of a calendar's years" with scenarios {
   with_office(() => {
     expect run_command("office card f4 --year 2026") == CommandResult {
@@ -145,106 +218,6 @@ test "a card covers a civil year, or one of a calendar's years" with scenarios {
       == CommandResult { exit_code: 1, stderr: "there's no family called 'F9'\n" }
     expect run_command("office card F1 --year 10000").exit_code == 1
     expect run_command("office card F1 --year 20019 --calendar Kadmi").exit_code == 1
-  })
-}
-
-test "a day's list names the day in each calendar, and everyone who's due" with scenarios {
-  with_office(() => {
-    expect run_command("office list 2026-01-01") == CommandResult {
-      stdout: """
-        Thursday 1 January 2026
-        Shahenshahi: Roj Behram, Mah Amardad, 1395
-        Kadmi: Roj Behram, Mah Shehrevar, 1395
-        Fasli: Roj Srosh, Mah Dae, 1395
-
-        Observance        Name                   Family       Calendar
-        Chaharum (day 4)  Behdin Rustom Dinshaw  Mistry (F1)  Shahenshahi
-
-        """,
-    }
-  })
-}
-
-test "a list numbers the days of a keeping, in each family's own calendar" with scenarios {
-  with_office(() => {
-    expect run_command("office list 2026-08-07").stdout.ends_with(
-      "Calendar\nMuktad (year 55, day 3)  Ervad Dinshaw Ervad Pestonji  Mistry (F1)  Shahenshahi\n"
-    )
-    expect run_command("office list 2026-07-15").stdout
-      .ends_with("Calendar\nMuktad (year 2, day 10)  Behdin Gover Khodamurad  Irani (F2)  Kadmi\n")
-    expect run_command("office list 2026-09-02").stdout
-      .contains("Farvardegan (year 55)         Ervad")
-  })
-}
-
-test "an undecided death has no dates, and a warning wherever it might" with scenarios {
-  with_office(() => {
-    write_sample_plus("F1,Jal,2026-01-05,,,,,Chaharum")
-    day = each(6..=9)
-    list = run_command("office list 2026-01-0{day}")
-    expect list.exit_code == 3 and list.stderr.contains("on which day did Jal")
-    is_possible = day == 7 or day == 8
-    expect list.stdout.contains("so ask the office: Jal, of Mistry (F1)") == is_possible
-    expect list.stdout.count("Jal") == Int(is_possible)
-
-    card = run_command("office card F1 --year 2026")
-    expect card.exit_code == 3 and card.stdout.count("Jal") == 1
-    expect card.stdout.contains("The dates for Jal will follow")
-    expect run_command("office card F2 --year 2026").exit_code == 0
-  })
-}
-
-test "Muktad lists each family's ancestors with the rest of those who are asked for"
-    with scenarios {
-  with_office(() => {
-    write_departed("""
-      F4,Sorab,2025-01-10,12:00,,,,Muktad
-      F1,Shirin,2019-08-13,16:40,,,,usual; Muktad
-      F1,Jal,2020-01-10,12:00,,,,
-      F2,Boman,2020-01-10,12:00,,,,usual; Muktad
-      F1,Pestonji,,,,,unknown,Muktad
-      """)
-    expect run_command("office list 2026-08-11") == CommandResult {
-      stdout: """
-        Tuesday 11 August 2026
-        Shahenshahi: Ushtavad Gatha, 1395
-        Kadmi: Roj Asman, Mah Fravardin, 1396
-        Fasli: Roj Din, Mah Amardad, 1396
-
-        Observance                  Name      Family       Calendar
-        Baj (year 7)                Shirin    Mistry (F1)  Shahenshahi
-        Muktad (year 7, day 7)      Shirin    Mistry (F1)  Shahenshahi
-        Muktad (every year, day 7)  Pestonji  Mistry (F1)  Shahenshahi
-        Muktad (year 2, day 7)      Sorab     Patel (F4)   Shahenshahi
-
-        """,
-    }
-  })
-}
-
-test "the office is asked about an undecided death even if its Muktad is certain" with scenarios {
-  with_office(() => {
-    write_departed("""
-      F1,Dinshaw,2020-01-10,,,,,Muktad
-      F1,Homai,2026-08-02,,,,,Muktad
-      """)
-    result = run_command("office list 2026-08-07")
-    expect result.exit_code == 3 and result.stderr.contains("on which day did Dinshaw")
-    expect result.stdout.ends_with("""
-      1396
-      May be due today, so ask the office: Homai, of Mistry (F1)
-
-      Observance              Name     Family       Calendar
-      Muktad (year 7, day 3)  Dinshaw  Mistry (F1)  Shahenshahi
-
-      """)
-  })
-}
-
-test "the sample's Shirin is on the lists up to her until, and not after it" with scenarios {
-  with_office(() => {
-    expect run_command("office list 2026-09-02").stdout.contains("Shirin")
-    expect not run_command("office list 2026-10-02").stdout.contains("Shirin")
   })
 }
 
@@ -286,33 +259,6 @@ test "a forgotten year ends on its until too" with scenarios {
       Thu 08 Jan 2026                     Roj Asman, Mah Amardad                           Baj (year 6)                    Jal
       {muktad}  Muktad (every year, days 1-10)  Dinshaw
       {muktad}  Muktad (year 7, days 1-10)      Jal
-
-      """)
-  })
-}
-
-test "odd headings, an extra paid until and harmless line breaks are all read rightly"
-    with scenarios {
-  with_office(() => {
-    write_file("office/families.csv", families_csv.replace(",name", ",\u{200e}name"))
-    write_file(
-      "office/departed.csv",
-      """
-        family,name,date,time,roj,mah,year,observances,until\u{a0},paid until,notes
-        F1,Rustom,2025-12-30,10:00,,,,"Varsi;
-        Siroza",,2026-01-01,"Son Jal,
-        Colaba"
-        F1,Shirin,2025-12-30,10:00,,,,Varsi; Siroza,2026-06-30,,
-        """,
-    )
-    card = run_command("office card F1 --year 2026")
-    expect card.exit_code == 0 and card.stdout.ends_with("""
-      31 December 2026
-
-      Date             Day                       Observance       In memory of
-      Wed 28 Jan 2026  Roj Srosh, Mah Shehrevar  Siroza (day 30)  Rustom
-      Wed 28 Jan 2026  Roj Srosh, Mah Shehrevar  Siroza (day 30)  Shirin
-      Wed 30 Dec 2026  Roj Rashne, Mah Amardad   Varsi (year 1)   Rustom
 
       """)
   })
@@ -368,6 +314,72 @@ test "a card names each keeping that's left out, after its undecided deaths" wit
   })
 }
 
+// Lists.
+
+test "a day's list names the day in each calendar, and everyone who's due" with scenarios {
+  with_office(() => {
+    expect run_command("office list 2026-01-01") == CommandResult {
+      stdout: """
+        Thursday 1 January 2026
+        Shahenshahi: Roj Behram, Mah Amardad, 1395
+        Kadmi: Roj Behram, Mah Shehrevar, 1395
+        Fasli: Roj Srosh, Mah Dae, 1395
+
+        Observance        Name                   Family       Calendar
+        Chaharum (day 4)  Behdin Rustom Dinshaw  Mistry (F1)  Shahenshahi
+
+        """,
+    }
+  })
+}
+
+test "a list numbers the days of a keeping, in each family's own calendar" with scenarios {
+  with_office(() => {
+    expect run_command("office list 2026-08-07").stdout.ends_with(
+      "Calendar\nMuktad (year 55, day 3)  Ervad Dinshaw Ervad Pestonji  Mistry (F1)  Shahenshahi\n"
+    )
+    expect run_command("office list 2026-07-15").stdout
+      .ends_with("Calendar\nMuktad (year 2, day 10)  Behdin Gover Khodamurad  Irani (F2)  Kadmi\n")
+    expect run_command("office list 2026-09-02").stdout
+      .contains("Farvardegan (year 55)         Ervad")
+  })
+}
+
+test "Muktad lists each family's ancestors with the rest of those who are asked for"
+    with scenarios {
+  with_office(() => {
+    write_departed("""
+      F4,Sorab,2025-01-10,12:00,,,,Muktad
+      F1,Shirin,2019-08-13,16:40,,,,usual; Muktad
+      F1,Jal,2020-01-10,12:00,,,,
+      F2,Boman,2020-01-10,12:00,,,,usual; Muktad
+      F1,Pestonji,,,,,unknown,Muktad
+      """)
+    expect run_command("office list 2026-08-11") == CommandResult {
+      stdout: """
+        Tuesday 11 August 2026
+        Shahenshahi: Ushtavad Gatha, 1395
+        Kadmi: Roj Asman, Mah Fravardin, 1396
+        Fasli: Roj Din, Mah Amardad, 1396
+
+        Observance                  Name      Family       Calendar
+        Baj (year 7)                Shirin    Mistry (F1)  Shahenshahi
+        Muktad (year 7, day 7)      Shirin    Mistry (F1)  Shahenshahi
+        Muktad (every year, day 7)  Pestonji  Mistry (F1)  Shahenshahi
+        Muktad (year 2, day 7)      Sorab     Patel (F4)   Shahenshahi
+
+        """,
+    }
+  })
+}
+
+test "the sample's Shirin is on the lists up to her until, and not after it" with scenarios {
+  with_office(() => {
+    expect run_command("office list 2026-09-02").stdout.contains("Shirin")
+    expect not run_command("office list 2026-10-02").stdout.contains("Shirin")
+  })
+}
+
 test "the same person goes on in another family" with scenarios {
   with_office(() => {
     write_ending_rows("""
@@ -377,6 +389,44 @@ test "the same person goes on in another family" with scenarios {
     list = run_command("office list 2026-08-11")
     expect list.exit_code == 0
     expect list.stdout.ends_with("Calendar\nBaj (year 7)  Shirin  Patel (F4)  Shahenshahi\n")
+  })
+}
+
+// Undecided deaths on cards and lists.
+
+test "an undecided death has no dates, and a warning wherever it might" with scenarios {
+  with_office(() => {
+    write_sample_plus("F1,Jal,2026-01-05,,,,,Chaharum")
+    day = each(6..=9)
+    list = run_command("office list 2026-01-0{day}")
+    expect list.exit_code == 3 and list.stderr.contains("on which day did Jal")
+    is_possible = day == 7 or day == 8
+    expect list.stdout.contains("so ask the office: Jal, of Mistry (F1)") == is_possible
+    expect list.stdout.count("Jal") == Int(is_possible)
+
+    card = run_command("office card F1 --year 2026")
+    expect card.exit_code == 3 and card.stdout.count("Jal") == 1
+    expect card.stdout.contains("The dates for Jal will follow")
+    expect run_command("office card F2 --year 2026").exit_code == 0
+  })
+}
+
+test "the office is asked about an undecided death even if its Muktad is certain" with scenarios {
+  with_office(() => {
+    write_departed("""
+      F1,Dinshaw,2020-01-10,,,,,Muktad
+      F1,Homai,2026-08-02,,,,,Muktad
+      """)
+    result = run_command("office list 2026-08-07")
+    expect result.exit_code == 3 and result.stderr.contains("on which day did Dinshaw")
+    expect result.stdout.ends_with("""
+      1396
+      May be due today, so ask the office: Homai, of Mistry (F1)
+
+      Observance              Name     Family       Calendar
+      Muktad (year 7, day 3)  Dinshaw  Mistry (F1)  Shahenshahi
+
+      """)
   })
 }
 
@@ -403,93 +453,7 @@ test "an undecided death that has ended is on no list, but is still asked about"
   })
 }
 
-test "a row that has ended is still counted and checked" with scenarios {
-  with_office(() => {
-    write_ending_rows("""
-      F1,Rustom,2025-12-30,04:15,,,,,2025-12-29
-      F1,Sorab,1950-05-10,12:00,,,,,1980-01-01
-      F1,Sorab,,,,,unknown,Muktad,
-      """)
-    expect run_command("office check")
-      == CommandResult { stdout: "4 families, 3 departed, 0 awaiting a decision\n" }
-
-    write_ending_rows("""
-      F1,Rustom,2025-12-30,12:00,,,,,2025-12-29
-      F1,Sorab,1950-05-10,12:00,,,,Bhaj,1980-01-01
-      F1,Pestonji,,,,,unknown,,
-      """)
-    expect run_command("office check") == CommandResult {
-      exit_code: 1,
-      stderr: """
-        departed.csv, row 2: until: 2025-12-29 is before the day of the death
-        departed.csv, row 3: there's no observance called 'Bhaj'
-        departed.csv, row 4: there's nothing to keep, since none of the usual observances applies to a death whose date is unknown
-
-        """,
-    }
-  })
-}
-
-test "write saves a sheet for each family and each day, and the open questions" with scenarios {
-  with_office(() => {
-    write_sample_plus("F1,<b>જાલ</b> & Co,2026-01-05,,,,,")
-    result = run_command("office write out --year 2026")
-    expect result.exit_code == 3
-    expect result.stdout
-      == "Wrote 4 cards, the lists and the work for 1 January 2026 to 31 December 2026.\n"
-    expect written("questions.txt") == result.stderr
-    expect written("cards.html").count("<section>") == 4
-    expect written("lists.html").count("<section>") == 365
-    expect written("work.html").count("<section>") == 12
-    expect written("cards.html").contains("The dates for &lt;b&gt;જાલ&lt;/b&gt; &amp; Co will")
-
-    write_sample_plus("F1,Jal,2026-01-05,,Din,Amardad,,")
-    expect run_command("office write out --year 2026").exit_code == 0
-    expect read_file("out/questions.txt") is none
-    expect written("cards.html").contains("<td>Chaharum (day 4)</td><td>Jal</td>")
-  })
-}
-
-// Writes an office that has `mark` in each kind of name.
-fn mark_names(mark: Str, observance: Str) {
-  var marked: Text = temple_json
-  for name in ["Sample", "Shahen", "Amar", "Chaha"] { marked = marked.replace(name, name + mark) }
-  write_file("office/temple.json", marked)
-  write_file("office/families.csv", families_csv.replace("Mistry", "Mis{mark}try"))
-  write_sample_plus(
-    "F1,{mark}Jal,2026-01-05,,,,,\nF1,Di{mark}na,2026-01-04,12:00,,,,{observance}{mark}"
-  )
-}
-
-test "direction marks change nothing that's printed" with scenarios {
-  with_office(() => {
-    command = each("check", "card F1 --year 2026", "list 2026-01-07", "to-roj 2026-01-07")
-    observance = each("Chaharum", "Charum")
-    mark_names("", observance)
-    plain = run_command("office {command}")
-    mark_names("\u{202b}\u{200f}\u{2069}", observance)
-    expect run_command("office {command}") == plain
-  })
-}
-
-test "the files that are saved keep a name's direction marks" with scenarios {
-  with_office(() => {
-    mark_names("\u{202b}", "Chaharum")
-    result = run_command("office write out --year 2026")
-    expect result.stderr.contains("did Jal, of Mistry")
-    expect written("questions.txt").contains("did \u{202b}Jal, of Mis\u{202b}try")
-    expect written("lists.html").contains("<td>Di\u{202b}na</td>")
-  })
-}
-
-test "a mistake in the records leaves the last year's files as they were" with scenarios {
-  with_office(() => {
-    expect run_command("office write out --year 2025").exit_code == 0
-    write_sample_plus("F9,Jal,2026-01-05,,,,,")
-    expect run_command("office write out --year 2026").exit_code == 1
-    expect written("cards.html").contains("1 January 2025 to")
-  })
-}
+// The years that are refused.
 
 // Says whether the command only said which years it takes.
 fn is_year_refused(result: CommandResult) -> Bool {
@@ -537,16 +501,34 @@ test "a year with a digit too many, or a minus sign, is refused in the same word
   })
 }
 
-test "a list and the conversions still reach from the year 0 to 9999" with scenarios {
-  with_office(() => {
-    date = each("0000-01-01", "1499-12-31", "2200-01-01", "9999-12-31")
-    expect run_command("office list {date}").exit_code == 0
-    expect run_command("office to-roj {date}").exit_code == 0
+// Writing the output folder.
 
-    year = each(95, 2026)
-    expect run_command(
-      "office to-civil --calendar Kadmi --year {year} --mah Tir --roj Ram"
-    ).exit_code == 0
+test "write saves a sheet for each family and each day, and the open questions" with scenarios {
+  with_office(() => {
+    write_sample_plus("F1,<b>જાલ</b> & Co,2026-01-05,,,,,")
+    result = run_command("office write out --year 2026")
+    expect result.exit_code == 3
+    expect result.stdout
+      == "Wrote 4 cards, the lists and the work for 1 January 2026 to 31 December 2026.\n"
+    expect written("questions.txt") == result.stderr
+    expect written("cards.html").count("<section>") == 4
+    expect written("lists.html").count("<section>") == 365
+    expect written("work.html").count("<section>") == 12
+    expect written("cards.html").contains("The dates for &lt;b&gt;જાલ&lt;/b&gt; &amp; Co will")
+
+    write_sample_plus("F1,Jal,2026-01-05,,Din,Amardad,,")
+    expect run_command("office write out --year 2026").exit_code == 0
+    expect read_file("out/questions.txt") is none
+    expect written("cards.html").contains("<td>Chaharum (day 4)</td><td>Jal</td>")
+  })
+}
+
+test "a mistake in the records leaves the last year's files as they were" with scenarios {
+  with_office(() => {
+    expect run_command("office write out --year 2025").exit_code == 0
+    write_sample_plus("F9,Jal,2026-01-05,,,,,")
+    expect run_command("office write out --year 2026").exit_code == 1
+    expect written("cards.html").contains("1 January 2025 to")
   })
 }
 
@@ -606,5 +588,39 @@ test "two writes at once act as if one ran after the other" with scenarios {
   set_time_limit(120s)
   with_office(() => {
     check_concurrent("office write out --year 2025", "office write out --year 2026", busy: ["busy"])
+  })
+}
+
+// Direction marks in names.
+
+// Writes an office that has `mark` in each kind of name.
+fn mark_names(mark: Str, observance: Str) {
+  var marked: Text = temple_json
+  for name in ["Sample", "Shahen", "Amar", "Chaha"] { marked = marked.replace(name, name + mark) }
+  write_file("office/temple.json", marked)
+  write_file("office/families.csv", families_csv.replace("Mistry", "Mis{mark}try"))
+  write_sample_plus(
+    "F1,{mark}Jal,2026-01-05,,,,,\nF1,Di{mark}na,2026-01-04,12:00,,,,{observance}{mark}"
+  )
+}
+
+test "direction marks change nothing that's printed" with scenarios {
+  with_office(() => {
+    command = each("check", "card F1 --year 2026", "list 2026-01-07", "to-roj 2026-01-07")
+    observance = each("Chaharum", "Charum")
+    mark_names("", observance)
+    plain = run_command("office {command}")
+    mark_names("\u{202b}\u{200f}\u{2069}", observance)
+    expect run_command("office {command}") == plain
+  })
+}
+
+test "the files that are saved keep a name's direction marks" with scenarios {
+  with_office(() => {
+    mark_names("\u{202b}", "Chaharum")
+    result = run_command("office write out --year 2026")
+    expect result.stderr.contains("did Jal, of Mistry")
+    expect written("questions.txt").contains("did \u{202b}Jal, of Mis\u{202b}try")
+    expect written("lists.html").contains("<td>Di\u{202b}na</td>")
   })
 }
