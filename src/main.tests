@@ -18,6 +18,41 @@ fn with_office(scene: fn()) {
   )
 }
 
+// These follow the sample's calendars in a second temple, whose Long Muktad has no end.
+const small_temple_rules = """
+  "day_boundaries": [\{"name": "sunrise", "day_begins": \{"01-01": "06:43", "04-01": "06:34"}}],
+  "observances": [
+    \{"name": "Chaharum", "when": "day 4", "minutes": 90},
+    \{"name": "Masiso", "when": "month 1", "minutes": 90},
+    \{"name": "Chhamsi Siroza", "when": "eve of month 6", "minutes": 75},
+    \{"name": "Chhamsi", "when": "month 6", "minutes": 90},
+    \{"name": "Varsi", "when": "year 1", "minutes": 120},
+    \{"name": "Baj", "when": "years 2-", "minutes": 60},
+    \{"name": "Long Muktad", "when": "years 1-", "minutes": 20, "per": "family",
+     "fixed": \{"from": \{"mah": 12, "roj": 25}, "to": \{"mah": 1, "roj": 7}, "after_day": 4}}
+  ],
+  "customs": [
+    \{"name": "Full", "day_boundary": "sunrise",
+     "monthly_roj_for_additional_days": 19, "missing_leap_day": "day_before",
+     "observances": ["Chaharum", "Masiso", "Chhamsi Siroza", "Chhamsi", "Varsi", "Baj"]}
+  ]}
+  """
+
+// Puts that temple in office/ instead, with two families and one departed.
+fn with_small_office(scene: fn()) {
+  with_office(() => {
+    calendars =
+      temple_json.replace("Sample Agiary, Mumbai", "Agiary").cut_text(`"day_boundaries"`).0
+    write_file("office/temple.json", calendars + small_temple_rules)
+    write_file(
+      "office/families.csv",
+      "family,name,calendar,custom\nF1,Mistry,Shahenshahi,Full\nF2,Irani,Kadmi,Full\n",
+    )
+    write_ending_rows("F1,Rustom,2024-08-15,12:00,,,,,\n")
+    scene()
+  })
+}
+
 // Replaces departed.csv with one that has just these rows.
 fn write_departed(rows: Str, header: Str = samples.departed_header) {
   write_file("office/departed.csv", header + rows)
@@ -31,6 +66,12 @@ fn write_sample_plus(rows: Str) {
 }
 
 fn written(name: Str) -> Text { read_file("out/{name}") else panic("{name} wasn't written") }
+
+// Returns the names of the files in out/, in order.
+fn output_names() -> List<Text> {
+  paths = scenarios.main_host().edit_disk(disk => disk.files.keys())
+  paths.filter_map(path => path.cut_text("out/").1.map(name => copy name)).sorted()
+}
 
 // Converting dates.
 
@@ -57,6 +98,22 @@ test "a calendar's date is converted to a civil date, if it has one" with scenar
     expect run_command("{leap_day} 1396")
       == CommandResult { exit_code: 1, stderr: "Avardad-sal-Gah, 1396 isn't in a leap year\n" }
     expect run_command("{leap_day} 20019").stderr.contains("outside the civil years")
+  })
+}
+
+test "a leap day is converted both ways" with scenarios {
+  with_small_office(() => {
+    expect run_command("office to-roj 2028-03-20") == CommandResult {
+      stdout: """
+        Shahenshahi  Roj Adar, Mah Avan, 1397
+        Kadmi        Roj Adar, Mah Adar, 1397
+        Fasli        Avardad-sal-Gah, 1397
+
+        """,
+    }
+
+    expect run_command("office to-civil --calendar fasli --year 1397 --roj avardad-sal-gah")
+      == CommandResult { stdout: "2028-03-20\n" }
   })
 }
 
@@ -106,6 +163,33 @@ test "the office is asked about an unknown time, until it gives one or decides" 
     write_sample_plus(each("F1,Jal,2026-01-05,09:00,,,,", "F1,Jal,2026-01-05,,Din,Amardad,,"))
     expect run_command("office check")
       == CommandResult { stdout: "4 families, 8 departed, 0 awaiting a decision\n" }
+  })
+}
+
+test "check asks about just the undecided deaths, in the order of the families" with scenarios {
+  with_small_office(() => {
+    write_ending_rows("""
+      F2,Boman,2025-03-31,06:40-06:35,,,,,
+      F1,Dina,2025-08-15,,Hormazd,Fravardin,,,
+      F1,Jal,2025-08-15,unknown,,,,,
+      F1,Roda,2025-08-15,23:00-05:00,,,,,
+      """)
+    expect run_command("office check") == CommandResult {
+      exit_code: 3,
+      stdout: """
+        departed.csv, row 4: on which day did Jal, of Mistry (F1), die?
+          - Vahishtoisht Gatha, 1394
+          - Roj Hormazd, Mah Fravardin, 1395
+          Fill in the row's time, or else the roj and mah that the office decides on.
+        departed.csv, row 2: on which day did Boman, of Irani (F2), die?
+          - Roj Rashne, Mah Adar, 1394
+          - Roj Fravardin, Mah Adar, 1394
+          - Roj Behram, Mah Adar, 1394
+          Fill in the row's time, or else the roj and mah that the office decides on.
+        2 families, 4 departed, 2 awaiting a decision
+
+        """,
+    }
   })
 }
 
@@ -165,6 +249,24 @@ test "a row that has ended is still counted and checked" with scenarios {
   })
 }
 
+test "a repeat has its spreadsheet's row number, below a long note and a blank row" with scenarios {
+  with_small_office(() => {
+    write_file(
+      "office/departed.csv",
+      """
+        family,name,date,time,roj,mah,year,observances,until,notes
+        F1,Jal,2025-08-15,12:00,,,,,,"Son Sam,
+        Colaba"
+
+        F1,JAL,,,Hormazd,Fravardin,unknown,,,
+
+        """,
+    )
+    expect run_command("office check")
+      == CommandResult { exit_code: 1, stderr: "departed.csv, row 4: JAL is already in row 2\n" }
+  })
+}
+
 test "odd headings, an extra paid until and harmless line breaks are all read rightly"
     with scenarios {
   with_office(() => {
@@ -189,6 +291,49 @@ test "odd headings, an extra paid until and harmless line breaks are all read ri
       Wed 30 Dec 2026  Roj Rashne, Mah Amardad   Varsi (year 1)   Rustom
 
       """)
+  })
+}
+
+fn write_as_spreadsheet(path: Str, lines: Str) {
+  write_file(path, "\u{feff}{lines}\n".replace("\n", "\r\n"))
+}
+
+test "a spreadsheet's files are read, with their own order of columns and their long cells"
+    with scenarios {
+  with_small_office(() => {
+    write_as_spreadsheet(
+      "office/families.csv",
+      """
+        Family,Name,Calendar,Custom,Address
+        F1,Mistry,Shahenshahi,Full,"Flat 4, Floor 2, B Wing, Cusrow Baug,
+        Causeway, Colaba, Mumbai, 400001, India"
+        """,
+    )
+    write_as_spreadsheet(
+      "office/departed.csv",
+      """
+        Notes,Until,Observances,Year,Mah,Roj,Time,Date,Name,Family
+
+        ,,
+        "Son Jal,
+        Colaba",,usual; Long Muktad,1341.0,Tir,Behram,,,Dinshaw,f1
+        ,2026-08-18,Long Muktad,,,,12:00,2020-01-10,Jal,F1
+        """,
+    )
+    expect run_command("office card F1 --year 1396 --calendar Shahenshahi") == CommandResult {
+      stdout: """
+        Mistry (F1)
+        Agiary
+        Shahenshahi calendar, 15 August 2026 to 14 August 2027
+        Long Muktad for Jal is left out, since it runs past the last date booked, 18 August 2026.
+
+        Date                                Day                                                       Observance                         In memory of
+        Sat 15 Aug 2026 to Fri 21 Aug 2026  Roj Hormazd, Mah Fravardin to Roj Amardad, Mah Fravardin  Long Muktad (year 55, days 12-18)  Dinshaw
+        Wed 02 Dec 2026                     Roj Behram, Mah Tir                                       Baj (year 55)                      Dinshaw
+        Wed 04 Aug 2027 to Sat 14 Aug 2027  Roj Ashishvangh, Mah Aspandard to Vahishtoisht Gatha      Long Muktad (year 56, days 1-11)   Dinshaw
+
+        """,
+    }
   })
 }
 
@@ -218,6 +363,26 @@ test "a card covers a civil year, or one of a calendar's years" with scenarios {
       == CommandResult { exit_code: 1, stderr: "there's no family called 'F9'\n" }
     expect run_command("office card F1 --year 10000").exit_code == 1
     expect run_command("office card F1 --year 20019 --calendar Kadmi").exit_code == 1
+  })
+}
+
+test "a death on an additional day has its months on the custom's roj" with scenarios {
+  with_small_office(() => {
+    write_ending_rows("F2,Gover,2025-07-12,12:00,,,,,")
+    expect run_command("office card F2 --year 1395 --calendar Kadmi") == CommandResult {
+      stdout: """
+        Irani (F2)
+        Agiary
+        Kadmi calendar, 16 July 2025 to 15 July 2026
+
+        Date             Day                           Observance                       In memory of
+        Sun 03 Aug 2025  Roj Fravardin, Mah Fravardin  Masiso (month 1)                 Gover
+        Tue 30 Dec 2025  Roj Rashne, Mah Shehrevar     Chhamsi Siroza (eve of month 6)  Gover
+        Wed 31 Dec 2025  Roj Fravardin, Mah Shehrevar  Chhamsi (month 6)                Gover
+        Sun 12 Jul 2026  Ushtavad Gatha                Varsi (year 1)                   Gover
+
+        """,
+    }
   })
 }
 
@@ -523,6 +688,19 @@ test "write saves a sheet for each family and each day, and the open questions" 
   })
 }
 
+test "write leaves nothing of an earlier run's files" with scenarios {
+  with_small_office(() => {
+    write_file("out/cards.html", "old\n")
+    write_file("out/questions.txt", "old\n")
+    expect run_command("office write out --year 1396 --calendar Shahenshahi") == CommandResult {
+      stdout: "Wrote 2 cards, the lists and the work for 15 August 2026 to 14 August 2027.\n",
+    }
+
+    expect output_names() == ["cards.html", "lists.html", "work.html"]
+    expect written("cards.html").contains("<td>Baj (year 2)</td><td>Rustom</td>")
+  })
+}
+
 test "a mistake in the records leaves the last year's files as they were" with scenarios {
   with_office(() => {
     expect run_command("office write out --year 2025").exit_code == 0
@@ -544,6 +722,20 @@ test "write never replaces a folder that has other files" with scenarios {
     write_file("out/cards.html/letter.txt", "keep")
     expect run_command("office write out --year 2026").exit_code == 1
     expect written("cards.html/letter.txt") == "keep"
+  })
+}
+
+test "one file of the office's own keeps the whole folder as it was" with scenarios {
+  with_small_office(() => {
+    write_file("out/cards.html", "old\n")
+    write_file("out/letter.txt", "keep\n")
+    expect run_command("office write out --year 2026") == CommandResult {
+      exit_code: 1,
+      stderr: "the output folder isn't replaced, since it has 'letter.txt' in it\n",
+    }
+
+    expect output_names() == ["cards.html", "letter.txt"]
+    expect written("cards.html") == "old\n" and written("letter.txt") == "keep\n"
   })
 }
 
