@@ -2,7 +2,8 @@
 import json { Json }
 import time { DayNumber }
 import ./calendar { Calendar, Date, DayOfYear, LeapRule, Reference, days_in_months }
-import ./names { Directory, Mistake, Name }
+import ./mistakes { Mistake }
+import ./names { Directory, Name }
 
 // A calendar as temple.json describes it.
 pub data Description {

@@ -7,11 +7,12 @@ import ./anniversaries { Reckoning }
 import ./doubt { InDoubt }
 import ./fixed { Keeping }
 import ./omissions { Omission }
+import ./period { Period }
 import ./register { Family }
 import ./schedule { Prayer, Schedule }
 import ./sheet { Sheet }
 import ./temple { Temple }
-import ./timing { Occurrence, Period }
+import ./timing { Occurrence }
 
 pub type Book {
   pub readonly temple: read Temple,

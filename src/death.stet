@@ -2,7 +2,7 @@
 // hours belongs to the day before. A prayer day is known by the civil day on which it begins.
 import time { DayNumber }
 import ./calendar { DayOfYear }
-import ./names { Mistake }
+import ./mistakes { Mistake }
 
 const minutes_per_day = 24 * 60
 

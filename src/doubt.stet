@@ -2,9 +2,10 @@
 // only has the prayers that are certain, so the priests are warned of the others.
 import time { DayNumber }
 import ./anniversaries { Reckoning }
+import ./period { Period }
 import ./register { Departed, Family }
 import ./temple { Observance }
-import ./timing { Period, Timing }
+import ./timing { Timing }
 
 // Both are positions: in the families, and in that family's departed.
 pub data InDoubt { family: Size, person: Size }

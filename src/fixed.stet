@@ -5,7 +5,7 @@ import time { DayNumber }
 import ./anniversaries { RojNumber }
 import ./calendar { Calendar, DayOfYear, days_in_months, leap_day }
 import ./death { DayOfDeath }
-import ./names { Mistake }
+import ./mistakes { Mistake }
 
 // Fixed days as temple.json describes them.
 pub data FixedEntry { from: End, to: End, after_day: AfterDay }
@@ -29,8 +29,8 @@ fn End.day_of_year(self) -> DayOfYear {
 pub data FixedDays { from: DayOfYear, to: DayOfYear, after_day: AfterDay } where from != leap_day
 
 pub fn FixedDays.new(entry: FixedEntry) -> FixedDays {
-  from = names.checking("from", () => entry.from.day_of_year())
-  to = names.checking("to", () => entry.to.day_of_year())
+  from = mistakes.checking("from", () => entry.from.day_of_year())
+  to = mistakes.checking("to", () => entry.to.day_of_year())
   if from == leap_day {
     fail Mistake { message: "from: only 'to' may be additional day 6" }
   }

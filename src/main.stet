@@ -4,12 +4,13 @@ import io
 import time
 import ./book { Book }
 import ./calendar { Date }
-import ./names { Directory, Mistake }
+import ./mistakes { Mistake }
+import ./names { Directory }
 import ./output
+import ./period { Period }
 import ./register { Family }
 import ./sheet
 import ./temple { Temple }
-import ./timing { Period }
 
 // The office has two kinds of year, such as 2026 and 1396. One that's taken for the other kind
 // falls outside these civil years.
@@ -70,7 +71,7 @@ table Outcome       | exit_code: u8 {
 
 fn read_temple(office: Path) -> Temple {
   text = io.read_text("{office}/temple.json")
-  names.checking("temple.json", () => Temple.parse(text))
+  mistakes.checking("temple.json", () => Temple.parse(text))
 }
 
 fn read_families(office: Path, temple: Temple) -> List<Family> {

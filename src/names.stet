@@ -1,13 +1,6 @@
 // Names that the office types, and how they're looked up.
 import unicode
-
-// Something that the office has to correct. The message says what.
-pub data Mistake { message: Text }
-
-// Runs `work`, and says where any mistake that it finds is.
-pub fn checking<T: Owned>(place: Str, work: fn() -> T fails Mistake) -> T {
-  work() catch mistake { fail Mistake { message: "{place}: {mistake.message}" } }
-}
+import ./mistakes { Mistake }
 
 pub type Name = Text where is_name(it), "can't be blank, or have a tab or a line break in it"
 

@@ -2,9 +2,10 @@
 // schedule doesn't have them, and the family's card says so.
 import time { DayNumber }
 import ./anniversaries { Reckoning }
+import ./period { Period }
 import ./register { Family }
 import ./temple { Observance }
-import ./timing { Occurrence, Period }
+import ./timing { Occurrence }
 
 // The first two are positions: in the family's departed, and in the temple's observances. The
 // keeping has `until` among its days, so one person can't have two of one observance.

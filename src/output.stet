@@ -3,7 +3,7 @@ import file_trees
 import io
 import system
 import ./book { Book }
-import ./names { Mistake }
+import ./mistakes { Mistake }
 import ./register
 import ./work
 

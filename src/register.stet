@@ -5,7 +5,8 @@ import ./almanac { Almanac }
 import ./anniversaries { Reckoning }
 import ./calendar { Calendar, Date, DayOfYear, Year }
 import ./death { DayBoundary, DayOfDeath, TimeOfDeath }
-import ./names { Directory, Mistake, Name }
+import ./mistakes { Mistake }
+import ./names { Directory, Name }
 import ./rows { Row }
 import ./temple { Custom, Temple }
 

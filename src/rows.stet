@@ -1,6 +1,7 @@
 // Splits one of the office's CSV files into its rows.
 import csv
-import ./names { Mistake }
+import ./mistakes { Mistake }
+import ./names
 
 // A row that isn't blank.
 pub data Row<T> {

@@ -3,9 +3,10 @@
 import time { DayNumber }
 import ./anniversaries { Reckoning }
 import ./fixed { Keeping }
+import ./period { Period }
 import ./register { Family }
 import ./temple { Observance }
-import ./timing { Occurrence, Period }
+import ./timing { Occurrence }
 
 // One observance, for one person, on one day. The first three fields are positions: in the temple's
 // observances, in the families, and in that family's departed.

@@ -5,7 +5,8 @@ import ./almanac { Almanac, Description }
 import ./anniversaries { LeapDayChoice, RojNumber, Substitutes }
 import ./death { DayBoundary }
 import ./fixed { FixedDays, FixedEntry }
-import ./names { Directory, Mistake, Name }
+import ./mistakes { Mistake }
+import ./names { Directory, Name }
 import ./timing { Timing }
 
 data TempleFile {
@@ -78,12 +79,12 @@ pub fn Temple.parse(text: Str) -> Temple {
 }
 
 fn read_observance(entry: ObservanceEntry) -> Observance {
-  names.checking("observance {entry.name}", () => {
+  mistakes.checking("observance {entry.name}", () => {
     if entry.name.has(';') {
       fail Mistake { message: "the records use ; to separate these names" }
     }
 
-    fixed_days = names.checking("fixed", () => entry.fixed.map(days => FixedDays(days)))
+    fixed_days = mistakes.checking("fixed", () => entry.fixed.map(days => FixedDays(days)))
     timing = Timing.parse(entry.when, fixed_days)
     Observance { name: entry.name, timing, minutes: entry.minutes, per: entry.per }
   })
@@ -92,10 +93,10 @@ fn read_observance(entry: ObservanceEntry) -> Observance {
 fn read_customs(file: TempleFile, observance_names: Directory) -> List<Frozen<Custom>> {
   boundary_names = Directory("day boundary", file.day_boundaries.map(entry => entry.name))
   boundaries = file.day_boundaries.map(entry => {
-    names.checking("day boundary {entry.name}", () => DayBoundary(entry.day_begins))
+    mistakes.checking("day boundary {entry.name}", () => DayBoundary(entry.day_begins))
   })
 
-  file.customs.map(entry => names.checking("custom {entry.name}", () => {
+  file.customs.map(entry => mistakes.checking("custom {entry.name}", () => {
     Frozen.of(Custom {
       name: entry.name,
       day_boundary: boundaries[boundary_names.find(entry.day_boundary)],

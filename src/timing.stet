@@ -3,18 +3,8 @@ import time { DayNumber }
 import ./anniversaries { Reckoning, Unit }
 import ./death { DayOfDeath }
 import ./fixed { FixedDays, Keeping }
-import ./names { Mistake }
-
-pub data Period { first: DayNumber, last: DayNumber } where first <= last
-
-pub fn Period.has(self, day: Int) -> Bool { @first <= day <= @last }
-
-// Returns the days of a keeping that are in the period, which has to have at least one.
-pub fn Period.part_of(self, keeping: Keeping) -> Period {
-  claim every day: Int { result.has(day) == (@has(day) and keeping.has(day)) }
-
-  Period { first: max(keeping.first, @first), last: min(keeping.last, @last) }
-}
+import ./mistakes { Mistake }
+import ./period { Period }
 
 // A run of counts, which has no end if `last` is none.
 data Run { first: Int, last: Int? }

@@ -1,7 +1,7 @@
+import ./period { Period }
 import ./register
 import ./samples { civil_day, families_with, sample_temple }
 import ./temple { Temple }
-import ./timing { Period }
 
 fn work_html(rows: Str, first: Str, last: Str, temple: Temple = sample_temple()) -> Text {
   families = families_with(rows, temple)
