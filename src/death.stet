@@ -80,9 +80,9 @@ pub fn TimeOfDeath.parse(date: time.Date, clock: Str) -> TimeOfDeath {
 
   // A range begins on the date, and lasts until the clock next shows its second time. So it's never
   // taken for an exact time.
-  claim if succeeds and clock.cut('-') is (from, some(until)) {
+  claim if succeeds and clock.cut('-') is (from, some(to)) {
     parse_clock(from.trim()) == result.earliest - date.day_number() * 1440
-      and parse_clock(until.trim()) == result.latest.floor_mod(1440)
+      and parse_clock(to.trim()) == result.latest.floor_mod(1440)
       and 0 < result.latest - result.earliest <= 1440
   }
 
@@ -102,10 +102,10 @@ fn TimeOfDeath.of(earliest: Int, latest: Int) -> TimeOfDeath? {
 // Both results are in minutes after the same midnight.
 fn parse_clock_range(text: Str) -> (Int, Int)? {
   if text.is_empty() or text.equals_no_case_ascii("unknown") { return (0, minutes_per_day - 1) }
-  (first, second) = text.cut('-')
-  earliest = try parse_clock(first.trim())
-  until = second else return (earliest, earliest)
-  latest = try parse_clock(until.trim())
+  (from, rest) = text.cut('-')
+  earliest = try parse_clock(from.trim())
+  to = rest else return (earliest, earliest)
+  latest = try parse_clock(to.trim())
   (earliest, if latest <= earliest { latest + minutes_per_day } else { latest })
 }
 

@@ -89,7 +89,7 @@ pub fn people_in_doubt(
             })
         }
 
-        days.add_all(days_due(departed, record, died, observances, period))
+        days.add_all(days_gained(departed, record, died, observances, period))
       }
 
       name_on(edit in_doubt, days, InDoubt { family, person })
@@ -121,7 +121,7 @@ fn name_on(edit in_doubt: Map<DayNumber, List<InDoubt>>, days: Set<DayNumber>, n
 }
 
 // Returns the days of the prayers that the person would gain, had they died on the day `died`.
-fn days_due(
+fn days_gained(
   person: Departed,
   family: Family,
   died: DayNumber,

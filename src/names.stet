@@ -11,8 +11,8 @@ fn is_name(text: Str) -> Bool {
 // This includes tabs and line breaks, and the separators of lines and of paragraphs.
 pub fn is_control(c: Char) -> Bool { Int(c) is 0..=0x1f | 0x7f..=0x9f | 0x2028 | 0x2029 }
 
-// Says whether there's a control character between words, which `comparable` may take for a space.
-pub fn is_broken(name: Str) -> Bool {
+// `comparable` may take such a character for a space, and so join two names into a third.
+pub fn has_control_between_words(name: Str) -> Bool {
   parts = unicode.split_where(name, is_control)
   parts.size > 1 and parts.count(part => not comparable(part).is_empty()) > 1
 }

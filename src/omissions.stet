@@ -21,7 +21,7 @@ pub spec fn is_omitted(
 ) -> Bool {
   observance = observances.get(omission.observance) else return false
   person = family.departed.get(omission.person) else return false
-  endless = Reckoning {
+  without_until = Reckoning {
     calendar: family.almanac.calendar,
     substitutes: family.custom.substitutes,
     died: person.died,
@@ -30,7 +30,7 @@ pub spec fn is_omitted(
   person.observances.has(omission.observance)
     and person.until == omission.until
     and any booked: Occurrence {
-      observance.timing.is_due(endless, booked)
+      observance.timing.is_due(without_until, booked)
         and period.has(booked.day)
         and booked.day <= omission.until < booked.keeping.last
     }
@@ -51,7 +51,7 @@ pub fn of_family(observances: [Observance], family: Family, period: Period) -> L
     // A keeping's days run together, so one that's booked in part has the last day that's booked.
     last_booked = min(until, period.last)
     last_day = Period { first: last_booked, last: last_booked }
-    endless = Reckoning { ..family.reckoning(departed), until: none }
+    without_until = Reckoning { ..family.reckoning(departed), until: none }
     for observance in 0..observances.size {
       invariant every omission: Omission {
         found.count(each => each == omission) == Int(
@@ -63,14 +63,14 @@ pub fn of_family(observances: [Observance], family: Family, period: Period) -> L
       if not departed.observances.has(observance) { continue }
       kept = observances[observance].timing
       prove every booked: Occurrence {
-        if kept.is_due(endless, booked) and booked.day <= last_booked < booked.keeping.last {
-          kept.is_due(endless, Occurrence { ..booked, day: last_booked })
+        if kept.is_due(without_until, booked) and booked.day <= last_booked < booked.keeping.last {
+          kept.is_due(without_until, Occurrence { ..booked, day: last_booked })
         }
       } by {
-        timing.keepings_are_whole(kept, endless, booked)
+        timing.keepings_are_whole(kept, without_until, booked)
       }
 
-      if kept.occurrences(endless, last_day).any(due => until < due.keeping.last) {
+      if kept.occurrences(without_until, last_day).any(due => until < due.keeping.last) {
         found.push(Omission { person, observance, until })
       }
     }

@@ -370,7 +370,7 @@ fn read_observances(cell: Str, died: DayOfDeath, temple: Temple, custom: Custom)
   var asked = Set<Size>()
   for name in cell.split(';') {
     // Two names on two lines may spell a third, as Varsi and Siroza do.
-    if names.is_broken(name) {
+    if names.has_control_between_words(name) {
       fail Mistake {
         message: "observances: a name can't have a tab or a line break in it, "
           + "so put ; between two names",

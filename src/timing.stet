@@ -74,7 +74,8 @@ fn Timing.picks(self, count: Int, died: DayOfDeath) -> Bool {
 // none if the year of the death is forgotten. An anniversary is a keeping of one day.
 pub data Occurrence { day: DayNumber, count: Int?, keeping: Keeping }
 
-fn told(count: Int, died: DayOfDeath) -> Int? {
+// A forgotten death is counted from a made-up year, so no card or list may show its counts.
+fn count_to_show(count: Int, died: DayOfDeath) -> Int? {
   if died is :forgotten(_) { none } else { count }
 }
 
@@ -188,7 +189,7 @@ fn Timing.on_anniversaries(self, reckoning: Reckoning, period: Period) -> List<O
     day = anniversary - days_early
     if period.has(day) and not reckoning.ends_before(day) {
       keeping = Keeping { first: day, last: day }
-      found.push(Occurrence { day, count: told(count, reckoning.died), keeping })
+      found.push(Occurrence { day, count: count_to_show(count, reckoning.died), keeping })
     }
   }
 
@@ -228,7 +229,7 @@ fn Timing.on_fixed_days(
     // A keeping is never cut short, so one that would outlast the family's prayers isn't begun.
     keeping = days.keeping(calendar, year)
     if reckoning.ends_before(keeping.last) { continue }
-    found.append(each_day_of(keeping, told(count, reckoning.died), period))
+    found.append(each_day_of(keeping, count_to_show(count, reckoning.died), period))
   }
 
   found
