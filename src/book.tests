@@ -1,11 +1,11 @@
-import ./samples { civil_day, families_with, long_muktad, sample_temple, temple_json_with }
+import ./samples { between, civil_year, long_muktad, office_with, temple_with }
 
 // Returns the rows of a family's card. F1 keeps the Shahenshahi calendar, and F3 the Fasli.
 fn card(records: Str, first: Str, last: Str, observance: Str = long_muktad) -> Text {
-  temple = Temple.parse(temple_json_with(observance))
-  families = families_with(records, temple).filter(family => not family.departed.is_empty())
-  book = Book(temple, families, Period { first: civil_day(first), last: civil_day(last) })
-  book.card(0).rows.map(row => row.join(" | ")).join("\n")
+  office = office_with(records, temple_with(observance))
+  position = office.families.find_where(family => not family.departed.is_empty())
+    else panic("the records name a family")
+  office.book(between(first, last)).card(position).rows.map(row => row.join(" | ")).join("\n")
 }
 
 test "a keeping is one row, and year 1 is the first that begins after day 4" {
@@ -101,11 +101,8 @@ test "a forgotten year is long ago, even on the first and the last civil day" {
 
 // Returns the card for 2026 of a row of F1's that has an `until`, with each row's dates and prayer.
 fn card_until(cells: Str, until: Str) -> Text {
-  temple = sample_temple()
-  families = families_with("F1,Jal,{cells},{until}", temple, samples.until_header)
-  book =
-    Book(temple, families, Period { first: civil_day("2026-01-01"), last: civil_day("2026-12-31") })
-  book.card(0).rows.map(row => "{row[0]} {row[2]}").join(", ")
+  office = office_with("F1,Jal,{cells},{until}", header: samples.until_header)
+  office.book(civil_year(2026)).card(0).rows.map(row => "{row[0]} {row[2]}").join(", ")
 }
 
 test card_until {
@@ -126,23 +123,20 @@ test "a keeping is whole if it's over by the until, and otherwise isn't begun" {
 }
 
 test "a keeping that outlasts the until is left out even of a year that ends before the until" {
-  temple = Temple.parse(temple_json_with(long_muktad))
   (until, rows) = each(("2026-08-20", 0), ("2026-08-21", 1))
   row = "F1,Jal,2025-12-30,12:00,,,,Long Muktad,{until}"
-  families = families_with(row, temple, samples.until_header)
-  last = civil_day("2026-08-14")
-  book = Book(temple, families, Period { first: civil_day("2025-08-15"), last })
-  expect book.card(0).rows.size == rows and book.list(last).rows.size == rows
+  office = office_with(row, temple_with(long_muktad), samples.until_header)
+  book = office.book(between("2025-08-15", "2026-08-14"))
+  expect book.card(0).rows.size == rows and book.list(book.period.last).rows.size == rows
 }
 
 // Returns the keepings that a card says are left out, in a Shahenshahi year. The Muktad of 1395
 // is 5 to 14 August 2026, and its Long Muktad is 4 to 21 August.
 fn left_out(year: Int, until: Str) -> Text {
-  temple = Temple.parse(temple_json_with(long_muktad))
   row = "F1,Jal,2025-12-30,12:00,,,,Long Muktad; Muktad; Farvardegan; Sarosh,{until}"
-  families = families_with(row, temple, samples.until_header)
-  first = temple.almanac("Shahenshahi").calendar.new_year(year)
-  book = Book(temple, families, Period { first, last: first + 364 })
+  office = office_with(row, temple_with(long_muktad), samples.until_header)
+  first = office.temple.almanac("Shahenshahi").calendar.new_year(year)
+  book = office.book(Period { first, last: first + 364 })
   book.card(0).warnings.map(line => copy line.cut_text(" for Jal").0).join(", ")
 }
 

@@ -1,17 +1,10 @@
-import ./book { Book }
 import ./register
-import ./samples { civil_day, families_with, sample_temple }
-import ./temple { Temple }
-
-fn year_2026() -> Period {
-  Period { first: civil_day("2026-01-01"), last: civil_day("2026-12-31") }
-}
+import ./samples { civil_day, civil_year, office_with }
 
 // Returns the days of 2026 whose lists have a warning, once for each warning.
 fn warned_on(row: Str, header: Str = samples.departed_header) -> Text {
-  temple = sample_temple()
-  families = families_with(row, temple, header)
-  book = Book(temple, families, year_2026())
+  office = office_with(row, header: header)
+  book = office.book(civil_year(2026))
   var dates = List<Text>()
   for day in book.period.first..=book.period.last {
     for _ in book.list(day).warnings { dates.push("{time.Date.from_day_number(day)}") }
@@ -51,13 +44,12 @@ test "a keeping that's over by the until has a warning on each of its days" {
 }
 
 test "a list's warning names each person and family, and a card's only its own" {
-  temple = sample_temple()
-  families = families_with("""
+  office = office_with("""
     F2,Boman,1926-06-10,,,,,
     F1,Dina,1926-06-10,12:00,,,,
     F1,Jal,1926-06-11,,,,,
     """)
-  book = Book(temple, families, year_2026())
+  book = office.book(civil_year(2026))
   expect book.list(civil_day("2026-05-16")).warnings == [
     "May be due today, so ask the office: Jal, of Mistry (F1)",
     "May be due today, so ask the office: Boman, of Irani (F2)",
@@ -70,10 +62,9 @@ test "a list's warning names each person and family, and a card's only its own" 
 
 // Returns what the lists of 2026 have for a row, and on how many days they have it.
 fn listed_for(row: Str) -> Text {
-  temple = Temple.parse(samples.temple_json_with(samples.long_muktad))
-  families = families_with(row, temple)
-  book = Book(temple, families, year_2026())
-  expect book.card(0).warnings.size == 1 and register.questions(families).size == 1
+  office = office_with(row, samples.temple_with(samples.long_muktad))
+  book = office.book(civil_year(2026))
+  expect book.card(0).warnings.size == 1 and register.questions(office.families).size == 1
 
   var days = Map<Text, Int>()
   for day in book.period.first..=book.period.last {

@@ -1,7 +1,6 @@
 import json
-import ./register
 import ./samples {
-  characters, civil_day, departed_csv, families_csv, is_control_or_line_break, temple_json,
+  characters, departed_csv, families_csv, is_control_or_line_break, read_files, temple_json,
 }
 import ./temple { Temple }
 
@@ -25,7 +24,7 @@ fn mistake_with(name: Str, inside: Str) -> Text {
     temple = Temple.parse(temple_json.replace("\"{name}", in_json))
     families = families_csv.replace(name, spoiled)
     departed = departed_csv.replace(name, spoiled)
-    _ = register.read_families(temple, families, departed, civil_day("2027-01-09"))
+    _ = read_files(families, departed, temple)
   } catch e {
     return e.message
   }

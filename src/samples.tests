@@ -1,6 +1,8 @@
 // The sample office, and helpers that several modules' tests share.
 import time { DayNumber }
 import unicode
+import ./book { Book }
+import ./period { Period }
 import ./register { Family }
 import ./temple { Temple }
 
@@ -15,6 +17,17 @@ pub fn sample_temple() -> Temple { Temple.parse(temple_json) }
 pub fn civil_day(text: Str) -> DayNumber {
   (time.Date.read(text) else panic("not a date: {text}")).day_number()
 }
+
+// No death in a test may be after this.
+pub fn today() -> DayNumber { civil_day("2027-01-09") }
+
+pub fn between(first: Str, last: Str) -> Period {
+  Period { first: civil_day(first), last: civil_day(last) }
+}
+
+pub fn only_day(date: Str) -> Period { between(date, date) }
+
+pub fn civil_year(year: Int) -> Period { between("{year}-01-01", "{year}-12-31") }
 
 pub fn characters(first: u32, last: u32) -> List<Char> {
   var found = List<Char>()
@@ -31,19 +44,36 @@ pub fn is_control_or_line_break(c: Char) -> Bool {
 
 pub const controls: List<Char> = characters(0, 0xffff).filter(is_control_or_line_break)
 
+// Reads the text of a families.csv and of a departed.csv.
+pub fn read_files(families: Str, departed: Str, temple: Temple = sample_temple()) -> List<Family> {
+  register.read_families(temple, families, departed, today())
+}
+
 // Returns the sample's families, with these rows in place of its departed.csv.
 pub fn families_with(
   rows: Str,
   temple: Temple = sample_temple(),
   header: Str = departed_header,
 ) -> List<Family> {
-  today = civil_day("2027-01-09")
-  register.read_families(temple, families_csv, header + rows, today)
+  read_files(families_csv, header + rows, temple)
 }
 
-// Returns the sample's temple.json with more observances, which come after its own.
-pub fn temple_json_with(observances: Str) -> Text {
-  temple_json.replace("\n  ],\n  \"customs\"", ", {observances}], \"customs\"")
+// What a Book borrows.
+pub data Office { temple: Temple, families: List<Family> }
+
+pub fn office_with(
+  rows: Str,
+  take temple: Temple = sample_temple(),
+  header: Str = departed_header,
+) -> Office {
+  Office { families: families_with(rows, temple, header), temple }
+}
+
+pub fn Office.book(self, period: Period) -> Book { Book(@temple, @families, period) }
+
+// Returns the sample's temple with more observances, which come after its own.
+pub fn temple_with(observances: Str) -> Temple {
+  Temple.parse(temple_json.replace("\n  ],\n  \"customs\"", ", {observances}], \"customs\""))
 }
 
 // This runs over New Year, and is only kept twice.

@@ -1,13 +1,9 @@
-import ./samples { civil_day, families_with, sample_temple }
+import ./samples { Office, between, civil_day, civil_year, office_with }
 
-fn period(first: Str, last: Str) -> Period {
-  Period { first: civil_day(first), last: civil_day(last) }
-}
-
-fn described(prayers: [Prayer], families: [Family]) -> Text {
-  observances = sample_temple().observances
+fn described(prayers: [Prayer], office: Office) -> Text {
+  observances = office.temple.observances
   lines = prayers.map(prayer => {
-    name = families[prayer.family].departed[prayer.person].name
+    name = office.families[prayer.family].departed[prayer.person].name
     "{time.Date.from_day_number(prayer.day)} {observances[prayer.observance].name} {name}"
   })
 
@@ -15,9 +11,9 @@ fn described(prayers: [Prayer], families: [Family]) -> Text {
 }
 
 test "a card has the whole first year, in order" {
-  families = families_with("F1,Jal,2025-01-10,12:00,,,,")
-  schedule = Schedule(sample_temple().observances, families, period("2025-01-01", "2026-12-31"))
-  expect described(schedule.card(0), families) == """
+  office = office_with("F1,Jal,2025-01-10,12:00,,,,")
+  schedule = office.book(between("2025-01-01", "2026-12-31")).schedule
+  expect described(schedule.card(0), office) == """
     2025-01-10 Sarosh Jal
     2025-01-11 Sarosh Jal
     2025-01-12 Sarosh Jal
@@ -44,14 +40,14 @@ test "a card has the whole first year, in order" {
 }
 
 test "a list has every family's prayers for the day, but none for an undecided death" {
-  families = families_with("""
+  office = office_with("""
     F1,Jal,2020-01-11,12:00,,,,
     F1,Dina,2020-01-11,,,,,
     F2,Boman,2025-01-06,12:00,,,,
     F3,Roda,2020-01-09,,,,,
     """)
-  schedule = Schedule(sample_temple().observances, families, period("2025-01-01", "2025-12-31"))
-  expect described(schedule.list(civil_day("2025-01-09")), families) == """
+  schedule = office.book(civil_year(2025)).schedule
+  expect described(schedule.list(civil_day("2025-01-09")), office) == """
     2025-01-09 Chaharum Boman
     2025-01-09 Baj Jal
     2025-01-09 Baj Roda

@@ -1,5 +1,5 @@
 import ./anniversaries { Substitutes }
-import ./samples { civil_day, sample_temple }
+import ./samples { between, civil_day, sample_temple }
 
 fn counts(text: Str) -> List<Int> {
   timing = Timing.parse(text)
@@ -28,8 +28,7 @@ fn kept(text: Str, died: Str, first: Str, last: Str) -> Text {
   almanac = sample_temple().almanac("Shahenshahi")
   substitutes = Substitutes { monthly_roj_for_additional_days: 19, missing_leap_day: :day_before }
   reckoning = Reckoning { calendar: almanac.calendar, substitutes, died: :known(civil_day(died)) }
-  period = Period { first: civil_day(first), last: civil_day(last) }
-  found = Timing.parse(text).occurrences(reckoning, period)
+  found = Timing.parse(text).occurrences(reckoning, between(first, last))
   found
     .map(
       each => "{time.Date.from_day_number(each.day)} #{each.count else panic("the year is known")}"
