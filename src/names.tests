@@ -1,6 +1,6 @@
 import json
 import ./samples {
-  characters, departed_csv, families_csv, is_control_or_line_break, read_files, temple_json,
+  characters, departed_csv, families_csv, is_control_or_line_break, mistakes_in, temple_json,
 }
 import ./temple { Temple }
 
@@ -17,19 +17,11 @@ test "of all that a name may have, a terminal is spared just what's unsafe to pr
 }
 
 // Returns what's said of the sample office, once `inside` is put in the middle of one of its names.
-fn mistake_with(name: Str, inside: Str) -> Text {
+fn said_of_spoiled(name: Str, inside: Str) -> Text {
   spoiled = "{name[..1]}{inside}{name[1..]}"
   in_json = "\"{json.encode(spoiled).trim_chars("\"")}"
-  {
-    temple = Temple.parse(temple_json.replace("\"{name}", in_json))
-    families = families_csv.replace(name, spoiled)
-    departed = departed_csv.replace(name, spoiled)
-    _ = read_files(families, departed, temple)
-  } catch e {
-    return e.message
-  }
-
-  ""
+  temple = Temple.parse(temple_json.replace("\"{name}", in_json)) catch e { return e.message }
+  mistakes_in(families_csv.replace(name, spoiled), departed_csv.replace(name, spoiled), temple)
 }
 
 test "each kind of name refuses the controls and line breaks beyond ASCII as it does a tab" {
@@ -47,9 +39,9 @@ test "each kind of name refuses the controls and line breaks beyond ASCII as it 
     "Mistry",
     "Homai",
   )
-  for_tab = mistake_with(name, "\t")
+  for_tab = said_of_spoiled(name, "\t")
   expect for_tab.contains("a tab or a line break")
   for c in characters(0x80, 0x9f) + characters(0x2028, 0x2029) {
-    expect mistake_with(name, "{c}") == for_tab
+    expect said_of_spoiled(name, "{c}") == for_tab
   }
 }

@@ -1,18 +1,18 @@
-import ./samples { civil_day, departed_csv, families_csv, families_with, sample_temple }
+import ./samples {
+  civil_day, departed_csv, describe_row, describe_until, families_csv, families_with, mistakes_in,
+  quote_advice, read_files, sample_temple,
+}
 
-// Returns what's made of a row's date, time, roj, mah and year. The family's day begins at sunrise.
-fn death_in(cells: Str) -> Text {
-  families = families_with("F1,Jal,{cells},Muktad") catch e {
-    return e.message.trim_prefix("departed.csv, row 2: ")
-  }
-
-  almanac = families[0].almanac
-  match families[0].departed[0].died {
+fn describe_death(family: Family, person: Departed) -> Text {
+  match person.died {
     :forgotten(none) => "long ago"
-    :forgotten(some(day)) => "{almanac.day_name(day)}, long ago"
-    died => possible_dates(died, almanac).join(" or ")
+    :forgotten(some(day)) => "{family.almanac.day_name(day)}, long ago"
+    died => possible_dates(died, family.almanac).join(" or ")
   }
 }
+
+// Returns what's made of a row's date, time, roj, mah and year. The family's day begins at sunrise.
+fn death_in(cells: Str) -> Text { describe_row("{cells},Muktad", describe_death) }
 
 test death_in {
   "2025-08-15,12:00,,,"                    => "Roj Hormazd, Mah Fravardin, 1395"
@@ -27,35 +27,25 @@ test death_in {
   ",,Avardad-sal-Gah,,1341"                => "there's no Shahenshahi roj called 'Avardad-sal-Gah'"
   "2052-08-15,12:00,,,"                    => "the death is in the future, on 2052-08-15"
   ",,Behram,Tir,1972"                      => "the death is in the future, on 2602-07-16"
+  ",,Behram,Tir,unknown"                   => "Roj Behram, Mah Tir, long ago"
+  ",,Ahunavad Gatha,, UNKNOWN "            => "Ahunavad Gatha, long ago"
+  ",,,,Unknown"                            => "long ago"
+  ",at dawn,,,unknown"                     => "long ago"
+  ",,,,"                                   => "give a date, or else a roj, a mah and a year"
+  ",,Behram,,unknown"                      => "Roj Behram needs a mah"
+  ",,,Tir,unknown"                         => "a mah needs a roj"
+  "2025-08-15,12:00,,,unknown"             => "the year can't be unknown in a row that has a date"
+  ",,Behram,Tir,forgotten"                 => "year: must be a whole number"
+  ",,Behram,Tir,1341.0"                    => "Roj Behram, Mah Tir, 1341"
+  ",,Behram,Tir,1341.5"                    => "year: must be a whole number"
+  ",,Behram,Tir,20020"                     => "year: must be -10020 to 20019"
+  ",,Behram,Tir,-10021"                    => "year: must be -10020 to 20019"
 }
 
-fn year_in(cells: Str) -> Text { death_in(cells) }
+// Returns why a row that has this roj, mah, year and observances is refused, if it is.
+fn why_refused(cells: Str) -> Text { describe_row(",,{cells}", (_, _) => "") }
 
-test year_in {
-  ",,Behram,Tir,unknown"        => "Roj Behram, Mah Tir, long ago"
-  ",,Ahunavad Gatha,, UNKNOWN " => "Ahunavad Gatha, long ago"
-  ",,,,Unknown"                 => "long ago"
-  ",at dawn,,,unknown"          => "long ago"
-  ",,,,"                        => "give a date, or else a roj, a mah and a year"
-  ",,Behram,,unknown"           => "Roj Behram needs a mah"
-  ",,,Tir,unknown"              => "a mah needs a roj"
-  "2025-08-15,12:00,,,unknown"  => "the year can't be unknown in a row that has a date"
-  ",,Behram,Tir,forgotten"      => "year: must be a whole number"
-  ",,Behram,Tir,1341.0"         => "Roj Behram, Mah Tir, 1341"
-  ",,Behram,Tir,1341.5"         => "year: must be a whole number"
-  ",,Behram,Tir,20020"          => "year: must be -10020 to 20019"
-  ",,Behram,Tir,-10021"         => "year: must be -10020 to 20019"
-}
-
-fn mistake_in(cells: Str) -> Text {
-  _ = families_with("F1,Jal,,,{cells}") catch e {
-    return e.message.trim_prefix("departed.csv, row 2: ")
-  }
-
-  ""
-}
-
-test mistake_in {
+test why_refused {
   "Behram,Tir,unknown,usual; Baj; Muktad" => ""
   "Behram,Tir,unknown,Varsi; Muktad"      => "Varsi can't be kept for a death whose year is unknown"
   "Behram,Tir,unknown,usual; sarosh"      => "Sarosh can't be kept for a death whose year is unknown"
@@ -67,7 +57,7 @@ test mistake_in {
 }
 
 test "a forgotten date has nothing to keep if no usual observance has fixed days" {
-  expect mistake_in(each(",,unknown,", ",,unknown,usual"))
+  expect why_refused(each(",,unknown,", ",,unknown,usual"))
     == "there's nothing to keep, since none of the usual observances applies to a death "
       + "whose date is unknown"
 }
@@ -88,12 +78,7 @@ test "it's the family's own custom that leaves a forgotten year with something t
 
 // Returns what's made of the `until` of a row that has this date, time, roj, mah and year.
 fn until_in(cells: Str, until: Str) -> Text {
-  families = families_with("F1,Jal,{cells},,{until}", header: samples.until_header) catch e {
-    return e.message.trim_prefix("departed.csv, row 2: ")
-  }
-
-  last = families[0].departed[0].until else return "no end"
-  "{time.Date.from_day_number(last)}"
+  describe_row("{cells},,{until}", describe_until, samples.until_header)
 }
 
 test until_in {
@@ -133,12 +118,7 @@ test "the until column is found like any other, and only in departed.csv" {
 // Returns the `until` of a row that has one under this heading, or else what's said of the file.
 fn until_under(heading: Str) -> Text {
   header = "{samples.departed_header.trim()},{heading}\n"
-  families = families_with("F1,Shirin,2019-08-13,16:40,,,,,2026-09-30", header: header) catch e {
-    return e.message
-  }
-
-  last = families[0].departed[0].until else return "no end"
-  "{time.Date.from_day_number(last)}"
+  describe_row("2019-08-13,16:40,,,,,2026-09-30", describe_until, header)
 }
 
 test until_under {
@@ -380,14 +360,6 @@ test "every row that has a mistake is reported" {
   }
 }
 
-fn mistakes_in(families: Str, departed: Str) -> Text {
-  _ = read_families(sample_temple(), families, departed, civil_day("2027-01-09")) catch e {
-    return e.message
-  }
-
-  ""
-}
-
 test "a family needs its own id, and a calendar and a custom that exist" {
   more = "f1,Tata,Kadmi,Full\nF5,Tata,Qadimi,Full\nF6,Tata,Kadmi,\n"
   expect mistakes_in(families_csv + more, departed_csv) == """
@@ -525,7 +497,7 @@ test "two ditto marks don't hide the rows from one to the other" {
     F9,Roda,2025-01-04,12:00,,,,,
     """
   expect mistakes_in(families_csv, departed) == """
-    departed.csv, row 2: a quote joins several rows into one, so look for a stray quote. If the quotes are right, put the cell's text on one line.
+    departed.csv, row 2: a quote joins several rows into one, {quote_advice}
     departed.csv, row 3: there's no family called 'F9'
     """
 
@@ -535,12 +507,8 @@ test "two ditto marks don't hide the rows from one to the other" {
     F2,Irani,",Kadmi,Short
     """
   expect mistakes_in(families, samples.departed_header)
-    == "families.csv, row 2: a quote joins several rows into one, so look for a stray quote. "
-      + "If the quotes are right, put the cell's text on one line."
+    == "families.csv, row 2: a quote joins several rows into one, {quote_advice}"
 }
-
-const quote_advice =
-  "so look for a stray quote. If the quotes are right, put the cell's text on one line."
 
 test "ditto marks don't hide a row that's a comma short" {
   departed = """
@@ -573,10 +541,9 @@ fn with_two_quotes(text: Str, check: fn(Str)) {
 
 test "wherever stray quotes are, everyone is read or there's a mistake" {
   temple = sample_temple()
-  today = civil_day("2027-01-09")
   families = "no,family,name,town,calendar,custom,note\n1,A,M,,Kadmi,Full,\n2,B,I,x,Fasli,Short,y\n"
   with_two_quotes(families, spoiled => {
-    found = read_families(temple, spoiled, samples.departed_header, today) catch _ { return }
+    found = read_files(spoiled, samples.departed_header, temple) catch _ { return }
     expect found.map(family => family.almanac.name) == ["Kadmi", "Fasli"]
   })
 
@@ -588,7 +555,7 @@ test "wherever stray quotes are, everyone is read or there's a mistake" {
     3,A,Sam,,12:00,Din,Tir,1342,,y
     """
   with_two_quotes(departed, spoiled => {
-    found = read_families(temple, families, spoiled, today) catch _ { return }
+    found = read_files(families, spoiled, temple) catch _ { return }
     expect found.map(family => family.departed.map(person => person.name))
       == [["Jal", "Sam"], ["Dina"]]
   })
@@ -615,8 +582,7 @@ test "a real note that looks like two rows is refused, with a way out" {
     Flat 4, 2nd floor, Block C, Cusrow Baug, Causeway, Colaba, Mumbai, 400001, India"
     """
   expect mistakes_in(families_csv, departed)
-    == "departed.csv, row 2: a quote joins several rows into one, so look for a stray quote. "
-      + "If the quotes are right, put the cell's text on one line."
+    == "departed.csv, row 2: a quote joins several rows into one, {quote_advice}"
 }
 
 table NoteLine | text: Str {
@@ -686,12 +652,11 @@ test "wherever ditto marks are, and whatever else is amiss, everyone is read or 
   is_from_windows: Bool,
 ) {
   temple = sample_temple()
-  today = civil_day("2027-01-09")
   ending = if is_from_windows { "\r\n" } else { "\n" }
   for lines in files {
     everyone = List.filled_by(lines.size - 1, at => "N{at + 1}")
     families = edited_by_hand("family,name,calendar,custom,@", "F#,N#,Kadmi,Full,@", lines, ending)
-    found = read_families(temple, families, samples.departed_header, today) catch _ { continue }
+    found = read_files(families, samples.departed_header, temple) catch _ { continue }
     expect found.map(family => family.name) == everyone
   }
 
@@ -699,7 +664,7 @@ test "wherever ditto marks are, and whatever else is amiss, everyone is read or 
     everyone = List.filled_by(lines.size - 1, at => "N{at + 1}")
     header = "{samples.departed_header.trim()},@"
     departed = edited_by_hand(header, "F1,N#,2020-01-01,10:00,,,,,@", lines, ending)
-    found = read_families(temple, families_csv, departed, today) catch _ { continue }
+    found = read_files(families_csv, departed, temple) catch _ { continue }
     expect found[0].departed.map(person => person.name) == everyone
   }
 }
@@ -799,10 +764,9 @@ test "headings that look alike give the same records, in both files" (
   in_departed: Disguise,
 ) {
   temple = sample_temple()
-  today = civil_day("2027-01-09")
   families = in_families.of_headings(families_csv)
-  found = read_families(temple, families, in_departed.of_headings(departed_csv), today)
-  wanted = read_families(temple, families_csv, departed_csv, today)
+  found = read_files(families, in_departed.of_headings(departed_csv), temple)
+  wanted = read_files(families_csv, departed_csv, temple)
   expect found.map(family => (family.label(), family.departed))
     == wanted.map(family => (family.label(), family.departed))
 }

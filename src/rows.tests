@@ -53,8 +53,7 @@ test "a control character above or below the header isn't blamed on it" {
 
 test "a stray quote in the header doesn't hide the rows below it" {
   expect split("name,age,\"note\na,1,x\nb,1,\"\nc,1,y")
-    == "f.csv: a quote joins the header to a row, so look for a stray quote. "
-      + "If the quotes are right, put the cell's text on one line."
+    == "f.csv: a quote joins the header to a row, {samples.quote_advice}"
 }
 
 test "ditto marks in the header are reported, and not the columns that they swallow" {

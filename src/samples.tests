@@ -3,7 +3,7 @@ import time { DayNumber }
 import unicode
 import ./book { Book }
 import ./period { Period }
-import ./register { Family }
+import ./register { Departed, Family }
 import ./temple { Temple }
 
 pub const temple_json: Str = embed "../sample/temple.json"
@@ -11,6 +11,9 @@ pub const families_csv: Str = embed "../sample/families.csv"
 pub const departed_csv: Str = embed "../sample/departed.csv"
 pub const departed_header = "family,name,date,time,roj,mah,year,observances\n"
 pub const until_header = "family,name,date,time,roj,mah,year,observances,until\n"
+
+pub const quote_advice =
+  "so look for a stray quote. If the quotes are right, put the cell's text on one line."
 
 pub fn sample_temple() -> Temple { Temple.parse(temple_json) }
 
@@ -56,6 +59,31 @@ pub fn families_with(
   header: Str = departed_header,
 ) -> List<Family> {
   read_files(families_csv, header + rows, temple)
+}
+
+// Returns what the office is told of the two files, which is nothing if they're accepted.
+pub fn mistakes_in(families: Str, departed: Str, temple: Temple = sample_temple()) -> Text {
+  _ = read_files(families, departed, temple) catch e { return e.message }
+  ""
+}
+
+// Reads a row for Jal, of the family F1, that has these cells after his name. Returns what
+// `describe` makes of him, or else the mistake.
+pub fn describe_row(
+  cells: Str,
+  describe: fn(Family, Departed) -> Text,
+  header: Str = departed_header,
+) -> Text {
+  families = families_with("F1,Jal,{cells}", header: header) catch e {
+    return e.message.trim_prefix("departed.csv, row 2: ")
+  }
+
+  describe(families[0], families[0].departed[0])
+}
+
+pub fn describe_until(_family: Family, person: Departed) -> Text {
+  last = person.until else return "no end"
+  "{time.Date.from_day_number(last)}"
 }
 
 // What a Book borrows.
