@@ -2,6 +2,7 @@
 import json { Json }
 import time { DayNumber }
 import ./calendar { Calendar, Date, DayOfYear, LeapRule, Reference, days_in_months }
+import ./death { DayOfDeath }
 import ./mistakes { Mistake }
 import ./names { Directory, Name }
 
@@ -56,6 +57,19 @@ pub fn Almanac.day_name(self, day: DayOfYear) -> Text {
 pub fn Almanac.date_name(self, day: DayNumber) -> Text {
   date = @calendar.date_of(day)
   "{@day_name(date.day)}, {date.year}"
+}
+
+// Names each day on which the death may have been.
+pub fn Almanac.possible_dates(self, died: DayOfDeath) -> List<Text> {
+  claim if died.possible_days() is some((from, to)) and from <= to {
+    result.size == to - from + 1
+      and every day in from..=to { result[day - from] == @date_name(day) }
+  }
+
+  (first, last) = died.possible_days() else return []
+  var dates = List<Text>()
+  for day in first..=last { dates.push(@date_name(day)) }
+  dates
 }
 
 // The additional days belong to no month, but registers often put them in the last one.

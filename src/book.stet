@@ -5,10 +5,10 @@ import zone
 import ./almanac { Almanac }
 import ./anniversaries { Reckoning }
 import ./doubt { InDoubt }
+import ./family { Family }
 import ./fixed { Keeping }
 import ./omissions { Omission }
 import ./period { Period }
-import ./register { Family }
 import ./schedule { Prayer, Schedule }
 import ./sheet { Sheet }
 import ./temple { Temple }

@@ -2,8 +2,8 @@
 // only has the prayers that are certain, so the priests are warned of the others.
 import time { DayNumber }
 import ./anniversaries { Reckoning }
+import ./family { Departed, Family }
 import ./period { Period }
-import ./register { Departed, Family }
 import ./temple { Observance }
 import ./timing { Timing }
 

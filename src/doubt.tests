@@ -1,4 +1,4 @@
-import ./register
+import ./questions
 import ./samples { civil_day, civil_year, office_with }
 
 // Returns the days of 2026 whose lists have a warning, once for each warning.
@@ -64,7 +64,7 @@ test "a list's warning names each person and family, and a card's only its own" 
 fn listed_for(row: Str) -> Text {
   office = office_with(row, samples.temple_with(samples.long_muktad))
   book = office.book(civil_year(2026))
-  expect book.card(0).warnings.size == 1 and register.questions(office.families).size == 1
+  expect book.card(0).warnings.size == 1 and questions.for_office(office.families).size == 1
 
   var days = Map<Text, Int>()
   for day in book.period.first..=book.period.last {

@@ -4,11 +4,13 @@ import io
 import time
 import ./book { Book }
 import ./calendar { Date }
+import ./family { Family }
 import ./mistakes { Mistake }
 import ./names { Directory }
 import ./output
 import ./period { Period }
-import ./register { Family }
+import ./questions
+import ./register
 import ./sheet
 import ./temple { Temple }
 
@@ -90,14 +92,14 @@ spec fn outcome_for(families: [Family]) -> Outcome {
 fn check_records(families: [Family]) -> Outcome {
   claim if succeeds { result == outcome_for(families) }
 
-  questions = register.questions(families)
+  asked = questions.for_office(families)
   departed = families.sum(family => family.departed.size)
-  asked = names.for_terminal(questions.join(""))
+  text = names.for_terminal(asked.join(""))
   io.write_stdout("""
-    {asked}{families.size.with_noun("family", "families")}, {departed} departed, {questions.size} awaiting a decision
+    {text}{families.size.with_noun("family", "families")}, {departed} departed, {asked.size} awaiting a decision
 
     """)
-  if questions.is_empty() { :done } else { :awaiting_decision }
+  if asked.is_empty() { :done } else { :awaiting_decision }
 }
 
 fn YearChoice.period(self, temple: Temple) -> Period {
@@ -158,12 +160,14 @@ fn print_message(message: Str) {
 fn ask_office(families: [Family]) -> Outcome {
   claim result == outcome_for(families)
   claim if result is :awaiting_decision {
-    any print_message(text) returned _ { text == register.questions(families).join("").trim_end() }
+    any print_message(text) returned _ {
+      text == questions.for_office(families).join("").trim_end()
+    }
   }
 
-  questions = register.questions(families)
-  if questions.is_empty() { return :done }
-  print_message(questions.join("").trim_end())
+  asked = questions.for_office(families)
+  if asked.is_empty() { return :done }
+  print_message(asked.join("").trim_end())
   :awaiting_decision
 }
 

@@ -2,8 +2,8 @@
 // schedule doesn't have them, and the family's card says so.
 import time { DayNumber }
 import ./anniversaries { Reckoning }
+import ./family { Family }
 import ./period { Period }
-import ./register { Family }
 import ./temple { Observance }
 import ./timing { Occurrence }
 

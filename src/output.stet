@@ -4,7 +4,7 @@ import io
 import system
 import ./book { Book }
 import ./mistakes { Mistake }
-import ./register
+import ./questions
 import ./work
 
 table OutputFile | file_name: Str {
@@ -19,7 +19,7 @@ fn OutputFile.contents(self, year: Book) -> Text {
     :cards => year.cards_document().text()
     :lists => year.lists_document().text()
     :work => work.document(year).text()
-    :questions => register.questions(year.families).join("")
+    :questions => questions.for_office(year.families).join("")
   }
 }
 

@@ -2,40 +2,13 @@
 import csv
 import time { DayNumber }
 import ./almanac { Almanac }
-import ./anniversaries { Reckoning }
 import ./calendar { Calendar, Date, DayOfYear, Year }
 import ./death { DayBoundary, DayOfDeath, TimeOfDeath }
+import ./family { Departed, Family }
 import ./mistakes { Mistake }
 import ./names { Directory, Name }
 import ./rows { Row }
 import ./temple { Custom, Temple }
-
-pub data Family {
-  id: Text,
-  name: Text,
-  almanac: Frozen<Almanac>,
-  custom: Frozen<Custom>,
-  departed: List<Departed> = [],
-}
-
-pub fn Family.label(self) -> Text { "{@name} ({@id})" }
-
-pub fn Family.reckoning(self, person: Departed) -> Reckoning {
-  Reckoning {
-    calendar: @almanac.calendar,
-    substitutes: @custom.substitutes,
-    died: person.died,
-    until: person.until,
-  }
-}
-
-pub data Departed {
-  name: Text,
-  row: Size,  // The row of departed.csv, as a spreadsheet numbers it.
-  died: DayOfDeath,
-  observances: Set<Size>,  // Positions in the temple's list.
-  until: DayNumber?,       // The last day on which they may be listed.
-}
 
 data FamilyRow { family: Name, name: Name, calendar: Text, custom: Text }
 FamilyRow is csv.Csv
@@ -581,7 +554,7 @@ fn read_dated_death(row: DepartedRow, almanac: Almanac, boundary: DayBoundary) -
 
   fail Mistake {
     message: "the roj, mah or year disagrees with the date and time, which give "
-      + possible_dates(died, almanac).join(" or "),
+      + almanac.possible_dates(died).join(" or "),
   }
 }
 
@@ -596,54 +569,4 @@ fn DepartedRow.is_too_early(self, almanac: Almanac) -> Bool {
   earliest = almanac.calendar.date_of(earliest_date.day_number())
   if @roj.is_empty() or year > earliest.year { return false }
   year < earliest.year or almanac.find_day(@roj, @mah) < earliest.day
-}
-
-fn possible_dates(died: DayOfDeath, almanac: Almanac) -> List<Text> {
-  claim if died.possible_days() is some((from, to)) and from <= to {
-    result.size == to - from + 1
-      and every day in from..=to { result[day - from] == almanac.date_name(day) }
-  }
-
-  (first, last) = died.possible_days() else return []
-  var dates = List<Text>()
-  for day in first..=last { dates.push(almanac.date_name(day)) }
-  dates
-}
-
-// Returns a question for the office about each death whose day is undecided.
-pub fn questions(families: [Family]) -> List<Text> {
-  claim result.size
-    == families.sum(family => family.departed.count(person => person.died is :undecided(..)))
-
-  // Each one is about its own person, in the order of the families and then of their records.
-  claim result == families.flat_map(family => {
-    undecided = family.departed.filter(person => person.died is :undecided(..))
-    undecided.map(person => question(family, person))
-  })
-
-  var asked = List<Text>()
-  for family in families {
-    for person in family.departed {
-      if person.died is :undecided(..) { asked.push(question(family, person)) }
-    }
-  }
-
-  asked
-}
-
-fn question(family: Family, person: Departed) -> Text {
-  // It gives the row, the person and the family, and offers each day that the death may have been.
-  claim result.starts_with(
-    "departed.csv, row {person.row}: on which day did {person.name}, of {family.label()}, die?"
-  )
-  claim if person.died is :undecided(first, last) {
-    every day in first..=last { result.contains(family.almanac.date_name(day)) }
-  }
-
-  choices = possible_dates(person.died, family.almanac).map(date => "  - {date}\n").join("")
-  """
-    departed.csv, row {person.row}: on which day did {person.name}, of {family.label()}, die?
-    {choices}  Fill in the row's time, or else the roj and mah that the office decides on.
-
-    """
 }

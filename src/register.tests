@@ -7,7 +7,7 @@ fn describe_death(family: Family, person: Departed) -> Text {
   match person.died {
     :forgotten(none) => "long ago"
     :forgotten(some(day)) => "{family.almanac.day_name(day)}, long ago"
-    died => possible_dates(died, family.almanac).join(" or ")
+    died => family.almanac.possible_dates(died).join(" or ")
   }
 }
 
@@ -198,26 +198,6 @@ test "a death on 1 January 1500 is accepted, even in the prayer day before" {
     == "Roj Khorshed, Mah Fravardin, 869"
   expect death_in("1500-01-01,,,,")
     == "Roj Khorshed, Mah Fravardin, 869 or Roj Mohor, Mah Fravardin, 869"
-}
-
-test "each undecided death gets its own question, which offers every possible day" {
-  families = families_with("""
-    F2,Boman,1960-03-31,06:40-06:35,,,,
-    F1,Dina,2025-08-15,12:00,,,,
-    F1,Jal,2025-08-15,,,,,
-    """)
-  expect questions(families).join("") == """
-    departed.csv, row 4: on which day did Jal, of Mistry (F1), die?
-      - Vahishtoisht Gatha, 1394
-      - Roj Hormazd, Mah Fravardin, 1395
-      Fill in the row's time, or else the roj and mah that the office decides on.
-    departed.csv, row 2: on which day did Boman, of Irani (F2), die?
-      - Roj Bahman, Mah Adar, 1329
-      - Roj Ardibehesht, Mah Adar, 1329
-      - Roj Shehrevar, Mah Adar, 1329
-      Fill in the row's time, or else the roj and mah that the office decides on.
-
-    """
 }
 
 test "a record has its custom's observances unless it names its own, each once" {

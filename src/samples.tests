@@ -2,8 +2,9 @@
 import time { DayNumber }
 import unicode
 import ./book { Book }
+import ./family { Departed, Family }
 import ./period { Period }
-import ./register { Departed, Family }
+import ./register
 import ./temple { Temple }
 
 pub const temple_json: Str = embed "../sample/temple.json"

@@ -2,9 +2,9 @@
 // are two groupings of the same prayers.
 import time { DayNumber }
 import ./anniversaries { Reckoning }
+import ./family { Family }
 import ./fixed { Keeping }
 import ./period { Period }
-import ./register { Family }
 import ./temple { Observance }
 import ./timing { Occurrence }
 
