@@ -2,11 +2,12 @@
 import csv
 import time { DayNumber }
 import ./almanac { Almanac }
-import ./calendar { Calendar, Date, DayOfYear, Year }
+import ./calendar { Date, Year }
 import ./death { DayBoundary, DayOfDeath, TimeOfDeath }
 import ./family { Departed, Family }
 import ./mistakes { Mistake }
 import ./names { Directory, Name }
+import ./repeats { RowsSeen }
 import ./rows { Row }
 import ./temple { Custom, Temple }
 
@@ -64,15 +65,6 @@ fn DepartedRow.known_year(self) -> Year? {
 
 // Why a row can't be entered.
 data Refusal { row: Size, why: Text }
-
-// For each family's position and name, the first row that has each clue.
-type RowsSeen = Map<(Size, Text), Map<Clue, Size>>
-
-// What tells the deaths of namesakes apart.
-type Clue =
-  | day(DayNumber)  // One of the possible days.
-  | roj(DayOfYear)  // The roj and mah of such a day.
-  | forgotten(DayOfYear?)
 
 // Returns the families in the order of their file. No death may be after `today`.
 pub fn read_families(
@@ -258,7 +250,7 @@ fn enter_departed(
     identical(family, Family { ..(old families)[at], departed: family.departed })
   }
 
-  var refusals = List<Refusal>(), rows_seen: RowsSeen = Map()
+  var refusals = List<Refusal>(), rows_seen = RowsSeen()
   for done, row in file {
     invariant is_directory_of(ids, families)
     invariant are_as_written(families, file, temple)
@@ -270,8 +262,15 @@ fn enter_departed(
 
     {
       row.check_is_single(_ => true)
-      position = ids.find(row.record().family)
-      person = read_departed(row, position, families[position], edit rows_seen, temple, today)
+      record = row.record()
+      position = ids.find(record.family)
+      family = families[position]
+      died = read_death(record, family.almanac, family.custom.day_boundary)
+      check_is_past(died, record.date, today)
+
+      // This comes first so that a mistake in the rest of the row doesn't hide a repeat of it.
+      rows_seen.add(row.number, position, record.name, died, family.almanac.calendar)
+      person = read_departed(row, died, family.custom, temple)
       families[position].departed.push(person)
     } catch mistake {
       refusals.push(Refusal { row: row.number, why: mistake.message })
@@ -281,49 +280,18 @@ fn enter_departed(
   refusals
 }
 
+// Reads the rest of a row, once its day of death has been read.
 fn read_departed(
   row: Row<DepartedRow>,
-  position: Size,
-  family: Family,
-  edit rows_seen: RowsSeen,
+  died: DayOfDeath,
+  custom: Custom,
   temple: Temple,
-  today: DayNumber,
 ) -> Departed {
   record = row.record()
-  died = read_death(record, family.almanac, family.custom.day_boundary)
-  check_is_past(died, record.date, today)
-
-  // Names recur within a family, so only the same name on the same day is a repeat.
-  edit namesakes = rows_seen.get_or_insert((position, names.comparable(record.name)), Map())
-  first_row = note_death(edit namesakes, died, family.almanac.calendar, row.number)
-  if first_row != row.number {
-    fail Mistake { message: "{record.name} is already in row {first_row}" }
-  }
-
-  observances = read_observances(record.observances, died, temple, family.custom)
+  observances = read_observances(record.observances, died, temple, custom)
   check_has_something_to_keep(died, observances, temple)
   until = read_until(record.until, died)
   Departed { name: record.name, row: row.number, died, observances, until }
-}
-
-// Records a row's death among its namesakes'. Returns the first row that may have the same death,
-// which is this one unless it's a repeat.
-fn note_death(edit seen: Map<Clue, Size>, died: DayOfDeath, kept_in: Calendar, row: Size) -> Size {
-  var first_row = row
-  if died is :forgotten(roj) {
-    first_row = seen.get_or_insert(:forgotten(roj), row)
-    if roj is some(day) and seen.get(:roj(day)) is some(dated) { first_row = min(first_row, dated) }
-  }
-
-  (first, last) = died.possible_days() else return first_row
-  for day in first..=last {
-    roj = kept_in.date_of(day).day
-    _ = seen.get_or_insert(:roj(roj), row)
-    first_row = min(first_row, seen.get_or_insert(:day(day), row))
-    if seen.get(:forgotten(roj)) is some(forgotten) { first_row = min(first_row, forgotten) }
-  }
-
-  first_row
 }
 
 fn check_is_past(died: DayOfDeath, date: time.Date?, today: DayNumber) {

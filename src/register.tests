@@ -130,18 +130,6 @@ test until_under {
   "untl"          => "no end"
 }
 
-test "a row is a repeat whatever the until of either" {
-  ended = "F1,Jal,2020-01-01,12:00,,,,,2021-01-01\n"
-  going_on = "F1,Jal,2020-01-01,12:00,,,,,\n"
-  lines = each(ended + going_on, going_on + ended, ended + ended)
-  expect families_with(lines, header: samples.until_header) fails Mistake {
-    message: "departed.csv, row 3: Jal is already in row 2",
-  }
-
-  expect mistakes_in(families_csv, samples.until_header + ended.replace("2021", "21") + going_on)
-    .ends_with("blank\ndeparted.csv, row 3: Jal is already in row 2")
-}
-
 // The sun rises at 06:43 on 31 March and at 06:34 on 1 April, so this time has both sunrises in it.
 fn three_day_death(decision: Str) -> Text { death_in("2025-03-31,06:40-06:35,{decision}") }
 
@@ -234,15 +222,6 @@ test "an observance that's called Usual keeps its name" {
   expect asked_for("usual; Baj", temple) == "Usual Baj"
 }
 
-test "someone can't be entered twice, but can share a name or be remembered by two families" {
-  first = "F1,Jal,2025-01-02,,,,,\n"
-  expect families_with(first + "F1,JAL,2025-01-01,12:00,,,,") fails Mistake {
-    message: "departed.csv, row 3: JAL is already in row 2",
-  }
-
-  expect families_with(first + "F1,Jal,1960-01-02,,,,,\nF2,Jal,2025-01-02,,,,,") succeeds
-}
-
 test "a second space doesn't make someone else, and an invisible name is blank" {
   lines = """
     F1,Jal Sam,2025-01-01,12:00,,,,
@@ -267,54 +246,6 @@ test "a name can't have a line break or a control character from beyond ASCII" {
 test "a Gujarati or a Persian name keeps its joiners" {
   name = each("રુસ્\u{200d}તમ અરદેશર", "خدا\u{200c}مراد")
   expect families_with("F1,{name},2020-01-01,12:00,,,,")[0].departed[0].name == name
-}
-
-test "a repeat is found on any possible day, even of a row that's itself a repeat" {
-  lines = """
-    F1,Jal,2025-03-30,12:00,,,,
-    F1,Jal,2025-03-31,06:40-06:35,,,,
-    F1,Jal,2025-03-31,12:00,,,,
-    F1,Jal,2025-04-01,12:00,,,,
-    F1,Jal,2025-04-02,12:00,,,,
-    """
-  expect families_with(lines) fails Mistake {
-    message: """
-      departed.csv, row 3: Jal is already in row 2
-      departed.csv, row 4: Jal is already in row 3
-      departed.csv, row 5: Jal is already in row 3
-      """,
-  }
-}
-
-// Says whether two namesakes in one family are a repeat, which mustn't depend on their order.
-fn are_repeats(one: Str, other: Str) -> Bool {
-  said = [(one, other), (other, one)].map(((first, second)) => {
-    mistakes_in(
-      families_csv,
-      "{samples.departed_header}F1,Jal,{first},Muktad\nF1,JAL,{second},Muktad",
-    )
-  })
-
-  expect said[0] == said[1] and said[0] is "" | "departed.csv, row 3: JAL is already in row 2"
-  expect families_with(
-    "F1,Jal,{one},Muktad\nF4,Jal,{other},Muktad\nF1,Dina,{other},Muktad"
-  ) succeeds
-  said[0] != ""
-}
-
-// 2025-08-15 is Roj Hormazd, Mah Fravardin, and follows Vahishtoisht Gatha.
-test are_repeats {
-  ",,Hormazd,Fravardin,unknown", ",,Hormazd,Fravardin,unknown" => true
-  ",,Hormazd,Fravardin,unknown", ",,Hormazd,Fravardin,1341"    => true
-  ",,Hormazd,Fravardin,unknown", "2025-08-15,12:00,,,"         => true
-  ",,Hormazd,Fravardin,unknown", "2025-08-15,,,,"              => true
-  ",,Vahishtoisht Gatha,,unknown", "2025-08-15,,,,"            => true
-  ",,,,unknown", ",,,,unknown"                                 => true
-  ",,Vahishtoisht Gatha,,unknown", "2025-08-15,12:00,,,"       => false
-  ",,Hormazd,Fravardin,unknown", ",,Hormazd,Tir,unknown"       => false
-  ",,Hormazd,Fravardin,1341", "2025-08-15,12:00,,,"            => false
-  ",,,,unknown", ",,Hormazd,Fravardin,unknown"                 => false
-  ",,,,unknown", "2025-08-15,12:00,,,"                         => false
 }
 
 test "every row that has a mistake is reported" {
