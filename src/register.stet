@@ -1,66 +1,18 @@
 // Reads families.csv and departed.csv, which are the office's records.
-import csv
 import time { DayNumber }
 import ./almanac { Almanac }
-import ./calendar { Date, Year }
+import ./calendar { Date }
+import ./columns { DepartedRow, FamilyRow }
 import ./death { DayBoundary, DayOfDeath, TimeOfDeath }
 import ./family { Departed, Family }
 import ./mistakes { Mistake }
-import ./names { Directory, Name }
+import ./names { Directory }
 import ./repeats { RowsSeen }
 import ./rows { Row }
 import ./temple { Custom, Temple }
 
-data FamilyRow { family: Name, name: Name, calendar: Text, custom: Text }
-FamilyRow is csv.Csv
-
-data DepartedRow {
-  family: Text,
-  name: Name,
-  date: time.Date?,
-  time: Text,
-  roj: Text,
-  mah: Text,
-  year: YearOfDeath?,
-  observances: Text,
-  until: Text = "",
-}
-
-DepartedRow is csv.Csv
-
 fn departed_rows(text: Str) -> List<Row<DepartedRow>> {
   rows.read<DepartedRow>("departed.csv", text, optional: ["until"])
-}
-
-type YearCell = unknown | number(Int)
-type YearOfDeath = YearCell where is_year(it), "must be -10020 to 20019"
-
-fn is_year(cell: YearCell) -> Bool { cell is not :number(number) or Year.of(number) is not none }
-
-YearCell is Shown {
-  fn text(self) -> Text {
-    if self is :number(number) { "{number}" } else { "unknown" }
-  }
-}
-
-YearCell is FromText {
-  misfit = "must be a whole number"
-
-  fn read(text: Str) -> YearCell? {
-    if text.equals_no_case_ascii("unknown") {
-      :unknown
-    } else {
-      :number(try rows.whole_number(text))
-    }
-  }
-}
-
-fn DepartedRow.known_year(self) -> Year? {
-  claim every year: Year {
-    (result == year) == (@year is some(:number(written)) and written == year)
-  }
-
-  if @year is some(:number(number)) { Year.of(number) } else { none }
 }
 
 // Why a row can't be entered.
@@ -385,37 +337,38 @@ fn read_until(cell: Str, died: DayOfDeath) -> DayNumber? {
 }
 
 // Says whether the row's roj and mah, and its year if it has one, are those of this day.
-spec fn DepartedRow.names(self, day: DayNumber, almanac: Almanac) -> Bool {
+spec fn names_day(row: DepartedRow, day: DayNumber, almanac: Almanac) -> Bool {
   date = almanac.calendar.date_of(day)
-  almanac.find_day(@roj, @mah) returns named
+  almanac.find_day(row.roj, row.mah) returns named
     and date.day == named
-    and (@year is none or @known_year() == date.year)
+    and (row.year is none or row.known_year() == date.year)
 }
 
 // Says whether nothing that the row has rules out a death on this day.
-spec fn DepartedRow.allows(self, day: DayNumber, almanac: Almanac, boundary: DayBoundary) -> Bool {
-  fits_time = if @date is some(date) {
-    TimeOfDeath.parse(date, @time) returns time_of_death and time_of_death.may_be_on(day, boundary)
+spec fn allows(row: DepartedRow, day: DayNumber, almanac: Almanac, boundary: DayBoundary) -> Bool {
+  fits_time = if row.date is some(date) {
+    TimeOfDeath.parse(date, row.time) returns time_of_death
+      and time_of_death.may_be_on(day, boundary)
   } else {
     true
   }
 
-  fits_time and (@roj.is_empty() or @names(day, almanac))
+  fits_time and (row.roj.is_empty() or names_day(row, day, almanac))
 }
 
 // Says whether the row gives a date, or else a whole date in the family's calendar.
-spec fn DepartedRow.is_complete(self) -> Bool {
-  if @roj.is_empty() {
-    @date is not none and @mah.is_empty() and @year is none
+spec fn is_complete(row: DepartedRow) -> Bool {
+  if row.roj.is_empty() {
+    row.date is not none and row.mah.is_empty() and row.year is none
   } else {
-    @date is not none or @year is not none
+    row.date is not none or row.year is not none
   }
 }
 
 // The row's civil date counts if it has one, and otherwise the civil day of its roj, mah and year.
-spec fn DepartedRow.is_before_1500(self, almanac: Almanac) -> Bool {
-  if @date is some(date) { return date.day_number() < start_of_1500() }
-  @is_complete() and any day: DayNumber { day < start_of_1500() and @names(day, almanac) }
+spec fn is_before_1500(row: DepartedRow, almanac: Almanac) -> Bool {
+  if row.date is some(date) { return date.day_number() < start_of_1500() }
+  is_complete(row) and any day: DayNumber { day < start_of_1500() and names_day(row, day, almanac) }
 }
 
 fn read_death(row: DepartedRow, almanac: Almanac, boundary: DayBoundary) -> DayOfDeath {
@@ -471,30 +424,30 @@ fn read_dated_death(row: DepartedRow, almanac: Almanac, boundary: DayBoundary) -
   // undecided death keeps every day that it allows.
   claim if succeeds {
     result is not :forgotten(_)
-      and every day: DayNumber { row.allows(day, almanac, boundary) == result.may_be_on(day) }
+      and every day: DayNumber { allows(row, day, almanac, boundary) == result.may_be_on(day) }
   }
 
   // The office's roj settles the day, and nobody is asked to choose among fewer than two.
   claim if succeeds and result is :undecided(first, last) { row.roj.is_empty() and first < last }
 
   // A death before 1500 is refused as that, whatever else is wrong with its date.
-  claim if row.is_before_1500(almanac) {
+  claim if is_before_1500(row, almanac) {
     fails Mistake(mistake) and mistake.message.contains("before 1500")
   }
 
   claim if succeeds { is_since_1500(result) }
 
   // A row is refused only if it's incomplete, it's before 1500, or no day fits it.
-  claim if succeeds { row.is_complete() }
+  claim if succeeds { is_complete(row) }
   claim every day: DayNumber {
-    if row.is_complete()
-        and not row.is_before_1500(almanac)
-        and row.allows(day, almanac, boundary) {
+    if is_complete(row)
+        and not is_before_1500(row, almanac)
+        and allows(row, day, almanac, boundary) {
       succeeds
     }
   }
 
-  if row.is_too_early(almanac) {
+  if is_too_early(row, almanac) {
     fail Mistake { message: "the death is before 1500, so check its year" }
   }
 
@@ -531,10 +484,10 @@ const earliest_date = time.Date { year: 1500, month: 1, day: 1 }
 
 // With no civil date, this compares in the family's calendar, whose years go back before the
 // year 0.
-fn DepartedRow.is_too_early(self, almanac: Almanac) -> Bool {
-  if @date is some(date) { return date.day_number() < earliest_date.day_number() }
-  year = @known_year() else return false
+fn is_too_early(row: DepartedRow, almanac: Almanac) -> Bool {
+  if row.date is some(date) { return date.day_number() < earliest_date.day_number() }
+  year = row.known_year() else return false
   earliest = almanac.calendar.date_of(earliest_date.day_number())
-  if @roj.is_empty() or year > earliest.year { return false }
-  year < earliest.year or almanac.find_day(@roj, @mah) < earliest.day
+  if row.roj.is_empty() or year > earliest.year { return false }
+  year < earliest.year or almanac.find_day(row.roj, row.mah) < earliest.day
 }

@@ -181,15 +181,3 @@ fn content_of<T: csv.Csv + Owned>(
 
   :record(record)
 }
-
-data NumberRow { number: Int }
-NumberRow is csv.Csv
-
-// Reads a cell as a column of numbers would, which also takes a spreadsheet's 1341.0.
-pub fn whole_number(cell: Str) -> Int? {
-  if cell.to_int() is some(number) { return number }
-  var file = csv.Writer.for_programs(',')
-  file.write_header<NumberRow>()
-  file.write_row([cell])
-  csv.decode<NumberRow>(file.take_text(), ',').first()?.number catch _ { none }
-}
