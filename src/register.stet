@@ -1,9 +1,9 @@
 // Reads families.csv and departed.csv, which are the office's records.
 import time { DayNumber }
 import ./almanac { Almanac }
-import ./calendar { Date }
 import ./columns { DepartedRow, FamilyRow }
-import ./death { DayBoundary, DayOfDeath, TimeOfDeath }
+import ./dating
+import ./death { DayOfDeath }
 import ./family { Departed, Family }
 import ./mistakes { Mistake }
 import ./names { Directory }
@@ -57,17 +57,10 @@ pub fn read_families(
   families
 }
 
-spec fn start_of_1500() -> DayNumber { time.Date { year: 1500, month: 1, day: 1 }.day_number() }
-
 spec fn are_since_1500(families: [Family]) -> Bool {
   every family in families {
-    every person in family.departed { is_since_1500(person.died) }
+    every person in family.departed { dating.is_since_1500(person.died) }
   }
-}
-
-// A forgotten death has no day that could be too early.
-spec fn is_since_1500(died: DayOfDeath) -> Bool {
-  if died.possible_days() is some((first, _)) { first >= start_of_1500() - 1 } else { true }
 }
 
 // Fails with a line for each refusal, if there are any.
@@ -171,7 +164,8 @@ spec fn describes(
   row.number == person.row
     and names.comparable(record.family) == names.comparable(family_id)
     and record.name == person.name
-    and (read_death(record, almanac, custom.day_boundary) returns died and died == person.died)
+    and (dating.read_death(record, almanac, custom.day_boundary) returns died
+      and died == person.died)
     and (read_observances(record.observances, person.died, temple, custom) returns asked
       and identical(asked, person.observances))
     and (read_until(record.until, person.died) returns until and until == person.until)
@@ -217,8 +211,8 @@ fn enter_departed(
       record = row.record()
       position = ids.find(record.family)
       family = families[position]
-      died = read_death(record, family.almanac, family.custom.day_boundary)
-      check_is_past(died, record.date, today)
+      died = dating.read_death(record, family.almanac, family.custom.day_boundary)
+      dating.check_is_past(died, record.date, today)
 
       // This comes first so that a mistake in the rest of the row doesn't hide a repeat of it.
       rows_seen.add(row.number, position, record.name, died, family.almanac.calendar)
@@ -244,16 +238,6 @@ fn read_departed(
   check_has_something_to_keep(died, observances, temple)
   until = read_until(record.until, died)
   Departed { name: record.name, row: row.number, died, observances, until }
-}
-
-fn check_is_past(died: DayOfDeath, date: time.Date?, today: DayNumber) {
-  (first, _) = died.possible_days() else return
-
-  // A death before dawn tomorrow would be in today's prayer day, so the civil date counts too.
-  earliest = max(first, date?.day_number() else first)
-  if earliest > today {
-    fail Mistake { message: "the death is in the future, on {time.Date.from_day_number(earliest)}" }
-  }
 }
 
 // The usual observances may include some that don't apply to this death, and so never fall due.
@@ -318,7 +302,8 @@ fn read_until(cell: Str, died: DayOfDeath) -> DayNumber? {
     succeeds and result is none
   } else if time.Date.parse(cell) is some(date) {
     day = date.day_number()
-    succeeds == (day >= start_of_1500() and died.may_be_by(day)) and if succeeds { result == day }
+    succeeds == (day >= dating.start_of_1500() and died.may_be_by(day))
+      and if succeeds { result == day }
   } else {
     fails
   }
@@ -328,166 +313,10 @@ fn read_until(cell: Str, died: DayOfDeath) -> DayNumber? {
   if cell.is_empty() { return none }
   date = time.Date.parse(cell)
     else fail Mistake { message: "until: must be a date, such as 2026-09-30, or blank" }
-  if date < earliest_date { fail Mistake { message: "until: {date} is before 1500" } }
+  if date < dating.earliest_date { fail Mistake { message: "until: {date} is before 1500" } }
   if died.possible_days() is some((first, _)) and date.day_number() < first {
     fail Mistake { message: "until: {date} is before the day of the death" }
   }
 
   date.day_number()
-}
-
-// Says whether the row's roj and mah, and its year if it has one, are those of this day.
-spec fn names_day(row: DepartedRow, day: DayNumber, almanac: Almanac) -> Bool {
-  date = almanac.calendar.date_of(day)
-  almanac.find_day(row.roj, row.mah) returns named
-    and date.day == named
-    and (row.year is none or row.known_year() == date.year)
-}
-
-// Says whether nothing that the row has rules out a death on this day.
-spec fn allows(row: DepartedRow, day: DayNumber, almanac: Almanac, boundary: DayBoundary) -> Bool {
-  fits_time = if row.date is some(date) {
-    TimeOfDeath.parse(date, row.time) returns time_of_death
-      and time_of_death.may_be_on(day, boundary)
-  } else {
-    true
-  }
-
-  fits_time and (row.roj.is_empty() or names_day(row, day, almanac))
-}
-
-// Says whether the row gives a date, or else a whole date in the family's calendar.
-spec fn is_complete(row: DepartedRow) -> Bool {
-  if row.roj.is_empty() {
-    row.date is not none and row.mah.is_empty() and row.year is none
-  } else {
-    row.date is not none or row.year is not none
-  }
-}
-
-// The row's civil date counts if it has one, and otherwise the civil day of its roj, mah and year.
-spec fn is_before_1500(row: DepartedRow, almanac: Almanac) -> Bool {
-  if row.date is some(date) { return date.day_number() < start_of_1500() }
-  is_complete(row) and any day: DayNumber { day < start_of_1500() and names_day(row, day, almanac) }
-}
-
-fn read_death(row: DepartedRow, almanac: Almanac, boundary: DayBoundary) -> DayOfDeath {
-  // A year is forgotten only if the row says so, and never because it's blank.
-  claim if succeeds { (result is :forgotten(_)) == (row.year is some(:unknown)) }
-
-  // What's claimed of each kind of row holds here too.
-  claim if row.year is some(:unknown) {
-    if read_forgotten_death(row, almanac) returns died {
-      succeeds and result == died
-    } else {
-      fails
-    }
-  } else if read_dated_death(row, almanac, boundary) returns died {
-    succeeds and result == died
-  } else {
-    fails
-  }
-
-  if row.year is some(:unknown) {
-    read_forgotten_death(row, almanac)
-  } else {
-    read_dated_death(row, almanac, boundary)
-  }
-}
-
-fn read_forgotten_death(row: DepartedRow, almanac: Almanac) -> DayOfDeath {
-  // The row has no date, and the death has just the roj and mah that it gives, if any.
-  claim if row.roj.is_empty() {
-    succeeds == (row.date is none and row.mah.is_empty())
-      and if succeeds { result is :forgotten(none) }
-  } else if almanac.find_day(row.roj, row.mah) returns named {
-    succeeds == (row.date is none) and if succeeds { result == :forgotten(named) }
-  } else {
-    fails
-  }
-
-  if row.date is not none {
-    fail Mistake { message: "the year can't be unknown in a row that has a date" }
-  }
-
-  if not row.roj.is_empty() { return :forgotten(almanac.find_day(row.roj, row.mah)) }
-  if not row.mah.is_empty() { fail Mistake { message: "a mah needs a roj" } }
-  :forgotten(none)
-}
-
-// A record has a civil date, or the date in the family's calendar, or both. With both, the roj is
-// the office's decision among the days that the civil date and the time allow.
-fn read_dated_death(row: DepartedRow, almanac: Almanac, boundary: DayBoundary) -> DayOfDeath {
-  proved require row.year is not some(:unknown)
-
-  // Nothing is guessed. A day is known only if it's the one day that the row allows, and an
-  // undecided death keeps every day that it allows.
-  claim if succeeds {
-    result is not :forgotten(_)
-      and every day: DayNumber { allows(row, day, almanac, boundary) == result.may_be_on(day) }
-  }
-
-  // The office's roj settles the day, and nobody is asked to choose among fewer than two.
-  claim if succeeds and result is :undecided(first, last) { row.roj.is_empty() and first < last }
-
-  // A death before 1500 is refused as that, whatever else is wrong with its date.
-  claim if is_before_1500(row, almanac) {
-    fails Mistake(mistake) and mistake.message.contains("before 1500")
-  }
-
-  claim if succeeds { is_since_1500(result) }
-
-  // A row is refused only if it's incomplete, it's before 1500, or no day fits it.
-  claim if succeeds { is_complete(row) }
-  claim every day: DayNumber {
-    if is_complete(row)
-        and not is_before_1500(row, almanac)
-        and allows(row, day, almanac, boundary) {
-      succeeds
-    }
-  }
-
-  if is_too_early(row, almanac) {
-    fail Mistake { message: "the death is before 1500, so check its year" }
-  }
-
-  if row.roj.is_empty() and (not row.mah.is_empty() or row.year is not none) {
-    fail Mistake { message: "a mah or a year needs a roj" }
-  }
-
-  date = row.date else {
-    year = row.known_year()
-      else fail Mistake { message: "give a date, or else a roj, a mah and a year" }
-    return :known(almanac.civil_day(Date { year, day: almanac.find_day(row.roj, row.mah) }))
-  }
-
-  died = death.day_of_death(TimeOfDeath.parse(date, row.time), boundary)
-  if row.roj.is_empty() { return died }
-
-  chosen = almanac.find_day(row.roj, row.mah)
-  (first, last) = died.possible_days() else panic("a date has possible days")
-  for day in first..=last {
-    possible = almanac.calendar.date_of(day)
-    if possible.day == chosen and possible.year == (row.known_year() else possible.year) {
-      return :known(day)
-    }
-  }
-
-  fail Mistake {
-    message: "the roj, mah or year disagrees with the date and time, which give "
-      + almanac.possible_dates(died).join(" or "),
-  }
-}
-
-// An earlier date is a slip in its year. Founders who died centuries ago are still remembered.
-const earliest_date = time.Date { year: 1500, month: 1, day: 1 }
-
-// With no civil date, this compares in the family's calendar, whose years go back before the
-// year 0.
-fn is_too_early(row: DepartedRow, almanac: Almanac) -> Bool {
-  if row.date is some(date) { return date.day_number() < earliest_date.day_number() }
-  year = row.known_year() else return false
-  earliest = almanac.calendar.date_of(earliest_date.day_number())
-  if row.roj.is_empty() or year > earliest.year { return false }
-  year < earliest.year or almanac.find_day(row.roj, row.mah) < earliest.day
 }
