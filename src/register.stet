@@ -1,6 +1,7 @@
 // Reads families.csv and departed.csv, which are the office's records.
 import time { DayNumber }
 import ./almanac { Almanac }
+import ./booking
 import ./columns { DepartedRow, FamilyRow }
 import ./dating
 import ./death { DayOfDeath }
@@ -166,10 +167,10 @@ spec fn describes(
     and record.name == person.name
     and (dating.read_death(record, almanac, custom.day_boundary) returns died
       and died == person.died)
-    and (read_observances(record.observances, person.died, temple, custom) returns asked
+    and (booking.read_observances(record.observances, person.died, temple, custom) returns asked
       and identical(asked, person.observances))
-    and (read_until(record.until, person.died) returns until and until == person.until)
-    and has_something_to_keep(person.died, person.observances, temple)
+    and (booking.read_until(record.until, person.died) returns until and until == person.until)
+    and booking.has_something_to_keep(person.died, person.observances, temple)
 }
 
 fn enter_departed(
@@ -234,89 +235,8 @@ fn read_departed(
   temple: Temple,
 ) -> Departed {
   record = row.record()
-  observances = read_observances(record.observances, died, temple, custom)
-  check_has_something_to_keep(died, observances, temple)
-  until = read_until(record.until, died)
+  observances = booking.read_observances(record.observances, died, temple, custom)
+  booking.check_has_something_to_keep(died, observances, temple)
+  until = booking.read_until(record.until, died)
   Departed { name: record.name, row: row.number, died, observances, until }
-}
-
-// The usual observances may include some that don't apply to this death, and so never fall due.
-fn read_observances(cell: Str, died: DayOfDeath, temple: Temple, custom: Custom) -> Set<Size> {
-  if cell.is_empty() { return custom.observances }
-
-  var asked = Set<Size>()
-  for name in cell.split(';') {
-    // Two names on two lines may spell a third, as Varsi and Siroza do.
-    if names.has_control_between_words(name) {
-      fail Mistake {
-        message: "observances: a name can't have a tab or a line break in it, "
-          + "so put ; between two names",
-      }
-    }
-
-    if names.comparable(name) == "usual" and not temple.has_observance(name) {
-      asked.add_all(custom.observances)
-      continue
-    }
-
-    position = temple.find_observance(name.trim())
-    observance = temple.observances[position]
-    if not observance.timing.applies_to(died) {
-      fail Mistake {
-        message: "{observance.name} can't be kept for a death whose {unknown_part(died)} is unknown",
-      }
-    }
-
-    asked.add(position)
-  }
-
-  asked
-}
-
-spec fn has_something_to_keep(died: DayOfDeath, asked: Set<Size>, temple: Temple) -> Bool {
-  died is not :forgotten(_) or any at in asked {
-    temple.observances.get(at) is some(observance) and observance.timing.applies_to(died)
-  }
-}
-
-// The office would otherwise believe that an ancestor is being read who's on no list.
-fn check_has_something_to_keep(died: DayOfDeath, asked: Set<Size>, temple: Temple) {
-  claim succeeds == has_something_to_keep(died, asked, temple)
-
-  if died is :forgotten(_) and not asked.any(at => temple.observances[at].timing.applies_to(died)) {
-    fail Mistake {
-      message: "there's nothing to keep, since none of the usual observances applies to a death "
-        + "whose {unknown_part(died)} is unknown",
-    }
-  }
-}
-
-fn unknown_part(died: DayOfDeath) -> Str {
-  if died is :forgotten(none) { "date" } else { "year" }
-}
-
-fn read_until(cell: Str, died: DayOfDeath) -> DayNumber? {
-  // Only a blank cell has no end. A date is refused just if it's before 1500, or before every day
-  // on which the death may have been.
-  claim if cell.is_empty() {
-    succeeds and result is none
-  } else if time.Date.parse(cell) is some(date) {
-    day = date.day_number()
-    succeeds == (day >= dating.start_of_1500() and died.may_be_by(day))
-      and if succeeds { result == day }
-  } else {
-    fails
-  }
-
-  claim if fails Mistake(mistake) { mistake.message.contains("until") }
-
-  if cell.is_empty() { return none }
-  date = time.Date.parse(cell)
-    else fail Mistake { message: "until: must be a date, such as 2026-09-30, or blank" }
-  if date < dating.earliest_date { fail Mistake { message: "until: {date} is before 1500" } }
-  if died.possible_days() is some((first, _)) and date.day_number() < first {
-    fail Mistake { message: "until: {date} is before the day of the death" }
-  }
-
-  date.day_number()
 }

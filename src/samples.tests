@@ -108,3 +108,19 @@ pub fn temple_with(observances: Str) -> Temple {
 // This runs over New Year, and is only kept twice.
 pub const long_muktad: Str = `{"name": "Long Muktad", "when": "years 1-2", "minutes": 20, "fixed":`
   + `{"from": {"mah": 12, "roj": 25}, "to": {"mah": 1, "roj": 7}, "after_day": 4}}`
+
+// Ways to type the gap between two words, which all look alike on a page.
+pub table Gap    | typed: Str {
+  space          | " "
+  no_break       | "\u{a0}"
+  then_zero      | " \u{200b}"
+  then_joiner    | "\u{200d} "
+  then_direction | " \u{200e}"
+  then_soft      | "\u{ad} "
+}
+
+pub type Padding = List<Gap> where it.size <= 2
+
+pub fn padded(text: Str, left: Padding, right: Padding) -> Text {
+  left.map(each => each.typed).join("") + text + right.map(each => each.typed).join("")
+}
