@@ -1,7 +1,8 @@
-// Splits one of the office's CSV files into its rows.
+// Reads one of the office's CSV files as a record for each row.
 import csv
 import ./mistakes { Mistake }
 import ./names
+import ./splitter { Splitter }
 
 // A row that isn't blank.
 pub data Row<T> {
@@ -44,54 +45,36 @@ const line_breaks = ascii_set("\r\n")
 // Goes on past a row that can't be read, and only fails for a mistake in the header. That has to
 // have each of T's columns, apart from the `optional` ones.
 pub fn read<T: csv.Csv + Owned>(file: Str, text: Str, optional: [Str] = []) -> List<Row<T>> {
-  var reader = csv.named_line_reader(',')
-  reader.reread_after_error = true  // A stray quote then costs only its own line.
-  reader.max_row_bytes = Size.largest()
-
-  // This reader can't rename columns, so it's given our header, and takes the file's for a row.
-  _ = reader.add_line(plain_header(file, text, csv.column_names<T>(), optional))
-
-  var rows = List<Row<T>>(), is_header = true, lines_read = 0, breaks_in_cells = 0
-  lines = text.lines()
-  loop {
-    step = if reader.reread_next() is some(again) {
-      again
-    } else if lines.get(lines_read) is some(line) {
-      lines_read += 1
-      reader.add_line(line)
-    } else if reader.is_mid_row() {
-      reader.end()
-    } else {
-      return rows
-    }
-
-    if step is :need_input { continue }
-    if not is_blank(reader, step) {
-      if not is_header {
-        number = reader.line - 1 - breaks_in_cells
-        content = content_of<T>(reader, step, optional)
-        rows.push(Row { number, content, wide_lines: wide_lines(reader) })
-      } else if wide_lines(reader).size > 1 {
-        fail Mistake { message: "{file}: {joined_header}" }
-      }
-
-      is_header = false
-    }
-
-    breaks_in_cells += reader.raw_lines().trim_end().count(byte => byte == '\n')
+  var split = Splitter(text, plain_header(file, text, csv.column_names<T>(), optional))
+  if split.next() and wide_lines(split).size > 1 {
+    fail Mistake { message: "{file}: {joined_header}" }
   }
+
+  var rows = List<Row<T>>()
+  while split.next() {
+    content = content_of<T>(split, optional)
+    rows.push(Row { number: split.row_number, content, wide_lines: wide_lines(split) })
+  }
+
+  rows
 }
 
-fn wide_lines(reader: csv.LineReader) -> List<Text> {
-  raw = reader.raw_lines().trim_end()
+fn content_of<T: csv.Csv + Owned>(split: Splitter, optional: [Str]) -> Content<T> {
+  if (split.cells() else []).any(opens_with_ditto) { return :unreadable(joined_rows) }
+  record = split.decode<T>(optional) catch mistake { return :unreadable(mistake.message) }
+  :record(record)
+}
+
+fn wide_lines(split: Splitter) -> List<Text> {
+  raw = split.typed()
   if not raw.has('\n') { return [] }
   lines = raw.utf8_lossy().lines().map(line => copy line)
-  lines.filter(line => line.split(',').count() >= reader.names.size)
+  lines.filter(line => line.split(',').count() >= split.column_count())
 }
 
 // Returns the file's header as `wanted` spells it, with no names for the columns that aren't
 // wanted.
-fn plain_header(file: Str, text: Str, wanted: [Text], optional: [Str]) -> Text {
+fn plain_header(file: Str, text: Str, wanted: [Text], optional: [Str]) -> List<Text> {
   header = headings(file, text)
   columns = header.map(heading => names.comparable(heading))
   for column in wanted {
@@ -103,12 +86,12 @@ fn plain_header(file: Str, text: Str, wanted: [Text], optional: [Str]) -> Text {
     }
   }
 
-  columns.map(name => if wanted.has(name) { name } else { "" }).join(",")
+  columns.map(name => if wanted.has(name) { copy name } else { "" })
 }
 
 // Returns the header's cells as they were typed, unless it seems to have run into the rows.
 fn headings(file: Str, text: Str) -> List<Text> {
-  header = first_row(text) catch error {
+  header = splitter.first_row(text) catch error {
     // Once the rows have run together, even their good quotes are out of place.
     for line in text.lines().first_items(error.line) {
       if not line.is_blank() { check_line_endings(file, line) }
@@ -140,44 +123,4 @@ fn check_no_heading_has(file: Str, column: Str, header: [Text]) {
   fail Mistake {
     message: "{file}: there's no column called '{column}', so rename or remove {listed}",
   }
-}
-
-// Returns the cells of the first row that isn't blank, if there is one.
-fn first_row(text: Str) -> List<Text> {
-  var reader = csv.reader(text, ',')
-  while reader.next() {
-    if not reader.row.all(cell => cell.is_blank()) { return reader.row }
-  }
-
-  []
-}
-
-// A blank row may have any number of cells, which the reader takes for an error.
-fn is_blank(reader: csv.LineReader, step: csv.LineResult) -> Bool {
-  if step is :row { return reader.row.all(cell => cell.is_blank()) }
-  first_row(reader.raw_lines().utf8_lossy()).is_empty() catch _ { false }
-}
-
-// The reader doesn't give the cells of a row that has too few or too many.
-fn has_ditto(reader: csv.LineReader, step: csv.LineResult) -> Bool {
-  if step is :row { return reader.row.any(opens_with_ditto) }
-  first_row(reader.raw_lines().utf8_lossy()).any(opens_with_ditto) catch _ { false }
-}
-
-fn content_of<T: csv.Csv + Owned>(
-  reader: csv.LineReader,
-  step: csv.LineResult,
-  optional: [Str],
-) -> Content<T> {
-  if has_ditto(reader, step) { return :unreadable(joined_rows) }
-  if step is :invalid(kind) {
-    return :unreadable("{csv.ParseError { line: reader.error_line() - 1, kind }}")
-  }
-
-  options = csv.RecordOptions { trim_cells: true, allow_missing: optional }
-  record = reader.decode<T>(options) catch error {
-    return :unreadable("{error.column}: {error.message}")
-  }
-
-  :record(record)
 }
