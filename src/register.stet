@@ -12,6 +12,10 @@ import ./repeats { RowsSeen }
 import ./rows { Row }
 import ./temple { Custom, Temple }
 
+fn family_rows(text: Str, temple: Temple) -> List<Row<FamilyRow>> {
+  rows.read<FamilyRow>("families.csv", text, calendars: temple.almanac_names)
+}
+
 fn departed_rows(text: Str) -> List<Row<DepartedRow>> {
   rows.read<DepartedRow>("departed.csv", text, optional: ["until"])
 }
@@ -29,7 +33,7 @@ pub fn read_families(
   // If no mistake is reported, each row that isn't blank gives one family or one departed, as that
   // row describes them, and there are no others.
   claim if succeeds {
-    are_as_listed(result, rows.read<FamilyRow>("families.csv", families_csv), temple)
+    are_as_listed(result, family_rows(families_csv, temple), temple)
   }
 
   claim if succeeds {
@@ -50,8 +54,8 @@ pub fn read_families(
   claim if succeeds { report never failed }
 
   var families = List<Family>(), ids = Directory("family")
-  family_rows = rows.read<FamilyRow>("families.csv", families_csv)
-  report("families.csv", enter_families(edit families, edit ids, family_rows, temple))
+  listed = family_rows(families_csv, temple)
+  report("families.csv", enter_families(edit families, edit ids, listed, temple))
 
   records = departed_rows(departed_csv)
   report("departed.csv", enter_departed(edit families, ids, records, temple, today))
@@ -117,7 +121,6 @@ fn enter_families(
     invariant if refusals.is_empty() { are_as_listed(families, file[..done], temple) }
 
     {
-      row.check_is_single(line => names_a_calendar(line, temple))
       record = row.record()
       almanac = temple.almanac(record.calendar)
       custom = temple.custom(record.custom)
@@ -129,11 +132,6 @@ fn enter_families(
   }
 
   refusals
-}
-
-// This tells a family's row from a line of an address, which may have as many commas.
-fn names_a_calendar(line: Str, temple: Temple) -> Bool {
-  line.split(',').any(cell => temple.has_almanac(cell.replace("\"", "")))
 }
 
 // The number of departed, in all the families, who were entered from this row.
@@ -208,7 +206,6 @@ fn enter_departed(
     }
 
     {
-      row.check_is_single(_ => true)
       record = row.record()
       position = ids.find(record.family)
       family = families[position]

@@ -62,7 +62,7 @@ test "ditto marks in the header are reported, and not the columns that they swal
 
 test "ditto marks in different columns are reported, and not the number of cells" {
   rows = read<Pair>("f.csv", "name,age,note\na,1,\"\nb,\",x\nc,1,")
-  expect rows.size == 2 and rows[0].content is :unreadable(why) and why == joined_rows
+  expect rows.size == 2 and rows[0].content is :unreadable(why) and why == quotes.joined_rows
 }
 
 test "a quote that's never closed doesn't hide a long file" {

@@ -54,8 +54,8 @@ pub type Temple {
   pub readonly name: Text,
   pub readonly almanacs: List<Frozen<Almanac>>,
   pub readonly observances: List<Observance>,
+  pub readonly almanac_names: Directory,
   customs: List<Frozen<Custom>>,
-  almanac_names: Directory,
   observance_names: Directory,
   custom_names: Directory,
 }
@@ -110,8 +110,6 @@ fn read_customs(file: TempleFile, observance_names: Directory) -> List<Frozen<Cu
 }
 
 pub fn Temple.almanac(self, name: Str) -> Frozen<Almanac> { @almanacs[@almanac_names.find(name)] }
-
-pub fn Temple.has_almanac(self, name: Str) -> Bool { @almanac_names.has(name) }
 
 pub fn Temple.custom(self, name: Str) -> Frozen<Custom> { @customs[@custom_names.find(name)] }
 
