@@ -18,6 +18,8 @@ data Malformed { error: csv.ParseError, cells: List<Text>? }
 // The reader can't rename columns, so it's given a header of `columns`, and takes the file's own
 // for the first row. That extra line is why 1 is taken from its line numbers.
 pub fn Splitter.new(text: Str, columns: [Text]) -> Splitter {
+  from text
+
   var reader = csv.named_line_reader(',')
   reader.reread_after_error = true  // A stray quote then costs only its own line.
   reader.max_row_bytes = Size.largest()
