@@ -3,16 +3,14 @@ import markup
 import time { DayNumber }
 import zone
 import ./almanac { Almanac }
-import ./anniversaries { Reckoning }
 import ./doubt { InDoubt }
 import ./family { Family }
 import ./fixed { Keeping }
-import ./omissions { Omission }
+import ./omissions { loses_a_booked_day, omissions_of }
 import ./period { Period }
 import ./schedule { Prayer, Schedule }
 import ./sheet { Sheet }
 import ./temple { Temple }
-import ./timing { Occurrence }
 
 pub type Book {
   pub readonly temple: read Temple,
@@ -72,12 +70,25 @@ pub proof fn nobody_outlasts_their_until(
 
 pub fn Book.card(self, position: Size) -> Sheet {
   claim result.title == @families[position].label()
+  claim result.warnings == @card_warnings(@families[position])
+  claim result.rows == @card_rows(position)
 
+  family = @families[position]
+  Sheet {
+    title: family.label(),
+    details: [@temple.name, "{family.almanac.name} calendar, {@span()}"],
+    warnings: @card_warnings(family),
+    columns: ["Date", "Day", "Observance", "In memory of"],
+    rows: @card_rows(position),
+  }
+}
+
+fn Book.card_rows(self, position: Size) -> List<List<Text>> {
   // The rows are the family's prayers, each with its own days, observance and person.
-  claim result.rows.size == @schedule.card(position).size
+  claim result.size == @schedule.card(position).size
   claim every at, prayer in @schedule.card(position) {
     days = @period.part_of(prayer.keeping)
-    result.rows[at] == [
+    result[at] == [
       card_dates(days),
       card_day_names(days, @families[position].almanac),
       @observance_name(prayer, days),
@@ -85,100 +96,61 @@ pub fn Book.card(self, position: Size) -> Sheet {
     ]
   }
 
-  // There's a warning for each of its undecided deaths, which names the person.
-  spec waiting = @families[position].departed.filter(person => person.died is :undecided(..))
-  claim every at, person in waiting {
-    result.warnings[at].starts_with("The dates for {person.name} ")
-  }
+  family = @families[position]
+  @schedule.card(position).map(prayer => {
+    days = @period.part_of(prayer.keeping)
+    [
+      card_dates(days),
+      card_day_names(days, family.almanac),
+      @observance_name(prayer, days),
+      family.departed[prayer.person].name,
+    ]
+  })
+}
 
-  // The only other warnings come after those, one for each keeping that's left out.
-  spec left_out = omissions.of_family(@temple.observances, @families[position], @period)
-  claim result.warnings.size == waiting.size + left_out.size
-  claim every at, omission in left_out {
-    result.warnings[waiting.size + at] == left_out_line(
+fn Book.card_warnings(self, family: Family) -> List<Text> {
+  // There's a warning for each of the family's undecided deaths, which names the person.
+  spec undecided = family.departed.filter(person => person.died is :undecided(..))
+  claim every at, person in undecided { result[at].starts_with("The dates for {person.name} ") }
+
+  // The only other warnings come after those, one for each omission.
+  spec omissions = omissions_of(@temple.observances, family, @period)
+  claim result.size == undecided.size + omissions.size
+  claim every at, omission in omissions {
+    result[undecided.size + at] == omission_line(
       @temple.observances[omission.observance].name,
-      @families[position].departed[omission.person].name,
+      family.departed[omission.person].name,
       omission.until,
     )
   }
 
-  // Whatever a family has booked a day of in this period is either due, or said to be left out.
-  claim every person in @families[position].departed {
-    every at, observance in @temple.observances {
-      every booked: Occurrence {
-        reckoning = @families[position].reckoning(person)
-        if person.until is some(until)
-            and person.observances.has(at)
-            and observance.timing.is_due(Reckoning { ..reckoning, until: none }, booked)
-            and @period.has(booked.day)
-            and booked.day <= until {
-          observance.timing.is_due(reckoning, booked)
-            or result.warnings.has(left_out_line(observance.name, person.name, until))
-        }
-      }
-    }
-  }
-
-  family = @families[position]
-  almanac = family.almanac
-  undecided = family.departed.filter(person => person.died is :undecided(..))
-  omitted = omissions.of_family(@temple.observances, family, @period).map(omission => {
-    observance = @temple.observances[omission.observance]
-    left_out_line(observance.name, family.departed[omission.person].name, omission.until)
-  })
-
-  // A booked day that isn't due is an omission, and each of those has its line.
-  prove every omission: Omission {
-    if omissions.is_omitted(omission, @temple.observances, family, @period) {
-      left_out.has(omission)
-    }
-  }
-
-  prove every who, person in family.departed {
+  // Whatever the family has booked a day of in this period is either due, or said to be left out.
+  claim every person in family.departed {
     every at, observance in @temple.observances {
       if person.until is some(until)
-          and left_out.has(Omission { person: who, observance: at, until }) {
-        omitted.has(left_out_line(observance.name, person.name, until))
+          and loses_a_booked_day(person, at, @temple.observances, family, @period) {
+        result.has(omission_line(observance.name, person.name, until))
       }
     }
   }
 
-  prove every who, person in family.departed {
-    every at, observance in @temple.observances {
-      every booked: Occurrence {
-        reckoning = family.reckoning(person)
-        if person.until is some(until)
-            and person.observances.has(at)
-            and observance.timing.is_due(Reckoning { ..reckoning, until: none }, booked)
-            and @period.has(booked.day)
-            and booked.day <= until {
-          observance.timing.is_due(reckoning, booked)
-            or left_out.has(Omission { person: who, observance: at, until })
-        }
-      }
-    }
-  }
-
-  Sheet {
-    title: family.label(),
-    details: [@temple.name, "{almanac.name} calendar, {@span()}"],
-    warnings: undecided.map(person => {
-      "The dates for {person.name} will follow once the office has decided the day of the death."
-    }) + omitted,
-    columns: ["Date", "Day", "Observance", "In memory of"],
-    rows: @schedule.card(position).map(prayer => {
-      days = @period.part_of(prayer.keeping)
-      [
-        card_dates(days),
-        card_day_names(days, almanac),
-        @observance_name(prayer, days),
-        family.departed[prayer.person].name,
-      ]
-    }),
-  }
+  undecided_lines(family) + @omission_lines(family)
 }
 
-fn left_out_line(observance: Str, person: Str, until: DayNumber) -> Text {
+fn undecided_lines(family: Family) -> List<Text> {
+  family.departed.filter(person => person.died is :undecided(..)).map(person => {
+    "The dates for {person.name} will follow once the office has decided the day of the death."
+  })
+}
+
+fn Book.omission_lines(self, family: Family) -> List<Text> {
+  omissions_of(@temple.observances, family, @period).map(omission => {
+    observance = @temple.observances[omission.observance]
+    omission_line(observance.name, family.departed[omission.person].name, omission.until)
+  })
+}
+
+fn omission_line(observance: Str, person: Str, until: DayNumber) -> Text {
   last_date = formatted("%-d %B %Y", until)
   "{observance} for {person} is left out, since it runs past the last date booked, {last_date}."
 }

@@ -132,7 +132,7 @@ test "a keeping that outlasts the until is left out even of a year that ends bef
 
 // Returns the keepings that a card says are left out, in a Shahenshahi year. The Muktad of 1395
 // is 5 to 14 August 2026, and its Long Muktad is 4 to 21 August.
-fn left_out(year: Int, until: Str) -> Text {
+fn omissions_in(year: Int, until: Str) -> Text {
   row = "F1,Jal,2025-12-30,12:00,,,,Long Muktad; Muktad; Farvardegan; Sarosh,{until}"
   office = office_with(row, temple_with(long_muktad), samples.until_header)
   first = office.temple.almanac("Shahenshahi").calendar.new_year(year)
@@ -140,7 +140,7 @@ fn left_out(year: Int, until: Str) -> Text {
   book.card(0).warnings.map(line => copy line.cut_text(" for Jal").0).join(", ")
 }
 
-test left_out {
+test omissions_in {
   1395, ""           => ""
   1395, "2025-12-31" => ""
   1395, "2026-08-03" => ""

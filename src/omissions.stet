@@ -2,7 +2,7 @@
 // schedule doesn't have them, and the family's card says so.
 import time { DayNumber }
 import ./anniversaries { Reckoning }
-import ./family { Family }
+import ./family { Departed, Family }
 import ./period { Period }
 import ./temple { Observance }
 import ./timing { Occurrence }
@@ -13,7 +13,7 @@ pub data Omission { person: Size, observance: Size, until: DayNumber }
 
 // Without the row's `until`, there'd be a keeping that ends after it, but has a day in the period
 // on or before it.
-pub spec fn is_omitted(
+pub spec fn is_omission(
   omission: Omission,
   observances: [Observance],
   family: Family,
@@ -36,11 +36,42 @@ pub spec fn is_omitted(
     }
 }
 
-// Returns them in the order of the records, and then of the temple's observances.
-pub fn of_family(observances: [Observance], family: Family, period: Period) -> List<Omission> {
+// This is the harm, as the family would see it. They've booked a day in the period for the
+// observance at the position `at`, and the prayer isn't due.
+pub spec fn loses_a_booked_day(
+  person: Departed,
+  at: Size,
+  observances: [Observance],
+  family: Family,
+  period: Period,
+) -> Bool {
+  observance = observances.get(at) else return false
+  until = person.until else return false
+  reckoning = family.reckoning(person)
+  person.observances.has(at) and any booked: Occurrence {
+    observance.timing.is_due(Reckoning { ..reckoning, until: none }, booked)
+      and period.has(booked.day)
+      and booked.day <= until
+      and not observance.timing.is_due(reckoning, booked)
+  }
+}
+
+// Returns the omissions in the order of the records, and then of the temple's observances.
+pub fn omissions_of(observances: [Observance], family: Family, period: Period) -> List<Omission> {
   // Each is there once, and nothing else is.
   claim every omission: Omission {
-    result.count(each => each == omission) == Int(is_omitted(omission, observances, family, period))
+    result.count(each => each == omission)
+      == Int(is_omission(omission, observances, family, period))
+  }
+
+  // No booked day is lost without an omission.
+  claim every who, person in family.departed {
+    every at in 0..observances.size {
+      if person.until is some(until)
+          and loses_a_booked_day(person, at, observances, family, period) {
+        result.has(Omission { person: who, observance: at, until })
+      }
+    }
   }
 
   var found = List<Omission>()
@@ -56,7 +87,7 @@ pub fn of_family(observances: [Observance], family: Family, period: Period) -> L
       invariant every omission: Omission {
         found.count(each => each == omission) == Int(
           (omission.person, omission.observance) < (person, observance)
-            and is_omitted(omission, observances, family, period)
+            and is_omission(omission, observances, family, period)
         )
       }
 
