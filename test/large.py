@@ -6,14 +6,10 @@ To try another size, pass the number of departed.
 import collections, csv, datetime, html, itertools, json, os, pathlib, random, re, subprocess, sys, time
 
 sys.dont_write_bytecode = True
-from model import (DAY, Calendar, Custom, applies_when_forgotten, booked_in_part, ending_by, forgotten_prayers,
-                   label, prayers)
+import model
+from model import DAY, Calendar, Custom, Family, Person, applies_when_forgotten
 
 DEPARTED = int(sys.argv[1]) if len(sys.argv) > 1 else 30_000
-Family = collections.namedtuple("Family", "id surname label calendar custom departed")
-# A forgotten death has no possible days. If its roj is known, `same_roj` is some date that has it.
-Person = collections.namedtuple("Person", "row name days same_roj observances until")
-Sheet = collections.namedtuple("Sheet", "title details warnings rows")
 rng = random.Random(1)
 
 
@@ -134,82 +130,6 @@ class Office:
         choices += [day + rng.randrange(-2, 3) * DAY for day in (anniversary, days[0])]
         return max(days[0], rng.choice(choices))
 
-    def questions(self):
-        return "".join(
-            f"departed.csv, row {person.row}: on which day did {person.name}, of {family.label}, die?\n"
-            + "".join(f"  - {family.calendar.date_name(day)}\n" for day in person.days)
-            + "  Fill in the row's time, or else the roj and mah that the office decides on.\n"
-            for family in self.families for person in family.departed if len(person.days) > 1)
-
-    def sheets(self, first, last):
-        """Returns the cards, and the list for each day."""
-        cards, lists = [], {}
-        for day in (first + n * DAY for n in range((last - first).days + 1)):
-            details = [f"{each.name}: {each.date_name(day)}" for each in self.calendars]
-            lists[day] = Sheet(f"{day:%A} {long_date(day)}", details, [], [])
-
-        for family in self.families:
-            calendar, due, warnings, left_out = family.calendar, [], [], []
-            for person in family.departed:
-                in_doubt = set()
-                for position, observance in enumerate(self.temple["observances"]):
-                    if observance["name"] not in person.observances:
-                        continue
-                    certain, doubtful = prayers_for(person, family, observance, first, last)
-                    in_doubt |= {day for _, keeping in doubtful for day in keeping if day in lists}
-                    if person.until:
-                        endless, _ = prayers_for(person._replace(until=None), family, observance, first, last)
-                        left_out += [f"{observance['name']} for {person.name} is left out, since it runs past "
-                                     f"the last date booked, {long_date(person.until)}."
-                                     for _ in booked_in_part(person.until, endless, first, last)]
-                    for which, keeping in certain:
-                        days = [day for day in keeping if day in lists]
-                        due.append((days, position, label(observance["name"], which, keeping, days), person.name))
-                        for day in days:
-                            row = label(observance["name"], which, keeping, [day])
-                            lists[day].rows.append((row, person.name, family.label, calendar.name))
-
-                if len(person.days) > 1:
-                    warnings.append(f"The dates for {person.name} will follow once the office has "
-                                    "decided the day of the death.")
-                for day in in_doubt:
-                    lists[day].warnings.append(
-                        f"May be due today, so ask the office: {person.name}, of {family.label}")
-
-            due.sort(key=lambda prayer: (prayer[0][0], prayer[1]))
-            details = [self.temple["name"], f"{calendar.name} calendar, {long_date(first)} to {long_date(last)}"]
-            rows = [(from_to(days, "{:%a %d %b %Y}".format), from_to(days, calendar.day_name), kept, name)
-                    for days, _, kept, name in due]
-            cards.append(Sheet(family.label, details, warnings + left_out, rows))
-
-        order = {each["name"]: position for position, each in enumerate(self.temple["observances"])}
-        for sheet in lists.values():
-            sheet.rows.sort(key=lambda row: order[observance_in(row)])
-        return cards, lists
-
-
-def prayers_for(person, family, observance, first, last):
-    """Returns the prayers that are certain, and those that depend on the office's decision."""
-    if not person.days:
-        found = forgotten_prayers(family.calendar, family.custom, person.same_roj, observance, first, last)
-        return ending_by(person.until, found), []
-    choices = [set(ending_by(person.until, prayers(family.calendar, family.custom, died, observance, first, last)))
-               for died in person.days]
-    certain = set.intersection(*choices) if len(choices) == 1 or "fixed" in observance else set()
-    return certain, set.union(*choices) - certain
-
-
-def from_to(days, name):
-    return name(days[0]) if len(days) == 1 else f"{name(days[0])} to {name(days[-1])}"
-
-
-def long_date(day):
-    return f"{day.day} {day:%B %Y}"
-
-
-def observance_in(list_row):
-    return list_row[0].split(" (")[0]
-
 
 def write_csv(name, header, rows):
     with open(f"office/{name}", "w", newline="", encoding="utf-8") as file:
@@ -251,34 +171,11 @@ def check_sheets(name, sheets):
 
 
 def check_work(temple, lists):
-    minutes_for = {each["name"]: each["minutes"] for each in temple["observances"]}
-    per_family = {each["name"] for each in temple["observances"] if each.get("per") == "family"}
-
-    def summary(days):
-        rows, minutes = map(sum, zip(*days))
-        return f"{rows:,} prayer{'s' * (rows != 1)}, {minutes // 60}h {minutes % 60:02}m"
-
-    wanted, months = [], collections.defaultdict(list)
-    for day, sheet in lists.items():
-        counts = collections.Counter(map(observance_in, sheet.rows))
-        minutes, lines = 0, []
-        for name, count in counts.items():
-            times, note = count, ""
-            if name in per_family:
-                times = len({row[2] for row in sheet.rows if observance_in(row) == name})
-                note = f" ({times:,} {'family' if times == 1 else 'families'})"
-            minutes += times * minutes_for[name]
-            lines.append(f"{count} × {name}{note}")
-        lines[:0] = [summary([(len(sheet.rows), minutes)])] * bool(sheet.rows)
-        lines += [f"{len(sheet.warnings)} undecided"] * bool(sheet.warnings)
-        wanted.append((str(day), lines))
-        months[f"{day:%B %Y}"].append((len(sheet.rows), minutes))
-
+    days, months = model.work(temple, lists)
     page = written("work.html")
     cells = re.findall("<td id='(.*?)'>(.*?)</td>", page)
-    expect_same("work", [(day, re.findall("<p[^>]*>(.*?)</p>", html.unescape(cell))) for day, cell in cells], wanted)
-    expect_same("months", re.findall("<h1>(.*?)</h1>\n<p>.*: (.*?)</p>", page),
-                [(month, summary(days)) for month, days in months.items()])
+    expect_same("work", [(day, re.findall("<p[^>]*>(.*?)</p>", html.unescape(cell))) for day, cell in cells], days)
+    expect_same("months", re.findall("<h1>(.*?)</h1>\n<p>.*: (.*?)</p>", page), months)
 
 
 def check_printed(result, sheet):
@@ -299,10 +196,10 @@ def check_year(office, year, calendar=None):
     result = run("write", "out", *options)
     print(f"{first} to {last}, for {len(office.records)} departed, took {time.monotonic() - started:.1f} s")
     assert result.returncode == 3, result.stderr[:1000]
-    expect_same("questions", result.stderr.splitlines(), office.questions().splitlines())
+    expect_same("questions", result.stderr.splitlines(), model.questions(office.families).splitlines())
     assert written("questions.txt") == result.stderr
 
-    cards, lists = office.sheets(first, last)
+    cards, lists = model.sheets(office.temple, office.calendars, office.families, first, last)
     check_sheets("cards.html", cards)
     check_sheets("lists.html", list(lists.values()))
     check_work(office.temple, lists)
@@ -310,10 +207,10 @@ def check_year(office, year, calendar=None):
     for day in first, last:
         check_printed(run("list", day), lists[day])
     pairs = list(zip(office.families, cards))
-    with_left_out = [(family, card) for family, card in pairs if any("left out" in line for line in card.warnings)]
-    for family, card in rng.sample(pairs, 5) + rng.sample(with_left_out, 3):
+    with_omissions = [(family, card) for family, card in pairs if any("left out" in line for line in card.warnings)]
+    for family, card in rng.sample(pairs, 5) + rng.sample(with_omissions, 3):
         result = run("card", family.id, *options)
-        assert result.returncode == 3 * any(len(person.days) > 1 for person in family.departed), family.id
+        assert result.returncode == 3 * any(map(model.is_undecided, family.departed)), family.id
         check_printed(result, card)
 
 

@@ -3,9 +3,18 @@
 It names each day by walking through the calendars, and finds anniversaries by looking those names
 up. A day's name is (year, mah, roj), counted from 0, where mah 12 has the additional days.
 """
-import bisect, calendar as civil, datetime, functools, re
+import bisect, calendar as civil, collections, datetime, functools, re
 
 DAY = datetime.timedelta(1)
+
+Family = collections.namedtuple("Family", "id surname label calendar custom departed")
+# A forgotten death has no possible days. If its roj is known, `same_roj` is some date that has it.
+Person = collections.namedtuple("Person", "row name days same_roj observances until")
+Sheet = collections.namedtuple("Sheet", "title details warnings rows")
+# `position` is the observance's in the temple's list, and `days` are those of the keeping that are in the period.
+Prayer = collections.namedtuple("Prayer", "position name which keeping days person")
+# What a period has for one family: its prayers, (day, person) for each warning, and (name, person) for each omission.
+Expansion = collections.namedtuple("Expansion", "family prayers in_doubt omissions")
 
 
 class Calendar:
@@ -178,11 +187,128 @@ def booked_in_part(until, found, first, last):
             if days[-1] > until and any(first <= day <= last and day <= until for day in days)]
 
 
-def label(name, which, keeping, days):
-    """Names the row that has these days of a keeping."""
+def prayers_for(person, family, observance, first, last):
+    """Returns the prayers that are certain, and those that depend on the office's decision."""
+    if not person.days:
+        found = forgotten_prayers(family.calendar, family.custom, person.same_roj, observance, first, last)
+        return ending_by(person.until, found), []
+    choices = [set(ending_by(person.until, prayers(family.calendar, family.custom, died, observance, first, last)))
+               for died in person.days]
+    certain = set.intersection(*choices) if len(choices) == 1 or "fixed" in observance else set()
+    return certain, set.union(*choices) - certain
+
+
+def expand(temple, family, first, last):
+    due, in_doubt, omissions = [], [], []
+    for person in family.departed:
+        doubtful_days = set()
+        for position, observance in enumerate(temple["observances"]):
+            name = observance["name"]
+            if name not in person.observances:
+                continue
+            certain, doubtful = prayers_for(person, family, observance, first, last)
+            due += [Prayer(position, name, which, keeping, [day for day in keeping if first <= day <= last], person)
+                    for which, keeping in certain]
+            doubtful_days |= {day for _, keeping in doubtful for day in keeping if first <= day <= last}
+            if person.until:
+                without_until, _ = prayers_for(person._replace(until=None), family, observance, first, last)
+                omissions += [(name, person) for _ in booked_in_part(person.until, without_until, first, last)]
+        in_doubt += [(day, person) for day in doubtful_days]
+    return Expansion(family, due, in_doubt, omissions)
+
+
+def sheets(temple, calendars, families, first, last):
+    """Returns the cards, and the list for each day."""
+    expansions = [expand(temple, family, first, last) for family in families]
+    return [card(temple, each, first, last) for each in expansions], daily_lists(calendars, expansions, first, last)
+
+
+def card(temple, expansion, first, last):
+    family, calendar = expansion.family, expansion.family.calendar
+    details = [temple["name"], f"{calendar.name} calendar, {long_date(first)} to {long_date(last)}"]
+    warnings = [f"The dates for {person.name} will follow once the office has decided the day of the death."
+                for person in family.departed if is_undecided(person)]
+    warnings += [f"{name} for {person.name} is left out, since it runs past the last date booked, "
+                 f"{long_date(person.until)}." for name, person in expansion.omissions]
+    rows = [(from_to(prayer.days, "{:%a %d %b %Y}".format), from_to(prayer.days, calendar.day_name),
+             label(prayer, prayer.days), prayer.person.name)
+            for prayer in sorted(expansion.prayers, key=lambda prayer: (prayer.days[0], prayer.position))]
+    return Sheet(family.label, details, warnings, rows)
+
+
+def daily_lists(calendars, expansions, first, last):
+    lists = {}
+    for day in (first + n * DAY for n in range((last - first).days + 1)):
+        details = [f"{each.name}: {each.date_name(day)}" for each in calendars]
+        lists[day] = Sheet(f"{day:%A} {long_date(day)}", details, [], [])
+
+    for each in expansions:
+        for day, person in each.in_doubt:
+            lists[day].warnings.append(f"May be due today, so ask the office: {person.name}, of {each.family.label}")
+
+    due = [(prayer, each.family) for each in expansions for prayer in each.prayers]
+    for prayer, family in sorted(due, key=lambda pair: pair[0].position):
+        for day in prayer.days:
+            lists[day].rows.append((label(prayer, [day]), prayer.person.name, family.label, family.calendar.name))
+    return lists
+
+
+def work(temple, lists):
+    """Returns (date, lines) for each day, and (name, summary) for each month."""
+    observances = {each["name"]: each for each in temple["observances"]}
+    days, months = [], collections.defaultdict(list)
+    for day, sheet in lists.items():
+        families_by_observance = collections.defaultdict(list)
+        for prayer, _, family, _ in sheet.rows:
+            families_by_observance[prayer.split(" (")[0]].append(family)
+
+        minutes, lines = 0, []
+        for name, families in families_by_observance.items():
+            times, note = len(families), ""
+            if observances[name].get("per") == "family":
+                times = len(set(families))
+                note = f" ({times:,} {'family' if times == 1 else 'families'})"
+            minutes += times * observances[name]["minutes"]
+            lines.append(f"{len(families)} × {name}{note}")
+        if sheet.rows:
+            lines.insert(0, summary(len(sheet.rows), minutes))
+        if sheet.warnings:
+            lines.append(f"{len(sheet.warnings)} undecided")
+        days.append((str(day), lines))
+        months[f"{day:%B %Y}"].append((len(sheet.rows), minutes))
+    return days, [(month, summary(*map(sum, zip(*totals)))) for month, totals in months.items()]
+
+
+def questions(families):
+    return "".join(
+        f"departed.csv, row {person.row}: on which day did {person.name}, of {family.label}, die?\n"
+        + "".join(f"  - {family.calendar.date_name(day)}\n" for day in person.days)
+        + "  Fill in the row's time, or else the roj and mah that the office decides on.\n"
+        for family in families for person in family.departed if is_undecided(person))
+
+
+def is_undecided(person):
+    return len(person.days) > 1
+
+
+def label(prayer, days):
+    """Names the row that has these days of the prayer's keeping."""
+    name, which, keeping = prayer.name, prayer.which, prayer.keeping
     numbers = [keeping.index(day) + 1 for day in (days[0], days[-1])]
     if len(keeping) == 1:
         return f"{name} ({which})"
     if len(days) == 1:
         return f"{name} ({which}, day {numbers[0]})"
     return f"{name} ({which}, days {numbers[0]}-{numbers[1]})"
+
+
+def summary(rows, minutes):
+    return f"{rows:,} prayer{'s' * (rows != 1)}, {minutes // 60}h {minutes % 60:02}m"
+
+
+def from_to(days, name):
+    return name(days[0]) if len(days) == 1 else f"{name(days[0])} to {name(days[-1])}"
+
+
+def long_date(day):
+    return f"{day.day} {day:%B %Y}"
