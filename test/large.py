@@ -1,12 +1,13 @@
 #!/usr/bin/env python3
 """Writes years for large offices, and compares all that's on each page, in order, with model.py.
 
-To try another size, pass the number of departed.
+offices.py draws the offices, and pages.py reads the pages. To try another size, pass the number of
+departed.
 """
-import datetime, html, os, pathlib, re, subprocess, sys, time
+import datetime, os, re, subprocess, sys, time
 
 sys.dont_write_bytecode = True
-import model
+import model, pages
 from offices import Office, one_in, rng, sample_temple, unusual_temple, write_departed
 
 DEPARTED = int(sys.argv[1]) if len(sys.argv) > 1 else 30_000
@@ -17,10 +18,6 @@ def run(*arguments):
                           capture_output=True, encoding="utf-8")
 
 
-def written(name):
-    return pathlib.Path("out", name).read_text(encoding="utf-8")
-
-
 def expect_same(what, found, wanted):
     for at, (one, other) in enumerate(zip(found, wanted)):
         assert one == other, f"{what}, item {at}: found {one}, but wanted {other}"
@@ -28,33 +25,26 @@ def expect_same(what, found, wanted):
 
 
 def check_sheets(name, sheets):
-    sections = written(name).split("<section>")[1:]
-    assert len(sections) == len(sheets), name
-    for section, sheet in zip(sections, sheets):
-        def each(pattern):
-            return [html.unescape(text) for text in re.findall(pattern, section)]
-
-        where = f"{name}, {sheet.title}"
-        expect_same(where, each("<h1>(.*?)</h1>") + each("<p>(.*?)</p>"), [sheet.title] + sheet.details)
-        expect_same(where, each("<td class='warning'[^>]*>(.*?)</td>"), sheet.warnings)
-        rows = [tuple(row.split("</td><td>")) for row in each("<tr><td>(.*?)</td></tr>")]
-        expect_same(where, rows, sheet.rows)
-        assert len(set(rows)) == len(rows), where
+    saved = pages.saved_sheets(name)
+    assert len(saved) == len(sheets), name
+    for found, wanted in zip(saved, sheets):
+        where = f"{name}, {wanted.title}"
+        expect_same(where, [found.title] + found.details, [wanted.title] + wanted.details)
+        expect_same(where, found.warnings, wanted.warnings)
+        expect_same(where, found.rows, wanted.rows)
+        assert len(set(found.rows)) == len(found.rows), where
 
 
 def check_work(temple, lists):
-    days, months = model.work(temple, lists)
-    page = written("work.html")
-    cells = re.findall("<td id='(.*?)'>(.*?)</td>", page)
-    expect_same("work", [(day, re.findall("<p[^>]*>(.*?)</p>", html.unescape(cell))) for day, cell in cells], days)
-    expect_same("months", re.findall("<h1>(.*?)</h1>\n<p>.*: (.*?)</p>", page), months)
+    for what, found, wanted in zip(["days", "months"], pages.saved_work(), model.work(temple, lists)):
+        expect_same(f"work.html, {what}", found, wanted)
 
 
 def check_printed(result, sheet):
     """Compares what `card` or `list` printed."""
-    heading, table = result.stdout.split("\n\n")
-    expect_same(sheet.title, heading.splitlines(), [sheet.title] + sheet.details + sheet.warnings)
-    expect_same(sheet.title, [tuple(re.split("  +", line)) for line in table.splitlines()[1:]], sheet.rows)
+    heading, rows = pages.printed_sheet(result.stdout)
+    expect_same(sheet.title, heading, [sheet.title] + sheet.details + sheet.warnings)
+    expect_same(sheet.title, rows, sheet.rows)
 
 
 def check_year(office, year, calendar=None):
@@ -69,7 +59,7 @@ def check_year(office, year, calendar=None):
     print(f"{first} to {last}, for {len(office.records)} departed, took {time.monotonic() - started:.1f} s")
     assert result.returncode == 3, result.stderr[:1000]
     expect_same("questions", result.stderr.splitlines(), model.questions(office.families).splitlines())
-    assert written("questions.txt") == result.stderr
+    assert pages.written("questions.txt") == result.stderr
 
     cards, lists = model.sheets(office.temple, office.calendars, office.families, first, last)
     check_sheets("cards.html", cards)
@@ -92,9 +82,9 @@ def check_refused(office, spoiled, reason, *command):
     `reason` is a pattern for what's said of each. The pages that were last written have to stay.
     """
     write_departed(office.records | spoiled)
-    cards = written("cards.html")
+    cards = pages.written("cards.html")
     result = run(*command)
-    assert (result.returncode, result.stdout) == (1, "") and written("cards.html") == cards
+    assert (result.returncode, result.stdout) == (1, "") and pages.written("cards.html") == cards
     reports = [line.split(": ", 1) for line in result.stderr.splitlines()]
     expect_same(reason, [place for place, _ in reports], [f"departed.csv, row {row}" for row in spoiled])
     for place, why in reports:
