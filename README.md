@@ -1,30 +1,78 @@
 # Fire temple remembrance lists
 
-Turns families' records of their departed into a yearly date card for each family, a name list for
-the priests for each day, and a calendar of expected work. Each family has its own Zoroastrian
-calendar and custom. The calendars and the rules all come from the office's files.
+A fire temple prays for the departed on anniversaries that each family keeps in its own Zoroastrian
+calendar and by its own custom. This program works out those days from the office's records. For any
+year, it makes a card of dates for each family, a list of names for the priests for each day, and a
+calendar of the work to expect. The calendars and the rules all come from the office's files.
 
-Build it with `stet build`, which writes `tmp/main`. Then try it on the sample office:
+This page uses a few of the temple's words:
 
-    tmp/main sample check
-    tmp/main sample write tmp/2026 --year 2026
-    tmp/main sample write tmp/1396 --year 1396 --calendar Shahenshahi
-    tmp/main sample card F1 --year 2026
-    tmp/main sample list 2026-01-01
-    tmp/main sample list 2026-08-07
-    tmp/main sample to-roj 2026-08-15
-    tmp/main sample to-civil --calendar Kadmi --year 1396 --mah Tir --roj Behram
+- A year has twelve months of thirty days. A *mah* is a month's name, and a *roj* is a day's.
+- Five *additional days*, the Gathas, follow the twelfth month. A calendar with leap years has a
+  sixth in those, which is its *leap day*.
+- A *prayer day* begins at a time that the family's custom sets, such as sunrise, and lasts until
+  the next one begins. So a death in the small hours may belong to the day before. A prayer day is
+  listed under the civil date on which it begins, even for a prayer in its last hours.
+- An *observance* is a kind of prayer, such as the Chaharum on the fourth day or the yearly Baj.
 
-`write` makes a folder with `cards.html`, `lists.html` and `work.html`, to print from a browser, and
-`questions.txt` if the office has something to decide. The year is a civil one unless you name a
-calendar. The other commands print to the terminal.
+## Making a year's cards, lists and work
 
-`write` replaces the whole folder, and doesn't keep the permissions of what it replaces. If you've
-made the pages private, or let a group change the folder, do that again after each run.
+An office is a folder with three files. `temple.json` has the calendars and the priests' rules,
+`families.csv` has the families, and `departed.csv` has the people whom they remember. The folder
+`sample/` is a small office to try.
 
-`write` and `card` refuse a year, civil or a calendar's, unless all its days are in the civil years
-1500 to 2199. That catches 1396 without `--calendar`, and 2026 with it. `list`, `to-roj` and
-`to-civil` take any day in the civil years 0 to 9999.
+Build the program with `stet build`, which writes `tmp/main`. Then check the records, and write the
+pages for 2026:
+
+    $ tmp/main sample check
+    4 families, 7 departed, 0 awaiting a decision
+
+    $ tmp/main sample write tmp/2026 --year 2026
+    Wrote 4 cards, the lists and the work for 1 January 2026 to 31 December 2026.
+
+    $ ls -1 tmp/2026
+    cards.html
+    lists.html
+    work.html
+
+Open those pages in a browser to print them. `cards.html` has a card for each family, `lists.html`
+has a list for each day, and `work.html` has each day's number of prayers and the time that they
+take. The year is a civil one unless you name a calendar, as in
+`--year 1396 --calendar Shahenshahi`.
+
+You can also print one card or one list in the terminal:
+
+    $ tmp/main sample card F4 --year 2026
+    Patel (F4)
+    Sample Agiary, Mumbai
+    Shahenshahi calendar, 1 January 2026 to 31 December 2026
+
+    Date             Day                      Observance         In memory of
+    Thu 07 May 2026  Roj Ashtad, Mah Adar     Chhamsi (month 6)  Behdin Homai Sorab
+    Sun 08 Nov 2026  Roj Ashtad, Mah Khordad  Varsi (year 1)     Behdin Homai Sorab
+
+    $ tmp/main sample list 2026-01-01
+    Thursday 1 January 2026
+    Shahenshahi: Roj Behram, Mah Amardad, 1395
+    Kadmi: Roj Behram, Mah Shehrevar, 1395
+    Fasli: Roj Srosh, Mah Dae, 1395
+
+    Observance        Name                   Family       Calendar
+    Chaharum (day 4)  Behdin Rustom Dinshaw  Mistry (F1)  Shahenshahi
+
+Two more commands convert a date to the temple's calendars and back:
+
+    $ tmp/main sample to-roj 2026-08-15
+    Shahenshahi  Roj Hormazd, Mah Fravardin, 1396
+    Kadmi        Roj Hormazd, Mah Ardibehesht, 1396
+    Fasli        Roj Zamyad, Mah Amardad, 1396
+
+    $ tmp/main sample to-civil --calendar Kadmi --year 1396 --mah Tir --roj Behram
+    2026-11-02
+
+If a record has a mistake, the program names its row and writes nothing. If the office has to decide
+the day of a death, the program asks, and `write` saves the questions beside the pages in
+`questions.txt`. The exit code says how a command ended.
 
 | Exit code | Meaning |
 |-|-|
@@ -35,13 +83,13 @@ made the pages private, or let a group change the folder, do that again after ea
 
 ## The office's files
 
-Copy `sample/` and edit it. **Its rules and sunrise times are illustrations, for the priests to
-correct.** A *roj* is a day's name and a *mah* is a month's. Names are matched whatever their case,
-extra spaces or invisible characters. A name can't have a tab, a line break or another control
-character in it, which includes U+0080 to U+009F, U+2028 and U+2029. The joiners in Gujarati and
-Persian names are accepted. So are direction marks, which are left out of terminal output.
+To start a new office, copy `sample/` and edit it. **Its rules and sunrise times are illustrations,
+for the priests to correct.** Names are matched whatever their case, extra spaces or invisible
+characters.
 
-**temple.json** has the temple's `name` and four lists.
+### temple.json
+
+This file has the temple's `name` and four lists.
 
 - `calendars` have their names of months and days, and a `reference`, which is the civil date on
   which one year `begins`. A `leap` adds a sixth additional day. Its `rule` is `"gregorian"`, for
@@ -73,31 +121,37 @@ An observance such as Muktad or Farvardegan has `fixed` days, in each family's o
 - A list has a row each day, such as "Muktad (year 2, day 3)". A card has one for the keeping, such
   as "Muktad (year 2, days 1-10)", or for the part of it that's in the card's year.
 
-**families.csv** gives each `family` an id, a `name`, a `calendar` and a `custom`. Here and in
-departed.csv, headings are matched as names are, and extra columns are ignored.
+### families.csv and departed.csv
 
-**departed.csv** has a row for each person that a family remembers. Save both files as UTF-8, with
-LF or CRLF for their line endings. Other endings would make one header of the whole file, so a
-header can't have any control character but a tab or an ordinary line break. In a spreadsheet,
-format the columns as text, so that it doesn't rewrite dates and times.
+Save both files as UTF-8, with LF or CRLF for their line endings. In a spreadsheet, format the
+columns as text, so that it doesn't rewrite dates and times. Headings are matched as names are, and
+extra columns are ignored.
+
+families.csv has a row for each family. Its columns are `family`, which is an id, `name`, `calendar`
+and `custom`.
+
+departed.csv has a row for each person that a family remembers.
 
 | Column | What goes in it |
 |-|-|
 | `family`, `name` | The family's id, and the name as the priests should read it. |
 | `date` | The civil date of the death, such as 2025-12-30. |
-| `time` | `04:15` on the 24-hour clock, a range such as `23:00-05:00` that starts on `date`, or blank or `unknown`. |
+| `time` | `04:15` on the 24-hour clock, a range such as `23:00-05:00` that starts on `date`, or blank or `unknown`. A range such as `12:00-12:00` lasts 24 hours. |
 | `roj`, `mah`, `year` | The date in the family's calendar, if there's no civil date. An additional day needs no mah. With no `date`, the year may be `unknown`. |
-| `observances` | Names separated by `;`, or blank for the custom's usual ones. `usual` stands for those, as in `usual; Muktad`, unless an observance has that name. A line break or a tab is fine beside a `;`, but is a mistake between two words. |
+| `observances` | Names separated by `;`, or blank for the custom's usual ones. `usual` stands for those, as in `usual; Muktad`. |
 | `until` | The civil date on which the row's prayers end, such as 2026-09-30, or blank for no end. A file needn't have this column. |
 
-A death before 1 January 1500 is a mistake. The row's `date` counts if it has one, so 1500-01-01 at
-03:00 is accepted. Otherwise the civil day of its `roj`, `mah` and `year` counts.
+### When the time leaves the day open
 
-If the time leaves the day open, the program asks, and names the possible days. Answer by filling in
-the `time`, or the `roj` and `mah` that the office chooses. Until then that person has no dates. The
-family's card says so, and the priests' list has a warning on each day that they might be due. The
-exception is a keeping to which every possible day gives the same year number. That's on the card
-and the lists, and causes no warning on a list.
+If a death may have been in more than one prayer day, it's *undecided*. The program asks about it,
+and names the possible days. Answer by filling in the `time`, or the `roj` and `mah` that the office
+chooses.
+
+Until then that person has no dates. The family's card says so, and the priests' list has a warning
+on each day that they might be due. The exception is a keeping to which every possible day gives the
+same year number. That's on the card and the lists, and causes no warning on a list.
+
+### When the year is forgotten
 
 A death whose `year` is `unknown` counts as long ago. A blank year never means that.
 
@@ -105,9 +159,8 @@ A death whose `year` is `unknown` counts as long ago. A blank year never means t
   in "Baj (every year)". If the roj and mah are blank too, only those with fixed days apply.
 - Usual observances that don't apply are skipped. One that the row names is a mistake, and so is a
   row that's left with nothing to keep.
-- The row repeats a namesake in its family whose death has, or may have, the roj and mah that it
-  gives. So do two namesakes with neither date nor roj, but such a row doesn't repeat one that has
-  either.
+
+### When a row's prayers end
 
 After a row's `until`, its person has no prayer on a card, list or work calendar, and is in no
 list's warnings. The date that counts is the one that a list is printed under, so a prayer on that
@@ -117,23 +170,53 @@ very day is kept.
   is left out altogether. If a day of it in the card's year was booked, the card says so after any
   warnings about undecided deaths: "Muktad for R is left out, since it runs past the last date
   booked, 13 August 2026." That doesn't change the exit code.
-- It ends only its own row. That row is still checked, counted and found as a repeat. If its death
-  is undecided, the office is still asked, and the card keeps its warning.
+- An `until` ends only its own row. That row is still checked, counted and found as a repeat. If its
+  death is undecided, the office is still asked, and the card keeps its warning.
 - An `until` is a mistake if it isn't a date, is before 1500, or is before every possible prayer day
   of the death.
-- If departed.csv has no `until` column, any heading with "until" in it, such as `untill` or
-  `until date`, is a mistake. Beside a real `until` column, `paid until` is just an extra one.
-  **Any other misspelling, such as `untl`, is an extra column too, so no row ends and there's no
-  warning.**
 - An `until` column means nothing in families.csv. To end a family's prayers, give each of its rows
   in departed.csv an `until`.
 
-Don't use ditto marks in either file, since two quotes make one cell of all that's between them. A
-cell of several lines, even in a header, is refused if its opening quote is followed, apart from
-spaces, by a comma or the line's end. It's also refused if it has so many commas that it looks like
-several rows. If a real note is refused, put it on one line. Other notes of several lines are
-accepted, so **a stray quote with text after it, as in `"same`, can still hide a row** if a later
-line has a quote that closes it and one of the two rows is odd in some other way too.
+## Limits and rare cases
+
+**Years.** `write` and `card` refuse a year, civil or a calendar's, unless all its days are in the
+civil years 1500 to 2199. That catches 1396 without `--calendar`, and 2026 with it. `list`, `to-roj`
+and `to-civil` take any day in the civil years 0 to 9999.
+
+**The output folder.** `write` replaces the whole folder, so it refuses one that holds anything but
+files with the names that it writes. It doesn't keep the permissions of what it replaces. If you've
+made the pages private, or let a group change the folder, do that again after each run.
+
+**Early deaths.** A death before 1 January 1500 is a mistake. The row's `date` counts if it has one,
+so 1500-01-01 at 03:00 is accepted. Otherwise the civil day of its `roj`, `mah` and `year` counts.
+
+**Repeats.** The same name in the same family, with the same possible day of death, is a mistake. A
+row whose year is `unknown` repeats a namesake in its family whose death has, or may have, the roj
+and mah that it gives. Two namesakes with neither date nor roj repeat each other too, but such a row
+doesn't repeat one that has either.
+
+**Names.** A name can't have a tab, a line break or another control character in it, which includes
+U+0080 to U+009F, U+2028 and U+2029. The joiners in Gujarati and Persian names are accepted. So are
+direction marks, which are left out of terminal output.
+
+**A row's observances.** A line break or a tab is fine beside a `;`, but is a mistake between two
+words. If the temple has an observance that's called `usual`, the word stands for that one.
+
+**A misspelt `until`.** If departed.csv has no `until` column, any heading with "until" in it, such
+as `untill` or `until date`, is a mistake. Beside a real `until` column, `paid until` is just an
+extra one. **Any other misspelling, such as `untl`, is an extra column too, so no row ends and
+there's no warning.**
+
+**Line endings.** Endings other than LF and CRLF would make one header of the whole file, so a
+header can't have any control character but a tab or an ordinary line break.
+
+**Stray quotes.** Don't use ditto marks in either CSV file, since two quotes make one cell of all
+that's between them. A cell of several lines, even in a header, is refused if its opening quote is
+followed, apart from spaces, by a comma or the line's end. It's also refused if it has so many
+commas that it looks like several rows. If a real note is refused, put it on one line. Other notes
+of several lines are accepted, so **a stray quote with text after it, as in `"same`, can still hide
+a row** if a later line has a quote that closes it and one of the two rows is odd in some other way
+too.
 
 ## What's proved and what's tested
 
@@ -150,7 +233,7 @@ and printing the answers. These jobs, at either end, are **only tested**:
   layout and the exit codes. It's also that each command prints or saves the right pages, and all of
   them, along with its questions and mistakes.
 
-The proved rules, with any gaps of their own:
+These are the proved rules, with any gaps of their own:
 
 - **Dates.** Converting a civil day to any calendar and back gives the same day, and so does the
   reverse.
