@@ -27,8 +27,8 @@
 
 - Two observances on one day both stand. For one to give way, the priests leave it out of its rule.
 - One span of days, which the office chooses, serves the cards, the lists and the work.
-- Month 1 after a death on a Gatha day is in the new year's first mah, on the roj that the priests
-  choose. So it may come before the Chaharum.
+- Month 1 after a death on an additional day is in the new year's first mah, so it may come before
+  the Chaharum.
 - A keeping's own length decides whether it has day numbers. So one from additional day 5 to 6 has
   them only in a leap year.
 - Someone whose death is undecided may be listed for a keeping, and be in the same list's warnings
@@ -40,26 +40,20 @@
 - A row's `until` is checked last, so a row that has another mistake too is reported for that one.
 - A `when` has no end if any of its parts has none, as in `years 1, 5-`.
 - A forgotten year may have the leap day for its roj in any calendar that names one.
-- Direction marks are left out of all that's printed to the terminal, but the files that `write`
-  saves keep them.
-- A prayer day is listed under the civil date on which it begins, even for a prayer in its last
-  hours, before the next dawn.
+- The files that `write` saves keep a name's direction marks.
 - A day boundary's listed times are exact, with no margin. A death at that very minute belongs to
   the new day.
 - Times are compared with the boundary as they're written, with no time zones. For a death abroad,
   leave out the time and give the roj and mah, or leave out the date too and give the year.
 - A roj, mah or year that disagrees with the row's date and time is a mistake. In a row with no
-  date, the roj decides and the time isn't read.
+  date, the time isn't even checked.
 - A time such as 5:30 is refused, since it may mean the evening.
-- A range with the same time at both ends, such as 12:00-12:00, lasts 24 hours.
-- The office is asked about every undecided death, even one with nothing due in the year. `card`
-  asks only about its own family.
+- `card` asks only about its own family's undecided deaths.
 - A comma in an observance's `when` always separates counts, so `day 1,095` is days 1 and 95.
 - A death after today is a mistake, and "today" is that of the world's earliest time zone. That
   includes one dated tomorrow whose time would put it in today's prayer day.
 - A `year` outside -10020 to 20019 isn't read as a year, so its row's mistake gives that range.
-- The same name in the same family, with the same possible day of death, is a mistake. Two families
-  may remember the same person, who is then listed for each.
+- Two families may remember the same person, who is then listed for each.
 - Of two rows that repeat each other, the later is reported, whichever has the forgotten year.
 - Spaces and tabs around a cell are dropped. Any other control character is a mistake even at the
   end of a name. But a cell that only looks up a family, calendar, custom, roj or mah has room for
@@ -69,23 +63,22 @@
   are reported, but departed.csv isn't checked until families.csv is right.
 - A row with a stray quote or the wrong number of cells is one mistake, and the rows below it are
   still checked. A mistake in a file's header is reported alone. Its line endings come first, then
-  ditto marks, then its columns.
+  ditto marks, then its columns, and then lines that look like rows.
 - A lone CR counts as an ordinary line break in a quoted heading. A file whose lines end in one is
   refused with a message of its own.
-- A cell may have line breaks, but two stray quotes can also make one cell of several rows. So it's
-  a mistake if two of a row's lines, or of the header's, each have enough commas for a whole row. In
-  a row of families.csv, where an address may have that many, both have to name a calendar too.
+- A row or a header looks like several rows if two of its lines each have enough commas for a whole
+  row. In a row of families.csv, where an address may have that many, both have to name a calendar
+  too.
 - Tabs and no-break spaces count as spaces after a quote that may be a ditto mark, and a lone CR in
-  its cell ends a line. A row whose cells are all blank is ignored, even if one has several lines.
-- Blank rows, even above the header and however many cells they have, are ignored. Extra columns
-  may share a heading, but departed.csv can't have two that are called `until`. An unknown field in
-  temple.json is a mistake.
-- Every family gets a card and every day a list, even an empty one. Lists follow the order of the
-  observances in temple.json, then of the families, then of the records. A card goes by each row's
-  first date, and within a day as a list does. Questions and warnings follow the families, then the
-  records. One record's keepings that are left out follow the order of temple.json.
-- `write` replaces its folder only if that holds nothing but files with the names that it writes.
-  It looks again once the pages are made, but a file that's saved there between that and the swap is
-  lost. The folder above it has to exist.
+  its cell ends a line.
+- A row whose cells are all blank is ignored, even above the header, however many cells it has and
+  however many lines they have.
+- Extra columns may share a heading, but departed.csv can't have two that are called `until`. An
+  unknown field in temple.json is a mistake.
+- A card or a list is made even if it's empty. Lists follow the order of the observances in
+  temple.json, then of the families, then of the records. A card goes by each row's first date, and
+  within a day as a list does. Questions and warnings follow the families, then the records. One
+  record's keepings that are left out follow the order of temple.json.
+- The folder above the one that `write` makes has to exist.
 - The records are checked before the year, so if both are wrong, only their mistakes are reported.
 - Civil dates are Gregorian.
